@@ -1,0 +1,118 @@
+// Whether a scene can follow from the recorded facts.
+import ./cast { Character }
+import ./events { Event }
+import ./facts { Fact, State, holds }
+
+// An event as it happens to someone.
+pub data Scene { event: Event, lead: Character, costar: Character? = none }
+  where (costar is not none) == event.has_costar and costar != lead
+
+pub type Conflict =
+  | contradicts(Fact)  // This is on record, and rules the scene out.
+  | lacks(Fact)        // The scene needs this, and it isn't on record.
+
+// The rule as a player is told it, a character at a time. The code goes a fact at a time, so that
+// it can name the one that's in the way.
+pub spec fn allows(facts: [Fact], scene: Scene) -> Bool {
+  has_what_it_needs(facts, scene) and lead_is_free(facts, scene) and costar_is_free(facts, scene)
+}
+
+spec fn has_what_it_needs(facts: [Fact], scene: Scene) -> Bool {
+  state = scene.event.needs else return true
+  if not state.is_shared { return holds(facts, scene.lead, state) }
+  costar = scene.costar else return false
+  any fact in facts {
+    fact.state == state and fact.is_about(scene.lead) and fact.is_about(costar)
+  }
+}
+
+spec fn lead_is_free(facts: [Fact], scene: Scene) -> Bool {
+  every state: State {
+    if holds(facts, scene.lead, state) {
+      scene.event.gives != state
+        and scene.event.unless != state
+        and (not state.sidelines or scene.event.needs == state)
+    }
+  }
+}
+
+spec fn costar_is_free(facts: [Fact], scene: Scene) -> Bool {
+  costar = scene.costar else return true
+  every state: State {
+    if holds(facts, costar, state) {
+      not state.sidelines and not (state.is_shared and scene.event.gives == state)
+    }
+  }
+}
+
+// Returns why the scene can't happen, or none if it can.
+pub fn Scene.conflict(self, facts: [Fact]) -> Conflict? {
+  claim (result is none) == allows(facts, self)
+
+  // The fact that's named is really on record, and would be in the way even if it were the only
+  // one.
+  claim if result is some(:contradicts(fact)) {
+    facts.has(fact) and not (lead_is_free([fact], self) and costar_is_free([fact], self))
+  }
+
+  // A fact that's said to be lacking really is, and is all that the event needs.
+  claim if result is some(:lacks(fact)) {
+    not has_what_it_needs(facts, self) and has_what_it_needs([fact], self)
+  }
+
+  // Being dead is a better excuse than being married, so it's named first.
+  if facts.first_where(fact => fact.state.sidelines and @is_blocked_by(fact)) is some(fact) {
+    return :contradicts(fact)
+  }
+
+  if @event.needs is some(state) and not facts.any(fact => @uses_up(fact)) {
+    return :lacks(@fact_of(state))
+  }
+
+  :contradicts(try facts.first_where(fact => @is_blocked_by(fact)))
+}
+
+fn Scene.is_blocked_by(self, fact: Fact) -> Bool {
+  is_repeat = @event.gives == fact.state
+  blocks_lead = is_repeat
+    or @event.unless == fact.state
+    or (fact.state.sidelines and @event.needs != fact.state)
+  blocks_costar = fact.state.sidelines or (is_repeat and fact.state.is_shared)
+  (blocks_lead and fact.is_about(@lead)) or (blocks_costar and @has_costar_in(fact))
+}
+
+fn Scene.has_costar_in(self, fact: Fact) -> Bool {
+  @costar is some(costar) and fact.is_about(costar)
+}
+
+pub fn Scene.uses_up(self, fact: Fact) -> Bool {
+  @event.needs == fact.state
+    and fact.is_about(@lead)
+    and (not fact.state.is_shared or @has_costar_in(fact))
+}
+
+fn Scene.fact_of(self, state: State) -> Fact {
+  Fact { who: @lead, state, partner: if state.is_shared { @costar } else { none } }
+}
+
+// Returns what's true once the scene has happened.
+pub fn Scene.outcome(self, facts: [Fact]) -> List<Fact> {
+  claim if @event.gives is some(state) { holds(result, @lead, state) }
+  claim every fact in facts { result.has(fact) == not @uses_up(fact) }
+
+  var after = facts.filter(fact => not @uses_up(fact))
+  if @event.gives is some(state) { after.push(@fact_of(state)) }
+  after
+}
+
+// These are the mistakes that viewers would write in about, whatever the cards say.
+pub proof fn viewers_never_see(facts: [Fact], scene: Scene) {
+  require allows(facts, scene)
+
+  claim if holds(facts, scene.lead, :dead) { scene.event == :resurrection }
+  claim if holds(facts, scene.lead, :coma) { scene.event == :awakening }
+  claim if scene.event == :divorce { holds(facts, scene.lead, :married) }
+  claim if scene.costar is some(costar) {
+    not holds(facts, costar, :dead) and not holds(facts, costar, :missing)
+  }
+}
