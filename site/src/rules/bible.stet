@@ -1,0 +1,91 @@
+// The show's bible, which records what's true now and everything that has ever happened.
+import ./cast { Character }
+import ./continuity { Scene, allows }
+import ./facts { Fact, backstory, holds }
+
+pub type Beat = scene(Scene) | cut(Character) | recast(who: Character, canceled: Fact)
+
+// `before` has the facts as they stood when the beat happened.
+pub data Entry { beat: Beat, before: List<Fact> }
+
+pub fn Entry.scene(self) -> Scene? {
+  :scene(scene) = @beat else return none
+  scene
+}
+
+// Two facts overlap if they put the same person in the same state, as bigamy would.
+spec fn overlap(a: Fact, b: Fact) -> Bool {
+  a.state == b.state and (b.is_about(a.who) or (a.partner is some(partner) and b.is_about(partner)))
+}
+
+pub type Bible { pub readonly facts: List<Fact>, pub readonly history: List<Entry> }
+  // Every scene on record was allowed by the facts of its day.
+  claim every entry in @history {
+    if entry.beat is :scene(scene) { allows(entry.before, scene) }
+  }
+  claim every later in 0..@facts.size {
+    every earlier in 0..later { not overlap(@facts[earlier], @facts[later]) }
+  }
+
+pub fn Bible.new() -> Bible { Bible { facts: backstory, history: [] } }
+
+// Fails with the scene's Conflict, if it has one.
+pub fn Bible.record(edit self, scene: Scene) {
+  claim succeeds == allows(old @facts, scene)
+  claim if fails { identical(self, old self) }
+  claim if succeeds {
+    @history == old @history + [Entry { beat: :scene(scene), before: old @facts }]
+  }
+
+  if scene.conflict(@facts) is some(conflict) { fail conflict }
+  after = scene.outcome(@facts)
+  @history.push(Entry { beat: :scene(scene), before: @facts })
+  @facts = after
+}
+
+// Whoever is cut from the show holds a grudge, so a recasting always has a fact to cancel.
+pub fn Bible.cut(edit self, who: Character) {
+  claim holds(@facts, who, :grudge)
+  claim every fact in old @facts { @facts.has(fact) }
+  claim @history == old @history + [Entry { beat: :cut(who), before: old @facts }]
+
+  @history.push(Entry { beat: :cut(who), before: @facts })
+  if not holds(@facts, who, :grudge) { @facts.push(Fact { who, state: :grudge }) }
+}
+
+// Returns false unless that fact is on record about this character.
+pub fn Bible.recast(edit self, who: Character, canceled: Fact) -> Bool {
+  claim result == ((old @facts).has(canceled) and canceled.is_about(who))
+  claim if not result { identical(self, old self) }
+  claim if result { is_recasting(old self, self, who, canceled) }
+
+  if not canceled.is_about(who) { return false }
+  position = @facts.find(canceled) else return false
+  @history.push(Entry { beat: :recast(who, canceled), before: @facts })
+  _ = @facts.remove(position)
+  true
+}
+
+// Exactly one fact has gone, and all of the history is kept.
+pub spec fn is_recasting(before: Bible, after: Bible, who: Character, canceled: Fact) -> Bool {
+  after.facts.size == before.facts.size - 1
+    and before.facts.has(canceled)
+    and canceled.is_about(who)
+    and (every fact: Fact {
+      after.facts.has(fact) == (before.facts.has(fact) and fact != canceled)
+    })
+    and after.history
+      == before.history + [Entry { beat: :recast(who, canceled), before: before.facts }]
+}
+
+// A character as viewers saw them at some point. The original actor is number 0.
+pub data Likeness { who: Character, actor: Int, facts: List<Fact> }
+
+// How a character looked once the first `count` entries had happened.
+pub fn Bible.likeness_after(self, who: Character, count: Int) -> Likeness {
+  actor = @history[..count].count(entry => entry.beat is :recast(recast, _) and recast == who)
+  known = if count < @history.size { @history[count].before } else { @facts }
+  Likeness { who, actor, facts: facts.facts_about(known, who) }
+}
+
+pub fn Bible.likeness(self, who: Character) -> Likeness { @likeness_after(who, @history.size) }
