@@ -42,6 +42,8 @@ pub fn Board.new(take bible: Bible, opener: Character) -> Board {
   }
 }
 
+pub fn Board.scenes(self) -> List<Scene> { @played.map(card => card.scene) }
+
 pub fn Board.open_storyline(self, lead: Character) -> Int? {
   @storylines.find_where(storyline => storyline.lead == lead and not storyline.is_wrapped)
 }
@@ -72,9 +74,7 @@ pub fn Board.fewest_scenes(self, lead: Character) -> Int {
 // Lays down a new storyline, or extends the lead's open one. Either way it's then the writer's.
 // Fails with a BadPitch or a Conflict.
 pub fn Board.with_pitch(self, writer: Writer, pitch: Pitch) -> Board {
-  claim if succeeds {
-    result.played.map(card => card.scene) == @played.map(card => card.scene) + pitch.scenes
-  }
+  claim if succeeds { result.scenes() == @scenes() + pitch.scenes }
 
   claim if succeeds {
     any storyline in result.storylines {
@@ -85,7 +85,8 @@ pub fn Board.with_pitch(self, writer: Writer, pitch: Pitch) -> Board {
   if pitch.scenes.size < @fewest_scenes(pitch.lead) { fail BadPitch.too_short }
   if pitch.scenes.size > most_in_a_turn { fail BadPitch.too_long }
 
-  var board = self
+  // This works on a copy, so that a conflict in the last scene undoes the earlier ones.
+  var board = copy self
   storyline = @open_storyline(pitch.lead) else @storylines.size
   for scene in pitch.scenes { board.lay(scene, storyline, writer) }
 

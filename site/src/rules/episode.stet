@@ -1,0 +1,166 @@
+// One round of the game. In each turn a writer draws, may air a pitch, and discards.
+import ./bible { Bible, is_recasting }
+import ./board { Board, Pitch }
+import ./cards { Card, Deal }
+import ./cast { Character }
+import ./events { Event }
+import ./facts { Fact }
+import ./writers { Writer }
+
+// Each writer has one turn in an act.
+pub const acts = 8
+pub const going_out_bonus = 5
+
+pub type Step = drawing | writing | discarding | over
+
+pub type Move =
+  | draw
+  | take_event
+  | recast(who: Character, canceled: Fact)
+  | air(Pitch)
+  | discard(Card)
+
+pub type BadMove = out_of_step | no_such_card | no_such_fact
+
+pub type Episode {
+  pub readonly number: Int,
+  pub readonly board: Board,
+  pub readonly deck: List<Card>,
+  pub readonly discarded_events: List<Event> = [],
+  pub readonly discarded_characters: List<Character>,
+  pub readonly turns_taken: Int = 0,
+  pub readonly step: Step = :drawing,
+  hands: List<List<Card>>,
+}
+
+pub fn Episode.new(number: Int, take bible: Bible, take deal: Deal) -> Episode {
+  bible.cut(deal.outcast)
+  Episode {
+    number,
+    board: Board(bible, deal.opener),
+    deck: deal.deck,
+    discarded_characters: [deal.outcast],
+    hands: deal.hands,
+  }
+}
+
+// Whose turn it is. Each episode is opened by the next writer round the table.
+pub fn Episode.writer(self) -> Writer { Writer.all[(@number - 1 + @turns_taken) % Writer.all.size] }
+
+pub fn Episode.act(self) -> Int { @turns_taken / Writer.all.size + 1 }
+
+pub fn Episode.is_last_turn(self) -> Bool { @turns_taken == acts * Writer.all.size - 1 }
+
+pub fn Episode.hand(self, writer: Writer) -> [Card] { @hands[Int(writer)] }
+
+pub fn Episode.went_out(self) -> Writer? {
+  Writer.all.first_where(writer => @hand(writer).is_empty())
+}
+
+pub fn Episode.ratings(self, writer: Writer) -> Int {
+  @board.ratings(writer) + (if @went_out() == writer { going_out_bonus } else { 0 })
+}
+
+table is_due(step: Step, move: Move) -> Bool {
+  :drawing                | :draw or :take_event or :recast(_, _) => true
+  :writing                | :air(_)                               => true
+  :writing or :discarding | :discard(_)                           => true
+  _                       | _                                     => false
+}
+
+// Makes a move for the writer whose turn it is. Fails with a BadMove, a BadPitch or a Conflict.
+pub fn Episode.play(edit self, move: Move) {
+  claim if fails { identical(self, old self) }
+
+  // A recast cancels one fact, and it's the only way for a character to leave the discards.
+  claim if succeeds and move is :recast(who, canceled) {
+    is_recasting(old @board.bible, @board.bible, who, canceled)
+  }
+
+  claim if move is not :recast(_, _) {
+    every who in old @discarded_characters { @discarded_characters.has(who) }
+  }
+
+  // The events on the table are the ones that were aired, in that order.
+  claim if succeeds and move is :air(pitch) {
+    @board.scenes() == old @board.scenes() + pitch.scenes
+  } else {
+    @board.played == old @board.played
+  }
+
+  if not is_due(@step, move) { fail BadMove.out_of_step }
+  match move {
+    :draw => {
+      card = @deck.pop() else fail BadMove.no_such_card
+      @pick_up(card)
+    }
+    :take_event => {
+      event = @discarded_events.pop() else fail BadMove.no_such_card
+      @pick_up(:event(event))
+    }
+    :recast(who, canceled) => @recast(who, canceled)
+    :air(pitch) => @air(pitch)
+    :discard(card) => @discard(card)
+  }
+}
+
+fn Episode.pick_up(edit self, card: Card) {
+  seat = Int(@writer())
+  @hands[seat].push(card)
+  @hands[seat].sort_by(held => held.rank())
+  @step = :writing
+}
+
+fn Episode.recast(edit self, who: Character, canceled: Fact) {
+  position = @discarded_characters.find(who) else fail BadMove.no_such_card
+  if not @board.recast(who, canceled) { fail BadMove.no_such_fact }
+  _ = @discarded_characters.remove(position)
+  @pick_up(:character(who))
+}
+
+// The cards that a pitch takes from its writer's hand.
+pub fn Episode.cards_for(self, pitch: Pitch) -> List<Card> {
+  var needed = pitch.scenes.map(scene => Card.event(scene.event))
+  if @board.open_storyline(pitch.lead) is none { needed.push(:character(pitch.lead)) }
+  needed
+}
+
+fn Episode.air(edit self, pitch: Pitch) {
+  writer = @writer()
+  kept = without(@hand(writer), @cards_for(pitch))
+  @board = @board.with_pitch(writer, pitch)
+  @step = if kept.is_empty() { :over } else { :discarding }
+  @hands[Int(writer)] = kept
+  if @board.open_storyline(pitch.lead) is none { @write_out(pitch.lead) }
+}
+
+fn Episode.discard(edit self, card: Card) {
+  writer = @writer()
+  @hands[Int(writer)] = without(@hand(writer), [card])
+  match card {
+    :character(who) => @write_out(who)
+    :event(event) => @discarded_events.push(event)
+  }
+
+  if @hand(writer).is_empty() or @is_last_turn() {
+    @step = :over
+  } else {
+    @turns_taken += 1
+    @step = :drawing
+  }
+}
+
+fn Episode.write_out(edit self, who: Character) {
+  @board.cut(who)
+  @discarded_characters.push(who)
+}
+
+fn without(hand: [Card], spent: [Card]) -> List<Card> {
+  var kept: List<Card> = hand
+  for card in spent {
+    position = kept.find(card) else fail BadMove.no_such_card
+    _ = kept.remove(position)
+  }
+
+  kept
+}
