@@ -7,7 +7,7 @@ import ./facts { Fact, holds }
 import ./writers { Writer }
 
 pub const fewest_to_open = 2
-pub const most_in_a_turn = 3
+pub const most_in_a_turn = 2
 
 // The scenes that a writer lays down in one turn.
 pub data Pitch { lead: Character, scenes: List<Scene> }

@@ -8,9 +8,9 @@ fn duet(event: Event, lead: Character, costar: Character) -> Pitch {
   Pitch { lead, scenes: [Scene { event, lead, costar }] }
 }
 
-test "a new storyline takes two or three events, and an extension at least one" {
+test "a new storyline takes two events, and an extension one or two" {
   board = Board(Bible(), :rex)
-  long = solo(:raven, [:awakening, :inheritance, :evil_twin, :amnesia])
+  long = solo(:raven, [:awakening, :inheritance, :amnesia])
   expect board.with_pitch(:you, solo(:raven, [:awakening])) fails BadPitch.too_short
   expect board.with_pitch(:you, solo(:rex, [])) fails BadPitch.too_short
   expect board.with_pitch(:you, long) fails BadPitch.too_long

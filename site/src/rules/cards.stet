@@ -17,6 +17,16 @@ pub fn Card.title(self) -> Text {
   }
 }
 
+pub fn Card.as_character(self) -> Character? {
+  :character(who) = self else return none
+  who
+}
+
+pub fn Card.as_event(self) -> Event? {
+  :event(event) = self else return none
+  event
+}
+
 // A hand is kept in this order, which puts the characters first and related events together.
 pub fn Card.rank(self) -> Int {
   match self {

@@ -8,7 +8,7 @@ import ./facts { Fact }
 import ./writers { Writer }
 
 // Each writer has one turn in an act.
-pub const acts = 8
+pub const acts = 6
 pub const going_out_bonus = 5
 
 pub type Step = drawing | writing | discarding | over

@@ -32,7 +32,7 @@ test "a pitch needs each of its cards, and a refused one spends none" {
   var episode = dealt([:event(:flashback), :event(:awakening)])
   episode.play(:draw)
   expect episode.play(airing(:faith, [:amnesia, :flashback])) fails BadMove.no_such_card
-  expect episode.play(airing(:rex, [:amnesia, :flashback, :amnesia])) fails BadMove.no_such_card
+  expect episode.play(airing(:rex, [:amnesia, :amnesia])) fails BadMove.no_such_card
   expect episode.play(airing(:rex, [:amnesia, :awakening])) fails Conflict.lacks(_)
   expect episode.hand(:you).size == 3 and episode.board.played.is_empty()
 }
@@ -65,14 +65,14 @@ test "emptying your hand ends the episode and earns the bonus" {
   expect episode.step == :over
 }
 
-test "otherwise it ends when everyone has had eight turns" {
+test "otherwise it ends when everyone has had six turns" {
   var episode = dealt([:event(:kiss)])
-  for _ in 0..24 {
+  for _ in 0..18 {
     episode.play(:draw)
     episode.play(:discard(:event(:amnesia)))
   }
 
-  expect episode.step == :over and episode.act() == 8 and episode.went_out() is none
+  expect episode.step == :over and episode.act() == 6 and episode.went_out() is none
 }
 
 test "the deck outlasts the longest episode" (seed: u32) {

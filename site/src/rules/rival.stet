@@ -1,0 +1,124 @@
+// How Marge and Sal play. They see only their own hand and the cards that are face up, and their
+// moves are checked by the same rules as yours.
+import ./board { Board, Pitch, most_in_a_turn }
+import ./cards { Card }
+import ./cast { Character }
+import ./episode { Episode, Move, going_out_bonus }
+import ./events { Event }
+import ./facts { Fact, facts_about, holds, is_sidelined }
+
+// What a writer has to work with, or would have after a draw that they're considering.
+data Prospect { hand: List<Card>, facts: List<Fact> }
+
+// A pitch, and what would be true after it.
+data Idea { pitch: Pitch, facts: List<Fact> }
+
+// A face-up card is taken only if it adds more appeal than this, which an unseen card might.
+const appeal_of_the_deck = 12
+
+pub fn choose_move(episode: Episode) -> Move {
+  require episode.step != :over
+
+  now = Prospect { hand: episode.hand(episode.writer()), facts: episode.board.bible.facts }
+  if episode.step == :drawing { return choose_draw(episode, now) }
+  if episode.step == :writing and best_pitch(episode, now) is some((pitch, _)) {
+    return :air(pitch)
+  }
+
+  :discard(now.hand.min_by(card => usefulness(episode.board, now, card)) else panic("empty hand"))
+}
+
+fn choose_draw(episode: Episode, now: Prospect) -> Move {
+  var best = Move.draw, to_beat = best_appeal(episode, now) + appeal_of_the_deck
+  for (move, prospect) in face_up_draws(episode, now) {
+    appeal = best_appeal(episode, prospect)
+    if appeal > to_beat { (best, to_beat) = (move, appeal) }
+  }
+
+  best
+}
+
+fn face_up_draws(episode: Episode, now: Prospect) -> List<(Move, Prospect)> {
+  var draws = List<(Move, Prospect)>()
+  if episode.discarded_events.last() is some(event) {
+    draws.push((:take_event, Prospect { hand: now.hand + [Card.event(event)], facts: now.facts }))
+  }
+
+  for who in episode.discarded_characters {
+    for canceled in facts_about(now.facts, who) {
+      kept = now.facts.filter(fact => fact != canceled)
+      draws.push(
+        (:recast(who, canceled), Prospect { hand: now.hand + [Card.character(who)], facts: kept })
+      )
+    }
+  }
+
+  draws
+}
+
+fn best_appeal(episode: Episode, prospect: Prospect) -> Int {
+  (_, appeal) = best_pitch(episode, prospect) else return 0
+  appeal
+}
+
+fn best_pitch(episode: Episode, prospect: Prospect) -> (Pitch, Int)? {
+  var ideas = List<Idea>()
+  for lead in leads(episode.board, prospect) {
+    blank = Idea { pitch: Pitch { lead, scenes: [] }, facts: prospect.facts }
+    develop(episode.board, blank, prospect.hand.filter_map(card => card.as_event()), edit ideas)
+  }
+
+  best = try ideas.max_by(idea => appeal_of(episode, prospect, idea))
+  (best.pitch, appeal_of(episode, prospect, best))
+}
+
+fn leads(board: Board, prospect: Prospect) -> List<Character> {
+  board.on_set() + prospect.hand.filter_map(card => card.as_character())
+}
+
+// Collects every pitch that goes on from this idea with some of these events.
+fn develop(board: Board, idea: Idea, unused: [Event], edit ideas: List<Idea>) {
+  (lead, count) = (idea.pitch.lead, idea.pitch.scenes.size)
+  if count >= board.fewest_scenes(lead) { ideas.push(idea) }
+  if count == most_in_a_turn { return }
+  for position, event in unused {
+    for scene in board.castings(idea.facts, event, lead) {
+      if scene.conflict(idea.facts) is not none { continue }
+      pitch = Pitch { lead, scenes: idea.pitch.scenes + [scene] }
+      longer = Idea { pitch, facts: scene.outcome(idea.facts) }
+      develop(board, longer, unused[..position] + unused[position + 1..], edit ideas)
+    }
+  }
+}
+
+// Roughly what a pitch will have gained by the end of the episode, in tenths of a rating.
+fn appeal_of(episode: Episode, prospect: Prospect, idea: Idea) -> Int {
+  (board, lead) = (episode.board, idea.pitch.lead)
+  var gain = idea.pitch.scenes.sum(scene => scene.event.ratings)
+  if board.open_storyline(lead) is some(storyline)
+      and board.storylines[storyline].owner != episode.writer() {
+    gain += board.worth(storyline)
+  }
+
+  spent = episode.cards_for(idea.pitch).size
+  if prospect.hand.size - spent <= 1 { return (gain + going_out_bonus) * 10 }
+  gain * safety_of(episode, idea) + spent * 10
+}
+
+// The chance, in tenths, that nobody steals the storyline back. Sal never thinks that far ahead.
+fn safety_of(episode: Episode, idea: Idea) -> Int {
+  if episode.writer() == :sal { return 4 }
+  if episode.is_last_turn() or holds(idea.facts, idea.pitch.lead, :dead) { return 10 }
+  if is_sidelined(idea.facts, idea.pitch.lead) { 7 } else { 3 }
+}
+
+fn usefulness(board: Board, now: Prospect, card: Card) -> Int {
+  match card {
+    :character(who) => if now.hand.size < 5 or is_sidelined(now.facts, who) { 0 } else { 5 }
+    :event(event) => {
+      state = event.needs else return 6
+      is_wanted = leads(board, now).any(lead => holds(now.facts, lead, state))
+      if is_wanted { 7 } else if state.sidelines and state != :dead { 4 } else { 2 }
+    }
+  }
+}
