@@ -1,8 +1,8 @@
 // The people of Port Regret.
 
-pub table Pronouns | they: Str | them: Str | their: Str {
-  she              | "she"     | "her"     | "her"
-  he               | "he"      | "him"     | "his"
+pub table Pronouns | they: Str | their: Str {
+  she              | "she"     | "her"
+  he               | "he"      | "his"
 }
 
 pub table Character | called: Str | full_name: Str    | role: Str             | pronouns: Pronouns {

@@ -1,0 +1,76 @@
+// Tells one entry of the bible as a sentence or two.
+import ../rules/bible { Bible }
+import ../rules/cast { Character }
+import ../rules/continuity { Scene }
+import ../rules/facts { Fact, holds, is_sidelined }
+import ./phrases { statement }
+import ./scripts { scripts_for }
+
+const walkouts: List<Text> = [
+  "is cut from the episode and swears revenge.",
+  "is written out, and takes it personally.",
+  "loses a parking space at the studio, and will remember this.",
+  "is left out of the opening credits, and glares at a vase until it breaks.",
+  "is dropped from the script, and adds several names to a list.",
+]
+
+// These are for characters who are in no position to walk out.
+const distant_walkouts: List<Text> = [
+  "is written out, and somehow hears about it.",
+  "is cut from the episode, and resents it from a great distance.",
+  "is dropped from the script, and seethes as best one can in the circumstances.",
+  "is left out of the opening credits. Somewhere, a fist clenches.",
+  "gets no lines at all, and begins a very quiet grudge.",
+]
+
+const posthumous_walkouts: List<Text> = [
+  "is written out and, though dead, is furious.",
+  "leaves the cast, and does not rest in peace.",
+  "is reduced to an oil portrait, whose eyes follow people resentfully.",
+]
+
+const new_faces: List<Text> = [
+  "returns with an entirely different face.",
+  "is back, four inches taller and with a new face.",
+  "comes home with a new face, and is told that the rest has done wonders.",
+]
+
+pub fn narrate(bible: Bible, position: Int) -> Text {
+  (earlier, entry) = (bible.history[..position], bible.history[position])
+  match entry.beat {
+    :scene(scene) => {
+      // The scripts are used in rotation, starting from one that differs from game to game.
+      start = earlier.find_where(other => other.scene()?.event == scene.event) else position
+      repeats = earlier.count(other => other.scene()?.event == scene.event)
+      fill_in(in_rotation(scripts_for(scene.event), start + repeats), scene)
+    }
+    :cut(who) => walkout(who, entry.before, earlier.count(other => other.beat is :cut(_)))
+    :recast(who, canceled) => {
+      arrival = in_rotation(new_faces, earlier.count(other => other.beat is :recast(_, _)))
+      "{who.called} {arrival} It is never again mentioned that {statement(canceled, who)}."
+    }
+  }
+}
+
+fn walkout(who: Character, known: [Fact], count: Int) -> Text {
+  choices = if holds(known, who, :dead) {
+    posthumous_walkouts
+  } else if is_sidelined(known, who) {
+    distant_walkouts
+  } else {
+    walkouts
+  }
+
+  "{who.called} {in_rotation(choices, count)}"
+}
+
+pub fn in_rotation(choices: [Text], count: Int) -> Text { choices[count % choices.size] }
+
+fn fill_in(script: Str, scene: Scene) -> Text {
+  pronouns = scene.lead.pronouns
+  script
+    .replace("$lead", scene.lead.called)
+    .replace("$costar", scene.costar?.called else "")
+    .replace("$they", pronouns.they)
+    .replace("$their", pronouns.their)
+}
