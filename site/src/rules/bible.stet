@@ -13,6 +13,13 @@ pub fn Entry.scene(self) -> Scene? {
   scene
 }
 
+pub fn Entry.subject(self) -> Character {
+  match @beat {
+    :scene(scene) => scene.lead
+    :cut(who) | :recast(who, _) => who
+  }
+}
+
 // Two facts overlap if they put the same person in the same state, as bigamy would.
 spec fn overlap(a: Fact, b: Fact) -> Bool {
   a.state == b.state and (b.is_about(a.who) or (a.partner is some(partner) and b.is_about(partner)))

@@ -64,7 +64,7 @@ fn best_appeal(episode: Episode, prospect: Prospect) -> Int {
 fn best_pitch(episode: Episode, prospect: Prospect) -> (Pitch, Int)? {
   var ideas = List<Idea>()
   for lead in leads(episode.board, prospect) {
-    blank = Idea { pitch: Pitch { lead, scenes: [] }, facts: prospect.facts }
+    blank = Idea { pitch: Pitch { lead, scenes: [] }, facts: copy prospect.facts }
     develop(episode.board, blank, prospect.hand.filter_map(card => card.as_event()), edit ideas)
   }
 

@@ -1,0 +1,44 @@
+import ../rules/bible { Bible }
+import ../rules/board { Pitch }
+import ../rules/events { Event }
+import ../rules/season { played_out }
+import ./billing { cliffhangers, title_of }
+
+fn solo(lead: Character, events: [Event]) -> Pitch {
+  Pitch { lead, scenes: events.map(event => Scene { event, lead }) }
+}
+
+test "the recap follows the order of play, and not the order of the storylines" {
+  board = Board(Bible(), :rex)
+    .with_pitch(:you, solo(:rex, [:amnesia]))
+    .with_pitch(:marge, solo(:raven, [:awakening, :inheritance]))
+    .with_pitch(:sal, solo(:rex, [:staircase]))
+  told = write_recap(board)
+    .map(paragraph => paragraph.lines.map(line => "{line.lead_in} {line.text}").join(" "))
+  expect told == [
+    "As our story opens, Rex is struck by a falling chandelier and forgets everything but how to smolder.",
+    "Meanwhile, Raven comes out of her coma just as a visitor is reaching for the plug. Minutes later, Raven inherits forty million dollars, narrowly beating the cat.",
+    "Across town, Rex leans on the one balcony everyone was warned about, and lands in a coma.",
+  ]
+  expect title_of(board) == "While Raven Was Sleeping"
+  expect cliffhangers(board)
+    == ["Did Rex’s finger just move?", "Who is in Raven’s will?", "Will Rex remember any of this?"]
+}
+
+test "an episode with no events still has a title" {
+  board = Board(Bible(), :rex)
+  expect write_recap(board).is_empty() and title_of(board) == "Dead Air"
+}
+
+test "each recap of a season tells its own episode's events, and never in the same words" {
+  season = played_out(each(0..12))
+  for episode in season.earlier + [season.current] {
+    lines = write_recap(episode.board).flat_map(paragraph => paragraph.lines)
+    told = lines.filter(line => line.scene is not none).map(line => line.text)
+    expect Set.of(told).size == episode.board.played.size
+    for position, card in episode.board.played {
+      expect told[position] == narrate(episode.board.bible, card.entry)
+      expect told[position].starts_with(card.scene.lead.called)
+    }
+  }
+}
