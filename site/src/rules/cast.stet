@@ -7,7 +7,7 @@ pub table Pronouns | they: Str | their: Str {
 
 pub table Character | called: Str | full_name: Str    | role: Str             | pronouns: Pronouns {
   vivica            | "Vivica"    | "Vivica Sterling" | "Perfume empress"     | :she
-  thorne            | "Thorne"    | "Thorne Sterling" | "Her sixth husband"   | :he
+  thorne            | "Thorne"    | "Thorne Sterling" | "Smiling attorney"    | :he
   brick             | "Brick"     | "Dr. Brick Mercy" | "Surgeon and model"   | :he
   crystal           | "Crystal"   | "Crystal Chablis" | "Vineyard heiress"    | :she
   dante             | "Dante"     | "Dante Nocturne"  | "Brooding stable boy" | :he
