@@ -1,4 +1,5 @@
 // The storylines that are on the table in one episode.
+import json { Json }
 import ./bible { Bible }
 import ./cast { Character }
 import ./continuity { Scene }
@@ -12,6 +13,8 @@ pub const most_in_a_turn = 2
 // The scenes that a writer lays down in one turn.
 pub data Pitch { lead: Character, scenes: List<Scene> }
   where every scene in scenes { scene.lead == lead }
+
+pub Pitch is Json
 
 pub type BadPitch = too_short | too_long | costar_off_set
 

@@ -1,4 +1,5 @@
 // The deck, and how it's dealt.
+import json { Json }
 import random { Rng }
 import ./cast { Character }
 import ./events { Event }
@@ -9,6 +10,8 @@ const characters_in_hand = 2
 const events_in_hand = 7
 
 pub type Card = character(Character) | event(Event)
+
+pub Card is Json
 
 pub fn Card.title(self) -> Text {
   match self {

@@ -1,4 +1,5 @@
 // The people of Port Regret.
+import json { Json }
 
 pub table Pronouns | they: Str | their: Str {
   she              | "she"     | "her"
@@ -19,3 +20,5 @@ pub table Character | called: Str | full_name: Str    | role: Str             | 
   chase             | "Chase"     | "Chase Hunter"    | "Rogue detective"     | :he
   raven             | "Raven"     | "Raven LaRue"     | "Lounge singer"       | :she
 }
+
+pub Character is Json

@@ -1,4 +1,5 @@
 // Whether a scene can follow from the recorded facts.
+import json { Json }
 import ./cast { Character }
 import ./events { Event }
 import ./facts { Fact, State, holds }
@@ -6,6 +7,8 @@ import ./facts { Fact, State, holds }
 // An event as it happens to someone.
 pub data Scene { event: Event, lead: Character, costar: Character? = none }
   where (costar is not none) == event.has_costar and costar != lead
+
+pub Scene is Json
 
 pub type Conflict =
   | contradicts(Fact)  // This is on record, and rules the scene out.

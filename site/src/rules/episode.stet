@@ -1,4 +1,5 @@
 // One round of the game. In each turn a writer draws, may air a pitch, and discards.
+import json { Json }
 import ./bible { Bible, is_recasting }
 import ./board { Board, Pitch }
 import ./cards { Card, Deal }
@@ -19,6 +20,8 @@ pub type Move =
   | recast(who: Character, canceled: Fact)
   | air(Pitch)
   | discard(Card)
+
+pub Move is Json
 
 pub type BadMove = out_of_step | no_such_card | no_such_fact
 

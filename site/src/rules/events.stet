@@ -1,5 +1,6 @@
 // The event cards. Each is like a domino: it uses up the fact that it needs, and leaves the one
 // that it gives. It can't happen to a lead who is in the state `unless`.
+import json { Json }
 import ./facts { State }
 
 pub table Event | title: Str | needs: State? | gives: State? | unless: State? | has_costar: Bool
@@ -35,3 +36,5 @@ pub table Event | title: Str | needs: State? | gives: State? | unless: State? | 
   funeral       | "Empty Casket"       | :missing | :dead    | none     | false | 3 | 1
   resurrection  | "Back from the Dead" | :dead    | none     | none     | false | 6 | 2
 }
+
+pub Event is Json

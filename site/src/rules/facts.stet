@@ -1,4 +1,5 @@
 // What can be true of a character.
+import json { Json }
 import ./cast { Character }
 
 // A state that sidelines a character keeps them out of every event but those that end it. A shared
@@ -17,8 +18,12 @@ pub table State | label: Str  | sidelines: Bool | is_shared: Bool {
   married       | "Married"   | false           | true
 }
 
+pub State is Json
+
 // A marriage is one fact with a partner, so it can't end for just one of the couple.
 pub data Fact { who: Character, state: State, partner: Character? = none }
+
+pub Fact is Json
 
 pub fn Fact.is_about(self, character: Character) -> Bool {
   @who == character or @partner == character

@@ -1,0 +1,44 @@
+// A season is saved as its seed and its moves. Loading plays those through the rules again, so no
+// saved text can put the game in a state that the rules forbid.
+import json { Json }
+import ../rules/episode { Move }
+import ../rules/season { Season }
+import ../rules/writers { Writer }
+import ../story/news
+
+// There's a list of moves for each episode that has been dealt.
+pub data Tape { seed: Int = 0, episodes: List<List<Move>> = [] }
+
+pub Tape is Json
+
+// `last_turns` says what each writer did in their latest turn of this episode.
+pub data Playback { season: Season, last_turns: Map<Writer, Text> = Map() }
+
+// Returns none if the tape is blank, or has a move that the rules refuse.
+pub fn Tape.play_back(self) -> Playback? {
+  if @episodes.is_empty() { return none }
+  var playback = Playback { season: Season(@seed) }
+  for number, moves in @episodes {
+    if number > 0 {
+      playback.season.start_next_episode() catch _ { return none }
+    }
+
+    playback.last_turns.clear()
+    for move in moves {
+      playback.play(move) catch _ { return none }
+    }
+  }
+
+  playback
+}
+
+fn Playback.play(edit self, move: Move) {
+  (writer, step) = (@season.current.writer(), @season.current.step)
+  report = news.report(@season.current, move)
+  @season.play(move)
+  if step == :drawing {
+    @last_turns[writer] = report
+  } else {
+    @last_turns.get_or_insert(writer, "").add(" {report}")
+  }
+}

@@ -1,0 +1,23 @@
+// What the other players see of a move.
+import ../rules/board { Board }
+import ../rules/cast { Character }
+import ../rules/episode { Episode, Move }
+import ../rules/writers { Writer }
+
+// `episode` is as it was before the move. A card from the deck is private, so it isn't named.
+pub fn report(episode: Episode, move: Move) -> Text {
+  match move {
+    :draw => "Drew a card."
+    :take_event => "Took {episode.discarded_events.last()?.title else "nothing"}."
+    :recast(who, _) => "Recast {who.called}."
+    :air(pitch) => report_pitch(episode.board, episode.writer(), pitch.lead)
+    :discard(card) => "Discarded {card.title()}."
+  }
+}
+
+fn report_pitch(board: Board, writer: Writer, lead: Character) -> Text {
+  storyline = board.open_storyline(lead) else return "Opened {lead.called}’s storyline."
+  owner = board.storylines[storyline].owner else return "Claimed {lead.called}’s storyline."
+  if owner == writer { return "Extended {lead.called}’s storyline." }
+  "Stole {lead.called} from {if owner == :you { "you" } else { owner.called }}!"
+}
