@@ -47,3 +47,41 @@ button.large { height: auto; padding: 0.75rem 2rem; border-radius: 2rem; font-si
 @media (prefers-reduced-motion: reduce) {
   *, ::before, ::after { animation: none !important; transition: none !important; }
 }
+
+.hue-dead { --hue: #38303f; }
+.hue-missing { --hue: #1f6f9c; }
+.hue-coma { --hue: #0d7a72; }
+.hue-jailed { --hue: #b04f0c; }
+.hue-amnesia { --hue: #7b4fd0; }
+.hue-secret { --hue: #4048b0; }
+.hue-rich { --hue: #3b7a1f; }
+.hue-grudge { --hue: #bf2424; }
+.hue-twin { --hue: #8e2a9c; }
+.hue-in_love { --hue: #c92670; }
+.hue-married { --hue: #8f6a08; }
+
+.emblem {
+  display: grid;
+  flex: none;
+  place-items: center;
+  width: var(--emblem, 2rem);
+  aspect-ratio: 1;
+  border-radius: 50%;
+  color: #fff;
+  background: var(--hue);
+}
+
+.emblem svg { width: 58%; height: auto; }
+
+.tags { display: flex; flex-wrap: wrap; gap: 3px; }
+
+.tag {
+  padding: 0 0.4em;
+  border-radius: 4px;
+  font: 700 0.69rem/1.45 var(--font-sans);
+  white-space: nowrap;
+  color: color-mix(in srgb, var(--hue) 80%, black);
+  background: color-mix(in srgb, var(--hue) 18%, white);
+}
+
+.tag.sidelined { color: #fff; background: var(--hue); box-shadow: inset 0 0 0 1px #fff6; }

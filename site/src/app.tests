@@ -1,4 +1,5 @@
 import test_tabs { css, open_tab }
+import ./helpers { open_season }
 
 with test_tabs
 
@@ -6,4 +7,27 @@ test "the opening credits introduce the cast" {
   tab = open_tab("/")
   expect tab.count(css(".portrait")) == 12
   expect tab.is_visible("Countess Odile") and tab.is_visible("Professional widow")
+}
+
+test "a season deals nine cards, which are still there after a reload" {
+  tab = open_tab("/")
+  tab.click("Start the season")
+  hand = tab.texts(css(".hand strong"))
+  tab.reload()
+  expect hand.size == 9 and tab.texts(css(".hand strong")) == hand
+}
+
+test "a card shows its facts, or its ratings and its terms" {
+  tab = open_season()
+  expect tab.texts(css(".hand li:nth-child(2) .tag")) == ["Wed to Vivica", "Secret"]
+  expect tab.texts(css(".hand li:last-child .term")) == ["Needs Secret", "Gives In prison"]
+  expect tab.texts(css(".hand .points")) == ["3★", "1★", "1★", "3★", "2★", "4★", "3★"]
+}
+
+test "a damaged save leads back to the opening credits" {
+  tab = open_tab("/")
+  tab.store(:local, "season", each("nonsense", `{"seed":3,"episodes":[["draw","draw"]]}`))
+  tab.reload()
+  tab.click("Start the season")
+  expect tab.count(css(".hand li")) == 9
 }

@@ -2,6 +2,7 @@
 import ../art/portrait { Portrait }
 import ../rules/bible { Bible }
 import ../rules/cast { Character }
+import ../state/game
 
 pub view TitleScreen() {
   live pilot = Bible()
@@ -13,6 +14,9 @@ pub view TitleScreen() {
       "Meld weddings, comas and evil twins into storylines. Steal your rivals’ ratings. "
       "Bring back the dead with a different face. Just don’t break continuity."
     </p>
+    <div class="row">
+      <button class="primary large" on.click={game.start_season()}>"Start the season"</button>
+    </div>
     <ul aria-label="Starring">
       for who in Character.all {
         <li>

@@ -1,0 +1,17 @@
+import json
+import test_tabs { BrowserTab, open_tab }
+import ./state/tape { Tape }
+
+// With this seed, Rex is on the table and is rich, and Odile is in the discards and is dead. You
+// hold Vivica, Thorne, Elopement, two Evil Twins, Flashback, Alien Abduction, Dramatic Return and
+// Arrested. The top card of the deck is Stolen Kiss.
+pub const seed = 3
+
+pub fn open_tape(tape: Tape) -> BrowserTab {
+  tab = open_tab("/")
+  tab.store(:local, "season", json.encode(tape))
+  tab.reload()
+  tab
+}
+
+pub fn open_season() -> BrowserTab { open_tape(Tape { seed, episodes: [[]] }) }

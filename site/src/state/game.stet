@@ -1,0 +1,42 @@
+// The season that's being played, which is saved after every move.
+import storage
+import ../rules/episode { Move }
+import ../rules/rival
+import ../rules/season { Season }
+import ./tape { Playback, Tape }
+
+live saved = storage.slot("season", Tape {})
+live loaded = @saved.value.play_back()
+
+pub live has_season = @loaded is not none
+pub live playback = @loaded else Playback { season: Season(0) }
+pub live current = @playback.season.current
+pub live bible = @current.board.bible
+
+// This is none while it's a rival's turn, and once the episode is over.
+pub live your_step = if @current.writer() == :you and @current.step != :over {
+  some(@current.step)
+} else {
+  none
+}
+
+pub live is_rivals_turn = @current.step != :over and @your_step is none
+
+pub fn start_season() {
+  @saved.set(Tape { seed: Random.below(1_000_000_000), episodes: [[]] })
+}
+
+// If another tab has moved first, this move was chosen for a position that has gone, so it's
+// dropped.
+pub fn play(move: Move) {
+  seen = @saved.value
+  @saved.change(it => if it == seen { it.episodes[it.episodes.size - 1].push(move) })
+}
+
+task play_for_rivals {
+  run while @is_rivals_turn
+  restart on @saved.value
+
+  await sleep(900ms)
+  play(rival.choose_move(@current))
+}
