@@ -12,9 +12,12 @@
   --panel: #ffffff0f;
   --good: #6fe3b0;
   --bad: #b81436;
+  --invitation: 0 0 0 2px var(--good), 0 0 14px #6fe3b066;
 }
 
 .page {
+  display: flex;
+  flex-direction: column;
   min-height: 100dvh;
   color: var(--cream);
   background: radial-gradient(ellipse at 50% 0, #6b1846, #35102f 55%, #1c0a1e) fixed #1c0a1e;
@@ -43,6 +46,12 @@ button.primary { color: var(--ink); background: var(--gold); border-color: trans
 button.primary:hover:enabled { background: #ffe3a3; }
 button.large { height: auto; padding: 0.75rem 2rem; border-radius: 2rem; font-size: 1.1rem; }
 :focus-visible { outline: 2px solid #fff; outline-offset: 2px; }
+
+[data-writer="you"] { --writer: var(--gold); }
+[data-writer="marge"] { --writer: #ff9ec4; }
+[data-writer="sal"] { --writer: #8fd0ff; }
+
+@keyframes arrive { from { opacity: 0; translate: 0 0.75rem; } }
 
 @media (prefers-reduced-motion: reduce) {
   *, ::before, ::after { animation: none !important; transition: none !important; }

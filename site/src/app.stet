@@ -1,9 +1,11 @@
+import widgets/tooltips
 import ./state/game
-import ./views/hand { Hand }
+import ./views/studio { Studio }
 import ./views/title { TitleScreen }
 
 view Page() {
   <div class="page dark">
-    if game.has_season { <Hand/> } else { <TitleScreen/> }
+    if game.has_season { <Studio/> } else { <TitleScreen/> }
+    <tooltips.Tooltips/>
   </div>
 }

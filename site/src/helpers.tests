@@ -1,5 +1,5 @@
 import json
-import test_tabs { BrowserTab, open_tab }
+import test_tabs { BrowserTab, becomes_true, open_tab }
 import ./state/tape { Tape }
 
 // With this seed, Rex is on the table and is rich, and Odile is in the discards and is dead. You
@@ -15,3 +15,10 @@ pub fn open_tape(tape: Tape) -> BrowserTab {
 }
 
 pub fn open_season() -> BrowserTab { open_tape(Tape { seed, episodes: [[]] }) }
+
+// Marge then marries Faith to Rex and jails her, and Sal leaves Gale with a secret.
+pub fn pass_first_turn(tab: BrowserTab) {
+  tab.click("Draw from the deck")
+  tab.click("Discard Flashback")
+  expect becomes_true(1m, () => tab.is_visible("Draw from the deck"))
+}

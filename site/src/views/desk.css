@@ -1,0 +1,33 @@
+.desk {
+  z-index: 2;
+  border-top: 1px solid #f3cd7a66;
+  background: #180819f5;
+  box-shadow: 0 -8px 24px #0006;
+  outline: none;
+}
+
+.bar {
+  display: flex;
+  align-items: center;
+  gap: 0.4rem 1rem;
+  max-width: 77rem;
+  min-height: 3.25rem;
+  margin-inline: auto;
+  padding: 0.5rem 1.25rem 0;
+}
+
+.steps { display: flex; gap: 2px; margin: 0; padding: 0; list-style: decimal inside; }
+.steps li { padding: 0.15rem 0.6rem; border-radius: 1rem; font-size: 0.75rem; color: var(--dim); white-space: nowrap; }
+.steps li[aria-current="true"] { color: var(--ink); background: var(--cream); font-weight: 700; }
+.prompt { flex: 1; font: 1.1rem/1.2 var(--font-heading); }
+
+/* In a very short window, a desk that stayed in view would hide the table. */
+@media (min-height: 560px) {
+  .desk { position: sticky; bottom: 0; }
+}
+
+@media (max-width: 800px) {
+  .bar { flex-wrap: wrap; justify-content: center; padding-inline: 0.75rem; }
+  .steps { display: none; }
+  .prompt { flex-basis: 100%; font-size: 1rem; text-align: center; }
+}

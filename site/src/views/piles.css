@@ -1,0 +1,28 @@
+.piles { display: flex; flex-wrap: wrap; gap: 0.75rem 0.5rem; scroll-margin-bottom: 21rem; }
+h2 { margin-bottom: 0.4rem; }
+
+.pile {
+  display: grid;
+  place-content: center;
+  width: 7rem;
+  height: 10rem;
+  padding: 0;
+  border-radius: 10px;
+  text-align: center;
+  white-space: normal;
+}
+
+.deck {
+  gap: 0.5rem;
+  border: 3px double var(--gold);
+  background: repeating-conic-gradient(#8e1b5b 0 10deg, #74134a 0 20deg);
+}
+
+.deck .logo { font-size: 1.6rem; line-height: 1.1; }
+small { color: var(--cream); }
+.vacant { border: 1.5px dashed #fff3; color: var(--dim); font-size: 0.75rem; }
+
+button { transition: translate 0.15s; }
+button:disabled { opacity: 1; cursor: default; }
+button:enabled { box-shadow: var(--invitation); }
+button:enabled:hover { translate: 0 -3px; }

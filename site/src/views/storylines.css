@@ -1,0 +1,60 @@
+.storylines { display: grid; gap: 0.4rem; }
+
+.storyline {
+  --portrait: 4rem;
+  position: relative;
+  display: grid;
+  grid-template: auto 1fr / auto minmax(0, 1fr) 4.25rem;
+  gap: 0.25rem 0.65rem;
+  padding: 0.4rem;
+  border-radius: 12px;
+  background: color-mix(in srgb, var(--writer, #fff) 11%, transparent);
+  animation: arrive 0.4s;
+}
+
+.storyline > :global(.portrait) { grid-row: 1 / 3; }
+.wrapped { background: #0005; }
+.lead { display: flex; flex-wrap: wrap; align-items: center; gap: 0 0.5rem; }
+h3 { font: 700 1.2rem/1.4 var(--font-heading); }
+
+.scenes {
+  display: flex;
+  flex-wrap: wrap;
+  grid-column: 2;
+  align-content: center;
+  gap: 4px;
+  margin: 0;
+  padding: 0;
+  list-style: none;
+}
+
+.scene {
+  --emblem: 1.4rem;
+  z-index: 1;
+  display: flex;
+  align-items: center;
+  gap: 4px;
+  padding: 3px 7px 3px 3px;
+  border-radius: 6px;
+  font: 700 0.82rem/1 var(--font-heading);
+  color: var(--ink);
+  background: var(--cream);
+  animation: arrive 0.5s;
+}
+
+.worth {
+  display: grid;
+  grid-area: 1 / 3 / 3;
+  place-content: center;
+  border-radius: 8px;
+  font-size: 0.72rem;
+  line-height: 1.2;
+  text-align: center;
+  color: var(--ink);
+  background: var(--writer, var(--dim));
+  animation: change-hands 0.6s;
+}
+
+.worth b { font-size: 1.25rem; }
+
+@keyframes change-hands { from { scale: 1.3; rotate: -8deg; } }

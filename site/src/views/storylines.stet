@@ -1,0 +1,53 @@
+// The storylines on the table.
+import ../art/emblems { Emblem, FactTags }
+import ../art/portrait { Portrait }
+import ../rules/board { Storyline }
+import ../rules/events { Event }
+import ../state/game
+import ../story/narration { narrate }
+
+pub view Storylines() {
+  <section class="storylines">
+    <h2 class="kicker">"Storylines"</h2>
+    for position, storyline in game.current.board.storylines key position {
+      <StorylineRow position={position} storyline={storyline}/>
+    }
+  </section>
+}
+
+view StorylineRow(position: Int, storyline: Storyline) {
+  live cards = game.current.board.cards_in(position)
+
+  // A wrapped storyline keeps the face that it ended with, even if its lead has been recast since.
+  live likeness = if storyline.is_wrapped and @cards.last() is some(last) {
+    game.bible.likeness_after(storyline.lead, last.entry + 1)
+  } else {
+    game.bible.likeness(storyline.lead)
+  }
+
+  <article
+    class="storyline"
+    data-writer={storyline.owner?.name}
+    class.wrapped={storyline.is_wrapped}
+  >
+    <Portrait likeness={@likeness}/>
+    <div class="lead">
+      <h3>{storyline.lead.called}</h3>
+      <FactTags likeness={@likeness}/>
+    </div>
+    <ol class="scenes">
+      for card in @cards key card.entry {
+        <SceneTile card={card.scene.event} data-tip={narrate(game.bible, card.entry)}/>
+      }
+    </ol>
+    <p class="worth" key={storyline.owner}>
+      <b>"{game.current.board.worth(position)} ★"</b>
+      <span class="owner">{storyline.owner?.called else "Unclaimed"}</span>
+      if storyline.is_wrapped { <span>"for keeps"</span> }
+    </p>
+  </article>
+}
+
+view SceneTile(card: Event, ...li) {
+  <li class="scene" ...><Emblem card={card}/> <span>{card.title}</span></li>
+}

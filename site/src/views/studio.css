@@ -1,0 +1,20 @@
+.studio { display: flex; flex: 1; flex-direction: column; }
+
+.floor {
+  display: grid;
+  flex: 1;
+  grid-template-columns: clamp(18rem, 25vw, 26rem) minmax(0, 1fr) 14.5rem;
+  align-content: start;
+  align-items: start;
+  gap: 1.25rem;
+  width: min(100%, 105rem);
+  margin-inline: auto;
+  padding: 0 1.25rem 0.75rem;
+}
+
+.booth { display: grid; gap: 0.6rem; }
+
+@media (max-width: 1050px) {
+  .floor { grid-template-columns: minmax(0, 1fr); gap: 0.75rem; padding-inline: 0.75rem; }
+  .booth { grid-template-columns: repeat(auto-fit, minmax(17rem, 1fr)); align-items: start; }
+}

@@ -1,0 +1,53 @@
+import test_tabs { css, open_tab, wait }
+import ../helpers { open_season, pass_first_turn }
+
+with test_tabs
+
+test "after you draw and discard, the table shows what the rivals did" {
+  tab = open_season()
+  pass_first_turn(tab)
+  expect tab.texts(css(".last-turn")) == [
+    "Drew a card. Discarded Flashback.",
+    "Drew a card. Opened Faith’s storyline. Discarded Secret Baby.",
+    "Drew a card. Opened Gale’s storyline. Discarded Raven LaRue.",
+  ]
+  expect tab.texts(css(".storyline h3")) == ["Rex", "Faith", "Gale"]
+  expect tab.texts(css(".scene")) == ["Wedding", "Arrested", "Washed Ashore", "Flashback"]
+  expect tab.texts(css(".storyline .tag"))
+    == ["Rich", "Wed to Faith", "Wed to Rex", "In prison", "Secret"]
+  expect tab.texts(css(".worth b")) == ["0 ★", "5 ★", "7 ★"]
+  expect tab.texts(css(".owner")) == ["Unclaimed", "Marge", "Sal"]
+  expect tab.texts(css(".score")) == ["0 ★", "5 ★", "7 ★"]
+  expect tab.texts(css(".scoreboard small")) == ["9 cards", "6 cards", "6 cards"]
+}
+
+test "the top discarded event can be drawn in place of the deck's card" {
+  tab = open_season()
+  pass_first_turn(tab)
+  tab.click("Take Secret Baby")
+  expect tab.texts(css(".hand strong")).has("Secret Baby")
+  expect tab.is_disabled("Take Flashback") and tab.is_disabled("Take the top card of the deck")
+}
+
+test "a double click on the deck draws one card" {
+  tab = open_season()
+  tab.double_click("Take the top card of the deck")
+  expect tab.count(css(".hand li")) == 10 and tab.texts(css(".deck small")) == ["47 cards"]
+}
+
+test "with two tabs open, each rival still moves just once" {
+  tab = open_season()
+  other = open_tab("/")
+  pass_first_turn(tab)
+  wait(1m)
+  expect tab.texts(css(".score")) == ["0 ★", "5 ★", "7 ★"]
+  expect other.texts(css(".score")) == ["0 ★", "5 ★", "7 ★"]
+  expect other.texts(css(".deck small")) == ["45 cards"]
+}
+
+test "the game goes on when the browser can't save it" {
+  tab = open_season()
+  tab.set_storage_full(true)
+  pass_first_turn(tab)
+  expect tab.texts(css(".score")) == ["0 ★", "5 ★", "7 ★"]
+}
