@@ -63,8 +63,9 @@ pub fn Scene.conflict(self, facts: [Fact]) -> Conflict? {
     not has_what_it_needs(facts, self) and has_what_it_needs([fact], self)
   }
 
-  // Being dead is a better excuse than being married, so it's named first.
-  if facts.first_where(fact => fact.state.sidelines and @is_blocked_by(fact)) is some(fact) {
+  // The most glaring conflict is named. Being dead is a better excuse than being married, and the
+  // lead's excuses come before the co-star's.
+  if facts.first_where(fact => fact.state.sidelines and @blocks_lead(fact)) is some(fact) {
     return :contradicts(fact)
   }
 
@@ -72,16 +73,18 @@ pub fn Scene.conflict(self, facts: [Fact]) -> Conflict? {
     return :lacks(@fact_of(state))
   }
 
-  :contradicts(try facts.first_where(fact => @is_blocked_by(fact)))
+  if facts.first_where(fact => @blocks_lead(fact)) is some(fact) { return :contradicts(fact) }
+  :contradicts(try facts.first_where(fact => @blocks_costar(fact)))
 }
 
-fn Scene.is_blocked_by(self, fact: Fact) -> Bool {
-  is_repeat = @event.gives == fact.state
-  blocks_lead = is_repeat
-    or @event.unless == fact.state
-    or (fact.state.sidelines and @event.needs != fact.state)
-  blocks_costar = fact.state.sidelines or (is_repeat and fact.state.is_shared)
-  (blocks_lead and fact.is_about(@lead)) or (blocks_costar and @has_costar_in(fact))
+fn Scene.blocks_lead(self, fact: Fact) -> Bool {
+  is_stuck = fact.state.sidelines and @event.needs != fact.state
+  fact.is_about(@lead) and (is_stuck or @event.gives == fact.state or @event.unless == fact.state)
+}
+
+fn Scene.blocks_costar(self, fact: Fact) -> Bool {
+  is_taken = fact.state.is_shared and @event.gives == fact.state
+  @has_costar_in(fact) and (fact.state.sidelines or is_taken)
 }
 
 fn Scene.has_costar_in(self, fact: Fact) -> Bool {

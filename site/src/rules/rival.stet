@@ -1,17 +1,14 @@
 // How Marge and Sal play. They see only their own hand and the cards that are face up, and their
 // moves are checked by the same rules as yours.
-import ./board { Board, Pitch, most_in_a_turn }
+import ./board { Board, Pitch }
 import ./cards { Card }
 import ./cast { Character }
 import ./episode { Episode, Move, going_out_bonus }
-import ./events { Event }
 import ./facts { Fact, facts_about, holds, is_sidelined }
+import ./ideas { Idea, ideas_for }
 
 // What a writer has to work with, or would have after a draw that they're considering.
 data Prospect { hand: List<Card>, facts: List<Fact> }
-
-// A pitch, and what would be true after it.
-data Idea { pitch: Pitch, facts: List<Fact> }
 
 // A face-up card is taken only if it adds more appeal than this, which an unseen card might.
 const appeal_of_the_deck = 12
@@ -62,33 +59,14 @@ fn best_appeal(episode: Episode, prospect: Prospect) -> Int {
 }
 
 fn best_pitch(episode: Episode, prospect: Prospect) -> (Pitch, Int)? {
-  var ideas = List<Idea>()
-  for lead in leads(episode.board, prospect) {
-    blank = Idea { pitch: Pitch { lead, scenes: [] }, facts: copy prospect.facts }
-    develop(episode.board, blank, prospect.hand.filter_map(card => card.as_event()), edit ideas)
-  }
-
+  ideas = leads(episode.board, prospect)
+    .flat_map(lead => ideas_for(episode.board, prospect.facts, prospect.hand, lead))
   best = try ideas.max_by(idea => appeal_of(episode, prospect, idea))
   (best.pitch, appeal_of(episode, prospect, best))
 }
 
 fn leads(board: Board, prospect: Prospect) -> List<Character> {
   board.on_set() + prospect.hand.filter_map(card => card.as_character())
-}
-
-// Collects every pitch that goes on from this idea with some of these events.
-fn develop(board: Board, idea: Idea, unused: [Event], edit ideas: List<Idea>) {
-  (lead, count) = (idea.pitch.lead, idea.pitch.scenes.size)
-  if count >= board.fewest_scenes(lead) { ideas.push(idea) }
-  if count == most_in_a_turn { return }
-  for position, event in unused {
-    for scene in board.castings(idea.facts, event, lead) {
-      if scene.conflict(idea.facts) is not none { continue }
-      pitch = Pitch { lead, scenes: idea.pitch.scenes + [scene] }
-      longer = Idea { pitch, facts: scene.outcome(idea.facts) }
-      develop(board, longer, unused[..position] + unused[position + 1..], edit ideas)
-    }
-  }
 }
 
 // Roughly what a pitch will have gained by the end of the episode, in tenths of a rating.

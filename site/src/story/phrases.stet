@@ -1,7 +1,7 @@
 // Facts and refusals, in words.
 import ../rules/cast { Character }
 import ../rules/continuity { Conflict, Scene }
-import ../rules/facts { Fact, State }
+import ../rules/facts { Fact, State, holds }
 
 // A shared state's phrase is followed by the partner's name.
 table affirmed(state: State) -> Str {
@@ -43,8 +43,11 @@ pub fn statement(fact: Fact, who: Character) -> Text {
 }
 
 // Names the fact that rules a scene out.
-pub fn objection(scene: Scene, conflict: Conflict) -> Text {
+pub fn objection(scene: Scene, conflict: Conflict, known: [Fact]) -> Text {
   match conflict {
+    :lacks(fact) if fact.state.is_shared and not holds(known, fact.who, fact.state) => {
+      "{fact.who.called} {denied(fact.state)} anyone"
+    }
     :lacks(fact) => clause(fact.who, denied(fact.state), fact.partner)
     :contradicts(fact) => {
       who = if fact.is_about(scene.lead) { scene.lead } else { scene.costar else fact.who }
