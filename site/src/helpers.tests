@@ -19,6 +19,11 @@ pub fn open_season() -> BrowserTab { open_tape(Tape { seed, episodes: [[]] }) }
 // Marge then marries Faith to Rex and jails her, and Sal leaves Gale with a secret.
 pub fn pass_first_turn(tab: BrowserTab) {
   tab.click("Draw from the deck")
+  tab.click("Skip to discard")
   tab.click("Discard Flashback")
   expect becomes_true(1m, () => tab.is_visible("Draw from the deck"))
+}
+
+pub fn click_each(tab: BrowserTab, labels: [Str]) {
+  for label in labels { tab.click(label) }
 }

@@ -56,6 +56,11 @@ pub fn Episode.is_last_turn(self) -> Bool { @turns_taken == acts * Writer.all.si
 
 pub fn Episode.hand(self, writer: Writer) -> [Card] { @hands[Int(writer)] }
 
+// The characters that a writer could pitch for, given the right events.
+pub fn Episode.leads_for(self, writer: Writer) -> List<Character> {
+  @board.on_set() + @hand(writer).filter_map(card => card.as_character())
+}
+
 pub fn Episode.went_out(self) -> Writer? {
   Writer.all.first_where(writer => @hand(writer).is_empty())
 }

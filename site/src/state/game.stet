@@ -6,7 +6,8 @@ import ../rules/season { Season }
 import ./tape { Playback, Tape }
 
 live saved = storage.slot("season", Tape {})
-live loaded = @saved.value.play_back()
+pub live recorded = @saved.value
+live loaded = @recorded.play_back()
 
 pub live has_season = @loaded is not none
 pub live playback = @loaded else Playback { season: Season(0) }
@@ -29,13 +30,13 @@ pub fn start_season() {
 // If another tab has moved first, this move was chosen for a position that has gone, so it's
 // dropped.
 pub fn play(move: Move) {
-  seen = @saved.value
+  seen = @recorded
   @saved.change(it => if it == seen { it.episodes[it.episodes.size - 1].push(move) })
 }
 
 task play_for_rivals {
   run while @is_rivals_turn
-  restart on @saved.value
+  restart on @recorded
 
   await sleep(900ms)
   play(rival.choose_move(@current))

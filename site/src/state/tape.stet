@@ -1,6 +1,7 @@
 // A season is saved as its seed and its moves. Loading plays those through the rules again, so no
 // saved text can put the game in a state that the rules forbid.
 import json { Json }
+import ../rules/cards { Card }
 import ../rules/episode { Move }
 import ../rules/season { Season }
 import ../rules/writers { Writer }
@@ -11,8 +12,9 @@ pub data Tape { seed: Int = 0, episodes: List<List<Move>> = [] }
 
 pub Tape is Json
 
-// `last_turns` says what each writer did in their latest turn of this episode.
-pub data Playback { season: Season, last_turns: Map<Writer, Text> = Map() }
+// `last_turns` says what each writer did in their latest turn of this episode. `drawn` is where the
+// latest card to be drawn went in its writer's hand.
+pub data Playback { season: Season, last_turns: Map<Writer, Text> = Map(), drawn: Int? = none }
 
 // Returns none if the tape is blank, or has a move that the rules refuse.
 pub fn Tape.play_back(self) -> Playback? {
@@ -35,10 +37,20 @@ pub fn Tape.play_back(self) -> Playback? {
 fn Playback.play(edit self, move: Move) {
   (writer, step) = (@season.current.writer(), @season.current.step)
   report = news.report(@season.current, move)
+  held: List<Card> = @season.current.hand(writer)
   @season.play(move)
   if step == :drawing {
     @last_turns[writer] = report
+    @drawn = first_difference(held, @season.current.hand(writer))
   } else {
     @last_turns.get_or_insert(writer, "").add(" {report}")
   }
+}
+
+fn first_difference(shorter: [Card], longer: [Card]) -> Int {
+  for position, card in shorter {
+    if longer[position] != card { return position }
+  }
+
+  shorter.size
 }

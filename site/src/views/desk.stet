@@ -1,7 +1,10 @@
 // Your side of the table, which has your hand and says what to do next.
 import ../rules/episode { Step }
 import ../state/game
+import ../state/turn
+import ./casting { CostarDialog }
 import ./hand { Hand }
+import ./prompt { Prompt }
 
 const steps: List<(Step, Text)> = [
   (:drawing, "Draw"), (:writing, "Write"), (:discarding, "Discard"),
@@ -12,22 +15,28 @@ pub view Desk() {
     <div class="bar">
       <ol class="steps">
         for (step, label) in steps key step {
-          <li aria-current={game.your_step == step}>{label}</li>
+          <li aria-current={turn.step == step}>{label}</li>
         }
       </ol>
-      <p class="prompt" role="status">
-        match game.your_step {
-          none => "{game.current.writer().called} is writing…"
-          some(:drawing) => "Draw a card."
-          else => "Pick a card to discard."
-        }
-      </p>
-      <div class="row buttons">
-        if game.your_step == :drawing {
-          <button class="primary" on.click={game.play(:draw)}>"Draw from the deck"</button>
-        }
-      </div>
+      <p class="prompt" role="status"><Prompt/></p>
+      <div class="row"><Buttons/></div>
     </div>
     <Hand/>
+    <CostarDialog/>
   </section>
+}
+
+view Buttons() {
+  if turn.step == :drawing {
+    <button class="primary" on.click={game.play(:draw)}>"Draw from the deck"</button>
+  } else if turn.choices.draft is not none {
+    <button on.click={turn.start_over()}>"Start over"</button>
+    <button class="primary" disabled={not turn.can_air} on.click={turn.air()}>"Air it"</button>
+  } else if turn.step == :writing {
+    <button class.primary={turn.playable_leads.is_empty()} on.click={turn.skip_writing()}>
+      "Skip to discard"
+    </button>
+  } else if turn.choices.skips_writing {
+    <button on.click={turn.start_over()}>"Back to writing"</button>
+  }
 }

@@ -58,3 +58,10 @@ h3 { font: 700 1.2rem/1.4 var(--font-heading); }
 .worth b { font-size: 1.25rem; }
 
 @keyframes change-hands { from { scale: 1.3; rotate: -8deg; } }
+
+/* This button covers its whole storyline, and a click on a scene above it does the same thing. */
+.choose { position: absolute; inset: 0; width: 100%; height: 100%; border-radius: inherit; background: none; }
+.storyline:has(.choose) { cursor: pointer; }
+.storyline:has(.choose):hover { background: #fff3; }
+.choose.inviting { box-shadow: var(--invitation); }
+.choose[aria-pressed="true"] { box-shadow: 0 0 0 3px var(--gold); }

@@ -4,6 +4,7 @@ import ../art/portrait { Portrait }
 import ../rules/board { Storyline }
 import ../rules/events { Event }
 import ../state/game
+import ../state/turn
 import ../story/narration { narrate }
 
 pub view Storylines() {
@@ -17,6 +18,7 @@ pub view Storylines() {
 
 view StorylineRow(position: Int, storyline: Storyline) {
   live cards = game.current.board.cards_in(position)
+  live can_extend = turn.step == :writing and not storyline.is_wrapped
 
   // A wrapped storyline keeps the face that it ended with, even if its lead has been recast since.
   live likeness = if storyline.is_wrapped and @cards.last() is some(last) {
@@ -29,7 +31,16 @@ view StorylineRow(position: Int, storyline: Storyline) {
     class="storyline"
     data-writer={storyline.owner?.name}
     class.wrapped={storyline.is_wrapped}
+    on.click={if @can_extend { turn.toggle_lead(storyline.lead) }}
   >
+    if @can_extend {
+      <button
+        class="plain choose"
+        class.inviting={turn.invites_lead(storyline.lead)}
+        aria-label="Extend {storyline.lead.called}’s storyline"
+        aria-pressed={turn.choices.draft?.lead == storyline.lead}
+      ></button>
+    }
     <Portrait likeness={@likeness}/>
     <div class="lead">
       <h3>{storyline.lead.called}</h3>
