@@ -24,6 +24,7 @@
 }
 
 dialog { color: var(--cream); background: #32122e; border: 1px solid #f3cd7a55; }
+dialog h2 { font: italic 700 1.5rem/1.2 var(--font-heading); color: var(--gold); }
 
 .logo {
   padding-inline: 0.1em;

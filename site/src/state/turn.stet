@@ -17,6 +17,7 @@ pub data Choices {
   notice: Notice? = none,
   awaiting_costar: (Int, Event)? = none,
   skips_writing: Bool = false,
+  recasting: Character? = none,
 }
 
 // Choices lapse as soon as the game moves on, whether that's in this tab or in another.
@@ -50,6 +51,8 @@ fn choose(take next: Choices) {
 }
 
 pub fn start_over() { choose(Choices {}) }
+
+pub fn consider_recasting(who: Character) { choose(Choices { recasting: who }) }
 
 pub fn skip_writing() { choose(Choices { skips_writing: true }) }
 

@@ -52,6 +52,18 @@ pub fn narrate(bible: Bible, position: Int) -> Text {
   }
 }
 
+// Everything that has happened to a character, as lead or as co-star, whoever played them.
+pub fn biography(bible: Bible, who: Character) -> List<Text> {
+  var lines = List<Text>()
+  for position, entry in bible.history {
+    if entry.subject() == who or entry.scene()?.costar == who {
+      lines.push(narrate(bible, position))
+    }
+  }
+
+  lines
+}
+
 fn walkout(who: Character, known: [Fact], count: Int) -> Text {
   choices = if holds(known, who, :dead) {
     posthumous_walkouts

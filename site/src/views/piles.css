@@ -26,3 +26,20 @@ button { transition: translate 0.15s; }
 button:disabled { opacity: 1; cursor: default; }
 button:enabled { box-shadow: var(--invitation); }
 button:enabled:hover { translate: 0 -3px; }
+
+.outcasts { flex: 1 1 6rem; }
+.outcasts > div { display: grid; grid-template-columns: repeat(auto-fill, minmax(min(100%, 11rem), 1fr)); gap: 0.4rem; }
+.outcasts p { font-size: 0.75rem; color: var(--dim); }
+
+.outcast {
+  --portrait: 2.75rem;
+  display: flex;
+  align-items: center;
+  gap: 0.5rem;
+  padding: 0.25rem;
+  border-radius: 10px;
+  color: inherit;
+  background: var(--panel);
+}
+
+.outcast strong { font: 700 1rem/1.3 var(--font-heading); }

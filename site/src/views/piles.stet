@@ -1,6 +1,11 @@
 // The places that a card can be drawn from.
+import ../art/emblems { FactTags }
+import ../art/portrait { Portrait }
+import ../rules/cast { Character }
 import ../state/game
+import ../state/turn
 import ./card_faces { EventFace }
+import ./recasting { RecastDialog }
 
 pub view Piles() {
   live can_draw = game.your_step == :drawing
@@ -33,5 +38,27 @@ pub view Piles() {
         <p class="pile vacant">"No events here"</p>
       }
     </div>
+    <div class="outcasts">
+      <h2 class="kicker">"Discarded characters"</h2>
+      <div>
+        for who in game.current.discarded_characters { <Outcast who={who}/> }
+      </div>
+      if game.current.discarded_characters.is_empty() { <p>"Nobody is waiting by the phone."</p> }
+    </div>
+    if turn.choices.recasting is some(who) { <RecastDialog who={who}/> }
   </section>
+}
+
+view Outcast(who: Character) {
+  live likeness = game.bible.likeness(who)
+
+  <button
+    class="plain outcast"
+    aria-label="Recast {who.called}"
+    disabled={game.your_step != :drawing}
+    on.click={turn.consider_recasting(who)}
+  >
+    <Portrait likeness={@likeness}/>
+    <span><strong>{who.called}</strong> <FactTags likeness={@likeness}/></span>
+  </button>
 }

@@ -1,0 +1,37 @@
+import test_tabs { css }
+import ../helpers { click_each, open_season }
+
+with test_tabs
+
+test "a recast character joins your hand with a new face, and without just the chosen fact" {
+  (canceled, kept) = each(("Odile is dead", "Grudge"), ("Odile holds a grudge", "Dead"))
+  tab = open_season()
+  old_hair = tab.attribute(css(".outcast .hair"), "d")
+  tab.click("Recast Odile")
+  expect tab.is_disabled("Recast and take")
+  expect tab.texts(css(".biography li")) == ["Odile is written out and, though dead, is furious."]
+
+  // A change of mind replaces the first choice.
+  click_each(tab, ["Odile is dead", "Odile holds a grudge", canceled])
+  promised_hair = tab.attribute(css(".makeover > :last-child .hair"), "d")
+  tab.click("Recast and take")
+  expect tab.texts(css(".hand li:has(.new) strong")) == ["Odile"]
+  expect tab.texts(css(".hand li:has(.new) .tag")) == [kept]
+  expect tab.attribute(css(".hand li:has(.new) .hair"), "d") == promised_hair
+  expect promised_hair != old_hair and tab.count(css(".outcast")) == 0
+}
+
+test "backing out of a recasting changes nothing, and leaves you your draw" {
+  tab = open_season()
+  click_each(tab, ["Recast Odile", "Odile is dead"])
+  tab.press("escape")
+  expect tab.texts(css(".outcast .tag")) == ["Dead", "Grudge"]
+  tab.click("Draw from the deck")
+  expect tab.is_disabled("Recast Odile")
+}
+
+test "a character that you discard holds a grudge" {
+  tab = open_season()
+  click_each(tab, ["Draw from the deck", "Skip to discard", "Discard Thorne Sterling"])
+  expect tab.texts(css(".outcast:last-child .tag")) == ["Wed to Vivica", "Secret", "Grudge"]
+}
