@@ -1,7 +1,6 @@
 // The season that's being played, which is saved after every move.
 import storage
 import ../rules/episode { Move }
-import ../rules/rival
 import ../rules/season { Season }
 import ./tape { Playback, Tape }
 
@@ -32,12 +31,4 @@ pub fn start_season() {
 pub fn play(move: Move) {
   seen = @recorded
   @saved.change(it => if it == seen { it.episodes[it.episodes.size - 1].push(move) })
-}
-
-task play_for_rivals {
-  run while @is_rivals_turn
-  restart on @recorded
-
-  await sleep(900ms)
-  play(rival.choose_move(@current))
 }

@@ -1,6 +1,7 @@
 // Your side of the table, which has your hand and says what to do next.
 import ../rules/episode { Step }
 import ../state/game
+import ../state/rivals
 import ../state/turn
 import ./casting { CostarDialog }
 import ./hand { Hand }
@@ -18,6 +19,10 @@ pub view Desk() {
           <li aria-current={turn.step == step}>{label}</li>
         }
       </ol>
+      // This is kept away from the Draw button, which a late click would otherwise land on.
+      if game.is_rivals_turn {
+        <button on.click={rivals.fast_forward()}>"Fast-forward"</button>
+      }
       <p class="prompt" role="status"><Prompt/></p>
       <div class="row"><Buttons/></div>
     </div>

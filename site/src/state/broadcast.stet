@@ -1,0 +1,38 @@
+// The television shows the bible's entries one at a time, a little behind the game.
+import ./game
+
+const time_on_screen = 3.5s
+
+// How many entries have been shown. A page that's reloaded doesn't show the old ones again.
+var reached = game.bible.history.size
+var is_lingering = false
+
+live shown = @reached.clamp(game.current.board.first_entry, game.bible.history.size)
+
+// This is none while the titles are on.
+pub live on_screen = if @shown > game.current.board.first_entry { some(@shown - 1) } else { none }
+pub live is_busy = @is_lingering or @shown < game.bible.history.size
+
+task roll {
+  run while @is_busy
+
+  while @shown < game.bible.history.size {
+    @is_lingering = true
+    @reached = @shown + 1
+    await sleep(time_on_screen)
+  }
+
+  @is_lingering = false
+}
+
+// A new season has a shorter history than the one that was being shown.
+task rewind {
+  run while @reached > game.bible.history.size
+
+  catch_up()
+}
+
+pub fn catch_up() {
+  @reached = game.bible.history.size
+  @is_lingering = false
+}
