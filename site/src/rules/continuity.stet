@@ -74,6 +74,10 @@ pub fn Scene.conflict(self, facts: [Fact]) -> Conflict? {
   }
 
   if facts.first_where(fact => @blocks_lead(fact)) is some(fact) { return :contradicts(fact) }
+  if facts.first_where(fact => fact.state.sidelines and @blocks_costar(fact)) is some(fact) {
+    return :contradicts(fact)
+  }
+
   :contradicts(try facts.first_where(fact => @blocks_costar(fact)))
 }
 

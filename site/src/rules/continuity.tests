@@ -48,3 +48,9 @@ test "every state has a card that starts it and a card that ends it" {
     expect Event.all.any(event => event.needs == state)
   }
 }
+
+test "a co-star's being in prison is named before their being married" {
+  prison = Fact { who: :thorne, state: :jailed }
+  wedding = Scene { event: :wedding, lead: :faith, costar: :thorne }
+  expect wedding.conflict([marriage, prison]) == :contradicts(prison)
+}
