@@ -23,6 +23,9 @@
   background: radial-gradient(ellipse at 50% 0, #6b1846, #35102f 55%, #1c0a1e) fixed #1c0a1e;
 }
 
+/* The look gives text margins, but these screens are spaced by gaps. */
+:where(:is(h1, h2, h3, p):not(dialog *)) { margin: 0; }
+
 dialog { color: var(--cream); background: #32122e; border: 1px solid #f3cd7a55; }
 dialog h2 { font: italic 700 1.5rem/1.2 var(--font-heading); color: var(--gold); }
 
@@ -43,6 +46,8 @@ dialog h2 { font: italic 700 1.5rem/1.2 var(--font-heading); color: var(--gold);
   color: var(--gold);
 }
 
+:where(button:not(.plain, .ghost, .primary, .danger, [role="tab"], th *)) { background: #ffffff1f; }
+:where(button:not(.plain, .ghost, .primary, .danger, [role="tab"], th *):hover) { background: #fff3; }
 button.primary { color: var(--ink); background: var(--gold); border-color: transparent; font-weight: 700; }
 button.primary:hover:enabled { background: #ffe3a3; }
 button.large { height: auto; padding: 0.75rem 2rem; border-radius: 2rem; font-size: 1.1rem; }

@@ -1,7 +1,7 @@
 .desk {
   z-index: 2;
   border-top: 1px solid #f3cd7a66;
-  background: #180819f5;
+  background: #180819;
   box-shadow: 0 -8px 24px #0006;
   outline: none;
 }
@@ -27,7 +27,9 @@
 }
 
 @media (max-width: 800px) {
-  .bar { flex-wrap: wrap; justify-content: center; padding-inline: 0.75rem; }
+  .bar { gap: 0.5rem; padding-inline: 0.75rem; }
   .steps { display: none; }
-  .prompt { flex-basis: 100%; font-size: 1rem; text-align: center; }
+  .prompt { font-size: 0.92rem; }
+  .row { --gap: 0.25rem; flex-direction: column; align-items: stretch; }
+  button { padding-inline: 0.5rem; font-size: 0.8rem; }
 }

@@ -33,3 +33,7 @@ button:enabled[aria-pressed="true"] { translate: 0 -6px; box-shadow: 0 0 0 3px v
 }
 
 .flag.new { color: #fff; background: #c2306f; }
+
+@media (max-width: 700px), (max-height: 700px) {
+  .hand { zoom: 0.86; }
+}

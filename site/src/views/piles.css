@@ -1,4 +1,4 @@
-.piles { display: flex; flex-wrap: wrap; gap: 0.75rem 0.5rem; scroll-margin-bottom: 21rem; }
+.piles { display: flex; flex-wrap: wrap; gap: 0.75rem 0.5rem; }
 h2 { margin-bottom: 0.4rem; }
 
 .pile {
@@ -35,6 +35,7 @@ button:enabled:hover { translate: 0 -3px; }
   --portrait: 2.75rem;
   display: flex;
   align-items: center;
+  justify-content: start;
   gap: 0.5rem;
   padding: 0.25rem;
   border-radius: 10px;

@@ -8,13 +8,9 @@
 }
 
 .summary b { color: var(--gold); }
-.outcome { display: flex; gap: 0.4rem; margin-top: 2px; font: 0.75rem/1.35 var(--font-sans); color: var(--dim); }
+.outcome { display: flex; flex-wrap: wrap; gap: 0 0.4rem; margin-top: 2px; font: 0.75rem/1.35 var(--font-sans); color: var(--dim); }
 
 @keyframes shudder {
   25% { translate: -5px; }
   75% { translate: 5px; }
-}
-
-@media (max-width: 800px) {
-  .outcome { justify-content: center; }
 }

@@ -65,3 +65,28 @@ h3 { font: 700 1.2rem/1.4 var(--font-heading); }
 .storyline:has(.choose):hover { background: #fff3; }
 .choose.inviting { box-shadow: var(--invitation); }
 .choose[aria-pressed="true"] { box-shadow: 0 0 0 3px var(--gold); }
+
+.idle { font: italic 0.95rem var(--font-heading); color: var(--dim); }
+
+.reminders {
+  display: grid;
+  grid-template-columns: repeat(3, 1fr);
+  gap: 1rem;
+  margin: 0.25rem 0 0;
+  padding: 1.25rem 1rem;
+  border: 1.5px dashed #fff3;
+  border-radius: 12px;
+  list-style: none;
+  font-size: 0.85rem;
+  text-align: center;
+  color: var(--dim);
+}
+
+.reminders b { display: block; font: italic 700 1.35rem var(--font-heading); color: var(--gold); }
+
+@media (max-width: 700px) {
+  .storyline { --portrait: 3rem; }
+  .storyline > :global(.portrait), .worth { grid-row: 1; }
+  .scenes { grid-column: 1 / -1; }
+  .reminders { display: none; }
+}

@@ -8,12 +8,22 @@ import ../state/turn
 import ../story/narration { narrate }
 
 pub view Storylines() {
-  <section class="storylines">
+  <section class="storylines" id="storylines">
     <h2 class="kicker">"Storylines"</h2>
     for position, storyline in game.current.board.storylines key position {
       <StorylineRow position={position} storyline={storyline}/>
     }
+    if game.current.board.storylines.size < 4 { <Reminders/> }
   </section>
+}
+
+// These fill the table until there are enough storylines to need the room.
+view Reminders() {
+  <ul class="reminders">
+    <li><b>"Open"</b> " a storyline with a character and two events that fit their facts."</li>
+    <li><b>"Steal"</b> " a rival’s storyline, and all its ★, by adding an event to it."</li>
+    <li><b>"Guard"</b> " yours by leaving its lead missing, in prison or in a coma."</li>
+  </ul>
 }
 
 view StorylineRow(position: Int, storyline: Storyline) {
@@ -47,6 +57,9 @@ view StorylineRow(position: Int, storyline: Storyline) {
       <FactTags likeness={@likeness}/>
     </div>
     <ol class="scenes">
+      if @cards.is_empty() {
+        <li class="idle">"Gazing out of a window. One event claims this storyline."</li>
+      }
       for card in @cards key card.entry {
         <SceneTile card={card.scene.event} data-tip={narrate(game.bible, card.entry)}/>
       }

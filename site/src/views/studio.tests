@@ -51,3 +51,13 @@ test "the game goes on when the browser can't save it" {
   pass_first_turn(tab)
   expect tab.texts(css(".score")) == ["0 ★", "5 ★", "7 ★"]
 }
+
+test "the table fits a phone, and the piles come into view for a draw" {
+  tab = open_season()
+  tab.resize(360, 700)
+  pass_first_turn(tab)
+  wait(1s)
+  expect not tab.overflows_horizontally(css("html"))
+  (deck, desk) = (tab.bounding_box(css(".deck")), tab.bounding_box(css(".desk")))
+  expect 0.0 <= deck.y and deck.y + deck.height <= desk.y
+}

@@ -56,3 +56,11 @@
 @keyframes close-up { from { scale: 0.8; filter: blur(2px); } }
 @keyframes slam { from { scale: 2.5; opacity: 0; } }
 @keyframes sweep { from { rotate: -18deg; } }
+
+@media (max-width: 1050px) {
+  .television { display: grid; grid-template-columns: 42% 1fr; padding: 6px; border-radius: 16px; }
+  .television::before, .television::after { display: none; }
+  .screen { aspect-ratio: auto; border: 3px solid #150812; border-radius: 12px 0 0 12px; }
+  .caption { min-height: 6.25rem; border-radius: 0 12px 12px 0; font-size: 0.88rem; }
+  .logo { margin: 0 0 1.5rem 1.5rem; font-size: 1.05rem; line-height: 1.1; text-align: center; }
+}
