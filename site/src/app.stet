@@ -1,19 +1,29 @@
 import widgets/dialog
+import widgets/toasts
 import widgets/tooltips
 import ./state/game
 import ./views/masthead { Masthead }
 import ./views/studio { Studio }
 import ./views/title { TitleScreen }
+import ./views/wrap_party { WrapParty }
 
 view Page() {
   <div class="page dark">
     if game.has_season {
       <Masthead/>
-      <Studio/>
+      <EpisodeScreens key={(game.recorded.seed, game.current.number)}/>
     } else {
       <TitleScreen/>
     }
     <dialog.ConfirmDialog/>
+    <toasts.ToastList/>
     <tooltips.Tooltips/>
   </div>
+}
+
+// The table stays up when an episode ends, so that you can see how it did.
+view EpisodeScreens() {
+  var is_reading = false
+
+  if @is_reading { <WrapParty/> } else { <Studio on.leave={@is_reading = true}/> }
 }

@@ -1,5 +1,8 @@
 import json
 import test_tabs { BrowserTab, becomes_true, open_tab }
+import ./rules/episode { Move }
+import ./rules/rival
+import ./rules/season { Season }
 import ./state/tape { Tape }
 
 // With this seed, Rex is on the table and is rich, and Odile is in the discards and is dead. You
@@ -26,4 +29,22 @@ pub fn pass_first_turn(tab: BrowserTab) {
 
 pub fn click_each(tab: BrowserTab, labels: [Str]) {
   for label in labels { tab.click(label) }
+}
+
+// The rivals' strategy plays all three hands, to the end of this many episodes.
+pub fn tape_through(episode_count: Int, from_seed: Int = seed) -> Tape {
+  var season = Season(from_seed), tape = Tape { seed: from_seed }
+  for number in 0..episode_count {
+    if number > 0 { season.start_next_episode() }
+    var moves = List<Move>()
+    while season.current.step != :over {
+      move = rival.choose_move(season.current)
+      season.play(move)
+      moves.push(move)
+    }
+
+    tape.episodes.push(moves)
+  }
+
+  tape
 }

@@ -34,6 +34,8 @@ pub fn Season.start_next_episode(edit self) {
 
 pub fn Season.is_over(self) -> Bool { @current.step == :over and @current.number == episode_count }
 
+pub fn Season.episodes(self) -> List<Episode> { @earlier + [@current] }
+
 // The ratings from earlier episodes, which can't be stolen.
 pub fn Season.banked(self, writer: Writer) -> Int {
   @earlier.sum(episode => episode.ratings(writer))

@@ -5,24 +5,25 @@ const time_on_screen = 3.5s
 
 // How many entries have been shown. A page that's reloaded doesn't show the old ones again.
 var reached = game.bible.history.size
-var is_lingering = false
 
 live shown = @reached.clamp(game.current.board.first_entry, game.bible.history.size)
 
 // This is none while the titles are on.
 pub live on_screen = if @shown > game.current.board.first_entry { some(@shown - 1) } else { none }
-pub live is_busy = @is_lingering or @shown < game.bible.history.size
+live has_more = @shown < game.bible.history.size
+pub live is_busy = @has_more or show_next.running
 
 task roll {
-  run while @is_busy
+  run while @has_more and not show_next.running
 
-  while @shown < game.bible.history.size {
-    @is_lingering = true
-    @reached = @shown + 1
-    await sleep(time_on_screen)
-  }
+  show_next()
+}
 
-  @is_lingering = false
+action show_next() {
+  skip if running
+
+  @reached = @shown + 1
+  await sleep(time_on_screen)
 }
 
 // A new season has a shorter history than the one that was being shown.
@@ -34,5 +35,5 @@ task rewind {
 
 pub fn catch_up() {
   @reached = game.bible.history.size
-  @is_lingering = false
+  show_next.stop()
 }

@@ -32,3 +32,8 @@ pub fn play(move: Move) {
   seen = @recorded
   @saved.change(it => if it == seen { it.episodes[it.episodes.size - 1].push(move) })
 }
+
+pub fn start_next_episode() {
+  seen = @recorded
+  @saved.change(it => if it == seen { it.episodes.push([]) })
+}

@@ -1,6 +1,11 @@
-// An episode's title, and the questions that it leaves viewers with.
+// The words around a recap: its title, the questions that it leaves open, and the season's award.
 import ../rules/board { Board }
+import ../rules/episode { Episode }
 import ../rules/facts { Fact }
+import ../rules/season { episode_count }
+import ../rules/writers { Writer }
+import ./phrases { listed }
+import ./recap { write_recap }
 
 const most_cliffhangers = 3
 
@@ -25,9 +30,13 @@ pub fn title_of(board: Board) -> Text {
   }
 }
 
-// Asks about the newest facts, since those are the freshest in viewers' minds.
+// Asks about the newest facts, which are the freshest in viewers' minds, and one for each person.
 pub fn cliffhangers(board: Board) -> List<Text> {
-  var newest = board.bible.facts.reversed()
+  var newest = List<Fact>()
+  for fact in reverse board.bible.facts {
+    if not newest.any(other => other.is_about(fact.who)) { newest.push(fact) }
+  }
+
   newest.truncate(most_cliffhangers)
   newest.map(question_about)
 }
@@ -48,3 +57,32 @@ fn question_about(fact: Fact) -> Text {
     :married => "Can {name} and {partner} stay married until Monday?"
   }
 }
+
+pub fn sign_off(episode: Episode) -> Text {
+  if episode.number == episode_count { "Find out next season." } else { "Tune in tomorrow." }
+}
+
+// The whole recap, to paste somewhere else.
+pub fn plain_text(episode: Episode) -> Text {
+  var parts: List<Text> = ["As the Deck Turns, episode {episode.number}: {title_of(episode.board)}"]
+  for paragraph in write_recap(episode.board) {
+    parts.push(paragraph.lines.map(line => "{line.lead_in} {line.text}").join(" "))
+  }
+
+  parts.push("{cliffhangers(episode.board).join(" ")} {sign_off(episode)}")
+  parts.join("\n\n")
+}
+
+pub fn verdict(winners: [Writer]) -> Text {
+  verb = match winners {
+    [:you] => "win"
+    [_] => "wins"
+    else => "share"
+  }
+
+  "{listed(winners.map(writer => "{writer.called}"), "and")} {verb} the Golden Soap Dish!"
+}
+
+expect verdict([:you]) == "You win the Golden Soap Dish!"
+expect verdict([:sal]) == "Sal wins the Golden Soap Dish!"
+expect verdict([:you, :marge]) == "You and Marge share the Golden Soap Dish!"

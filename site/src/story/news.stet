@@ -1,7 +1,7 @@
 // What the other players see of a move.
 import ../rules/board { Board }
 import ../rules/cast { Character }
-import ../rules/episode { Episode, Move }
+import ../rules/episode { Episode, Move, going_out_bonus }
 import ../rules/writers { Writer }
 
 // `episode` is as it was before the move. A card from the deck is private, so it isn't named.
@@ -20,4 +20,9 @@ fn report_pitch(board: Board, writer: Writer, lead: Character) -> Text {
   owner = board.storylines[storyline].owner else return "Claimed {lead.called}’s storyline."
   if owner == writer { return "Extended {lead.called}’s storyline." }
   "Stole {lead.called} from {if owner == :you { "you" } else { owner.called }}!"
+}
+
+pub fn ending(episode: Episode) -> Text {
+  writer = episode.went_out() else return "The episode has run out of airtime."
+  "{writer.called} went out, for a bonus of {going_out_bonus} ★."
 }

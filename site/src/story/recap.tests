@@ -22,7 +22,7 @@ test "the recap follows the order of play, and not the order of the storylines" 
   ]
   expect title_of(board) == "While Raven Was Sleeping"
   expect cliffhangers(board)
-    == ["Did Rex’s finger just move?", "Who is in Raven’s will?", "Will Rex remember any of this?"]
+    == ["Did Rex’s finger just move?", "Who is in Raven’s will?", "Why is Chase smiling like that?"]
 }
 
 test "an episode with no events still has a title" {
@@ -32,7 +32,7 @@ test "an episode with no events still has a title" {
 
 test "each recap of a season tells its own episode's events, and never in the same words" {
   season = played_out(each(0..12))
-  for episode in season.earlier + [season.current] {
+  for episode in season.episodes() {
     lines = write_recap(episode.board).flat_map(paragraph => paragraph.lines)
     told = lines.filter(line => line.scene is not none).map(line => line.text)
     expect Set.of(told).size == episode.board.played.size

@@ -11,7 +11,7 @@ const steps: List<(Step, Text)> = [
   (:drawing, "Draw"), (:writing, "Write"), (:discarding, "Discard"),
 ]
 
-pub view Desk() {
+pub view Desk(on.leave) {
   <section class="desk" aria-label="Your desk" tabindex="-1">
     <div class="bar">
       <ol class="steps">
@@ -24,7 +24,12 @@ pub view Desk() {
         <button on.click={rivals.fast_forward()}>"Fast-forward"</button>
       }
       <p class="prompt" role="status"><Prompt/></p>
-      <div class="row"><Buttons/></div>
+      <div class="row">
+        <Buttons/>
+        if game.current.step == :over {
+          <button class="primary" on.click={on.leave()}>"Read the recap"</button>
+        }
+      </div>
     </div>
     <Hand/>
     <CostarDialog/>

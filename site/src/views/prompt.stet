@@ -6,6 +6,7 @@ import ../rules/facts { facts_about }
 import ../state/draft { Draft }
 import ../state/game
 import ../state/turn
+import ../story/news
 
 pub view Prompt() {
   if turn.choices.notice is some(:refused(card, reason)) {
@@ -30,7 +31,8 @@ fn instruction() -> Text {
       "Writer’s block! Nothing in your hand fits this turn."
     some(:writing) => "Pick a lead: a character in your hand, or a storyline on the table."
     some(:discarding) => "Pick a card to discard."
-    some(:over) | none => "{game.current.writer().called} is writing…"
+    none if game.is_rivals_turn => "{game.current.writer().called} is writing…"
+    some(:over) | none => "That’s a wrap! {news.ending(game.current)}"
   }
 }
 

@@ -30,7 +30,6 @@ h3 { font: 700 1.2rem/1.4 var(--font-heading); }
 
 .scene {
   --emblem: 1.4rem;
-  z-index: 1;
   display: flex;
   align-items: center;
   gap: 4px;
@@ -59,9 +58,8 @@ h3 { font: 700 1.2rem/1.4 var(--font-heading); }
 
 @keyframes change-hands { from { scale: 1.3; rotate: -8deg; } }
 
-/* This button covers its whole storyline, and a click on a scene above it does the same thing. */
-.choose { position: absolute; inset: 0; width: 100%; height: 100%; border-radius: inherit; background: none; }
-.storyline:has(.choose) { cursor: pointer; }
+/* This button covers its whole storyline. */
+.choose { position: absolute; z-index: 1; inset: 0; width: 100%; height: 100%; border-radius: inherit; background: none; }
 .storyline:has(.choose):hover { background: #fff3; }
 .choose.inviting { box-shadow: var(--invitation); }
 .choose[aria-pressed="true"] { box-shadow: 0 0 0 3px var(--gold); }

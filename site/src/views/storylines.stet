@@ -41,7 +41,6 @@ view StorylineRow(position: Int, storyline: Storyline) {
     class="storyline"
     data-writer={storyline.owner?.name}
     class.wrapped={storyline.is_wrapped}
-    on.click={if @can_extend { turn.toggle_lead(storyline.lead) }}
   >
     if @can_extend {
       <button
@@ -49,6 +48,7 @@ view StorylineRow(position: Int, storyline: Storyline) {
         class.inviting={turn.invites_lead(storyline.lead)}
         aria-label="Extend {storyline.lead.called}’s storyline"
         aria-pressed={turn.choices.draft?.lead == storyline.lead}
+        on.click={turn.toggle_lead(storyline.lead)}
       ></button>
     }
     <Portrait likeness={@likeness}/>

@@ -6,7 +6,7 @@ import ./scoreboard { Scoreboard }
 import ./storylines { Storylines }
 import ./television { Television }
 
-pub view Studio() {
+pub view Studio(on.leave) {
   // A narrow window can't show everything at once, so it moves to the part that matters now.
   task follow_the_turn {
     restart on game.your_step
@@ -26,6 +26,6 @@ pub view Studio() {
       <Storylines/>
       <Piles/>
     </div>
-    <Desk/>
+    <Desk on.leave={on.leave()}/>
   </main>
 }

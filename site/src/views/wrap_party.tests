@@ -1,0 +1,93 @@
+import test_tabs { BrowserTab, css }
+import ../helpers { click_each, open_season, open_tape, tape_through }
+
+with test_tabs
+
+test "the recap tells each event on the table once, in the order that it was played" {
+  tape = tape_through(1)
+  tab = open_tape(tape)
+  expect tab.is_visible("That’s a wrap! Marge went out, for a bonus of 5 ★.")
+  expect tab.texts(css(".worth b")) == ["2 ★", "22 ★", "5 ★", "12 ★", "4 ★"]
+
+  // Each move's scenes are found on the table, where their tooltips tell them.
+  leads = tab.texts(css(".storyline h3"))
+  var expected = List<Text>(), counts = List.filled(leads.size, 0)
+  for move in tape.episodes[0] {
+    :air(pitch) = move else continue
+    row = leads.find(pitch.lead.called) else panic("a storyline is missing")
+    for _ in pitch.scenes {
+      counts[row] += 1
+      tile = css(".storyline:nth-of-type({row + 1}) .scene:nth-child({counts[row]})")
+      expected.push(tab.attribute(tile, "data-tip") else panic("a tooltip is missing"))
+    }
+  }
+
+  tab.click("Read the recap")
+  expect expected.size == 20 and tab.texts(css(".told")) == expected
+}
+
+test "the recap that's copied is the one that's shown" {
+  tab = open_tape(tape_through(1))
+  click_each(tab, ["Read the recap", "Copy this recap"])
+  parts = (tab.copied() else "").split_text("\n\n").list().map(part => "{part}")
+  expect parts[1..parts.size - 1] == tab.texts(css(".passage p"))
+}
+
+test "a double click rolls one episode, with the last one's ratings banked" {
+  tab = open_tape(tape_through(1))
+  tab.click("Read the recap")
+  tab.double_click("Roll episode 2")
+  expect tab.is_visible("Episode 2 of 3 · Act 1 of 6") and tab.is_visible("Marge is writing…")
+  expect tab.texts(css(".scoreboard small"))
+    == ["9 cards · 34 ★ banked", "9 cards · 16 ★ banked", "9 cards · 0 ★ banked"]
+}
+
+test "a storyline that ended in a death is marked as kept" {
+  tab = open_tape(tape_through(3))
+  expect tab.texts(css(".wrapped h3")) == ["Crystal"]
+  expect tab.texts(css(".wrapped .worth > *")) == ["10 ★", "You", "for keeps"]
+}
+
+test "the finale adds up the season, and has every episode's recap" {
+  tab = open_tape(tape_through(3))
+  tab.click("Read the recap")
+  expect tab.texts(css("td")).join(" ") == "Marge 16 34 12 62 You 34 0 10 44 Sal 0 9 24 33"
+  expect tab.is_visible("Marge wins the Golden Soap Dish!")
+  expect tab.is_visible("While Crystal Was Sleeping")
+  tab.click("Episode 1")
+  expect tab.count(css(".told")) == 20
+  tab.click("Renew for another season")
+  expect tab.is_visible("Episode 1 of 3 · Act 1 of 6") and tab.is_visible("Draw from the deck")
+}
+
+// Takes whichever step the page invites, as a new player might.
+fn follow_the_lights(tab: BrowserTab) {
+  for label in [
+    "Fast-forward", "Draw from the deck", "Read the recap", "Roll episode 2", "Roll episode 3",
+  ] {
+    if tab.is_visible(label) { return tab.click(label) }
+  }
+
+  if tab.count(css(".audition")) > 0 { return tab.click(css(".audition:nth-child(1 of :enabled)")) }
+  if tab.is_visible("Air it") and not tab.is_disabled("Air it") { return tab.click("Air it") }
+  for selector in [
+    ".discarding li:first-child button",
+    ".storyline:nth-child(1 of :has(.inviting)) .choose",
+    ".drafting li:nth-child(1 of :has(.inviting)) button",
+  ] {
+    if tab.count(css(selector)) > 0 { return tab.click(css(selector)) }
+  }
+
+  tab.click("Skip to discard")
+}
+
+test "a whole season can be played by following the page's hints" {
+  set_time_limit(5m)
+  tab = open_season()
+  for _ in 0..300 {
+    if tab.is_visible("Renew for another season") { break }
+    follow_the_lights(tab)
+  }
+
+  expect tab.has_text(css(".award"), "the Golden Soap Dish!")
+}
