@@ -5,6 +5,8 @@
 /* These are shared by every screen. A view's own styles are in the sheet beside it. */
 :root {
   --font-heading: "Iowan Old Style", "Palatino Linotype", Palatino, Georgia, "Liberation Serif", serif;
+  --background: #32122e;
+  --border: #ffffff26;
   --gold: #f3cd7a;
   --cream: #fdf5e6;
   --ink: #2a1622;

@@ -3,6 +3,7 @@ import widgets/dialog
 import ../rules/episode { acts }
 import ../rules/season { episode_count }
 import ../state/game
+import ./help { HelpButton }
 
 pub view Masthead() {
   <header class="masthead">
@@ -11,6 +12,7 @@ pub view Masthead() {
       "Episode {game.current.number} of {episode_count} · Act {game.current.act()} of {acts}"
     </p>
     <div class="row">
+      <HelpButton class="ghost small"/>
       <button class="ghost small" on.click={await abandon_season()}>"New season"</button>
     </div>
   </header>

@@ -3,6 +3,7 @@ import ../art/portrait { Portrait }
 import ../rules/bible { Bible }
 import ../rules/cast { Character }
 import ../state/game
+import ./help { HelpButton }
 
 pub view TitleScreen() {
   live pilot = Bible()
@@ -16,6 +17,7 @@ pub view TitleScreen() {
     </p>
     <div class="row">
       <button class="primary large" on.click={game.start_season()}>"Start the season"</button>
+      <HelpButton class="large"/>
     </div>
     <ul aria-label="Starring">
       for who in Character.all {

@@ -1,0 +1,109 @@
+// The rules, and a list of the event cards.
+import fields
+import extra/data_table
+import widgets/dialog
+import widgets/tabs
+import ../rules/episode { acts, going_out_bonus }
+import ../rules/events { Event }
+
+table Topic | label: Str {
+  rules     | "The rules"
+  events    | "The events"
+}
+
+pub view HelpButton(...button) {
+  var is_open = false
+
+  <button ... on.click={@is_open = true}>"How to play"</button>
+  if @is_open { <Help on.close={@is_open = false}/> }
+}
+
+view Help(on.close) {
+  var topic = Topic.rules
+
+  <dialog.Dialog class="help" aria-label="How to play" on.close={on.close()}>
+    <h2>"Welcome to the writers’ room"</h2>
+    <tabs.Tabs
+      id="help"
+      aria-label="Topics"
+      items={Topic.all}
+      selected={@topic}
+      on.select={@topic = value}
+    >
+      view label(choice) { {choice.label} }
+    </tabs.Tabs>
+    <tabs.Panel id="help">
+      match @topic {
+        :rules => <Rules/>
+        :events => <EventList/>
+      }
+    </tabs.Panel>
+    <footer><button class="primary" on.click={on.close()}>"Got it"</button></footer>
+  </dialog.Dialog>
+}
+
+view Rules() {
+  <dl>
+    <dt>"The aim"</dt>
+    <dd>
+      "You, Marge and Sal write the same soap. Earn the most ratings (★) over three episodes."
+    </dd>
+    <dt>"A turn"</dt>
+    <dd>"Draw a card, write one storyline if you like, and discard a card."</dd>
+    <dt>"Writing"</dt>
+    <dd>
+      "Open a storyline with a character and two events, or add one or two events to any storyline "
+      "on the table. Adding to a rival’s steals it, with all its ★."
+    </dd>
+    <dt>"Continuity"</dt>
+    <dd>
+      "An event uses up the fact that it needs, and can’t give one that’s true already. "
+      "A co-star comes from the table, unless the event needs the lead’s own lover or spouse."
+    </dd>
+    <dt>"Guarding"</dt>
+    <dd>
+      "Someone who is missing, in prison, in a coma or dead can only be in an event that needs "
+      "that fact. End your writing with the lead dead, and the storyline is yours for keeps. "
+      "Their card goes to the discards."
+    </dd>
+    <dt>"Recasting"</dt>
+    <dd>
+      "A discarded character holds a grudge. Take any of them as your draw, and they return with "
+      "a new face and their whole history, less one fact of your choice."
+    </dd>
+    <dt>"The credits"</dt>
+    <dd>
+      "An episode ends when someone goes out by emptying their hand, which earns {going_out_bonus} ★, "
+      "or after {acts} turns each. Facts carry over to the next."
+    </dd>
+  </dl>
+}
+
+pub data EventRow { title: Text, needs: Text, unless: Text, gives: Text, ratings: Int, copies: Int }
+
+pub EventRow is fields.Fields
+
+fn row_for(card: Event) -> EventRow {
+  EventRow {
+    title: card.title,
+    needs: card.needs?.label else "",
+    unless: card.unless?.label else "",
+    gives: card.gives?.label else "",
+    ratings: card.ratings,
+    copies: card.copies,
+  }
+}
+
+view EventList() {
+  live columns = [
+    data_table.column("title", "Event"),
+    data_table.column("needs", "Needs"),
+    data_table.column("unless", "Not if"),
+    data_table.column("gives", "Gives"),
+    data_table.column("ratings", "Ratings"),
+    data_table.column("copies", "Cards"),
+  ]
+  live table = data_table.table(Event.all.map(row_for), row => row.title, @columns, is_paged: false)
+
+  <data_table.Table table={@table} label="Events" cards={false} style.max-height="50dvh"/>
+}

@@ -1,0 +1,19 @@
+import test_tabs { css, open_tab }
+import ../helpers { click_each, open_season }
+
+with test_tabs
+
+test "the rules and the events can be read before a season" {
+  tab = open_tab("/")
+  tab.click("How to play")
+  expect tab.is_visible("Recasting")
+  tab.click("The events")
+  expect tab.texts(css("td")).join("|").contains("Stolen Kiss||Grudge|In love|1|4|Wedding")
+}
+
+test "reading the rules doesn't lose a draft" {
+  tab = open_season()
+  click_each(tab, ["Draw from the deck", "Extend Rex’s storyline", "Play Alien Abduction"])
+  click_each(tab, ["How to play", "Got it", "Air it"])
+  expect tab.texts(css(".scene")) == ["Alien Abduction"]
+}
