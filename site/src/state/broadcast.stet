@@ -1,5 +1,6 @@
 // The television shows the bible's entries one at a time, a little behind the game.
 import ./game
+import ./organ
 
 const time_on_screen = 3.5s
 
@@ -22,6 +23,7 @@ task roll {
 action show_next() {
   skip if running
 
+  organ.accompany(game.bible.history[@shown].beat)
   @reached = @shown + 1
   await sleep(time_on_screen)
 }

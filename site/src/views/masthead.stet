@@ -1,8 +1,10 @@
 // The bar along the top of a season.
+import icons { Icon }
 import widgets/dialog
 import ../rules/episode { acts }
 import ../rules/season { episode_count }
 import ../state/game
+import ../state/organ
 import ./help { HelpButton }
 
 pub view Masthead() {
@@ -12,6 +14,10 @@ pub view Masthead() {
       "Episode {game.current.number} of {episode_count} · Act {game.current.act()} of {acts}"
     </p>
     <div class="row">
+      <button class="ghost small" aria-pressed={organ.is_on} on.click={organ.toggle()}>
+        <Icon name={if organ.is_on { icons.volume_2 } else { icons.volume_x }}/>
+        "Organ"
+      </button>
       <HelpButton class="ghost small"/>
       <button class="ghost small" on.click={await abandon_season()}>"New season"</button>
     </div>
