@@ -39,7 +39,7 @@ pub fn Bible.new() -> Bible { Bible { facts: backstory, history: [] } }
 // Fails with the scene's Conflict, if it has one.
 pub fn Bible.record(edit self, scene: Scene) {
   claim succeeds == allows(old @facts, scene)
-  claim if fails { identical(self, old self) }
+  claim if fails { identical(self, old self) } else { @facts == scene.outcome(old @facts) }
   claim if succeeds {
     @history == old @history + [Entry { beat: :scene(scene), before: old @facts }]
   }

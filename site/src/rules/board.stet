@@ -79,9 +79,12 @@ pub fn Board.fewest_scenes(self, lead: Character) -> Int {
 pub fn Board.with_pitch(self, writer: Writer, pitch: Pitch) -> Board {
   claim if succeeds { result.scenes() == @scenes() + pitch.scenes }
 
+  // That storyline changes hands, and no other does. Nobody ever loses one that's wrapped.
+  spec target = @open_storyline(pitch.lead) else @storylines.size
+  claim if succeeds { result.storylines.get(target)?.owner == writer }
   claim if succeeds {
-    any storyline in result.storylines {
-      storyline.lead == pitch.lead and storyline.owner == writer
+    every position, other in @storylines {
+      if position != target or other.is_wrapped { result.storylines.get(position) == other }
     }
   }
 

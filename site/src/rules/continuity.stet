@@ -108,7 +108,14 @@ fn Scene.fact_of(self, state: State) -> Fact {
 // Returns what's true once the scene has happened.
 pub fn Scene.outcome(self, facts: [Fact]) -> List<Fact> {
   claim if @event.gives is some(state) { holds(result, @lead, state) }
+  claim if @event.gives is some(state) and state.is_shared and @costar is some(costar) {
+    holds(result, costar, state)
+  }
+
   claim every fact in facts { result.has(fact) == not @uses_up(fact) }
+  claim every fact in result {
+    facts.has(fact) or (fact.who == @lead and @event.gives == fact.state)
+  }
 
   var after = facts.filter(fact => not @uses_up(fact))
   if @event.gives is some(state) { after.push(@fact_of(state)) }

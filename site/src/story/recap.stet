@@ -36,13 +36,22 @@ spec fn lines_of(paragraphs: [Paragraph]) -> [Line] {
   paragraphs.flat_map(paragraph => paragraph.lines)
 }
 
+spec fn tells_its_scene(line: Line, board: Board) -> Bool {
+  entry = board.bible.history.get(line.entry) else return false
+  line.scene == entry.scene() and line.text == narrate(board.bible, line.entry)
+}
+
 pub fn write_recap(board: Board) -> List<Paragraph> {
   // Every event on the table has one line, in the order that it was played.
   claim lines_of(result).filter_map(line => line.scene) == board.scenes()
 
+  // A line's words were written for its own scene.
+  claim every line in lines_of(result) { tells_its_scene(line, board) }
+
   history = board.bible.history[board.first_entry..]
   var paragraphs = List<Paragraph>()
   for count, entry in history {
+    invariant every line in lines_of(paragraphs) { tells_its_scene(line, board) }
     invariant lines_of(paragraphs).filter_map(line => line.scene)
       == history[..count].filter_map(told => told.scene())
 
