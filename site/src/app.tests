@@ -1,5 +1,5 @@
 import test_tabs { css, open_tab }
-import ./helpers { open_season }
+import ./helpers { open_season, open_tape, tape_through }
 
 with test_tabs
 
@@ -30,4 +30,13 @@ test "a damaged save leads back to the opening credits" {
   tab.reload()
   tab.click("Start the season")
   expect tab.count(css(".hand li")) == 9
+}
+
+test "random clicks, keys and reloads never break the page or lose the season" {
+  set_time_limit(5m)
+  var tape = tape_through(each(1, 2, 3))
+  tape.episodes[tape.episodes.size - 1].truncate(16)
+  tab = open_tape(tape)
+  tab.run_random_steps(60)
+  expect not tab.is_visible("Start the season")
 }

@@ -8,7 +8,7 @@ import ./state/tape { Tape }
 // With this seed, Rex is on the table and is rich, and Odile is in the discards and is dead. You
 // hold Vivica, Thorne, Elopement, two Evil Twins, Flashback, Alien Abduction, Dramatic Return and
 // Arrested. The top card of the deck is Stolen Kiss.
-pub const seed = 3
+const seed = 3
 
 pub fn open_tape(tape: Tape) -> BrowserTab {
   tab = open_tab("/")
@@ -32,8 +32,8 @@ pub fn click_each(tab: BrowserTab, labels: [Str]) {
 }
 
 // The rivals' strategy plays all three hands, to the end of this many episodes.
-pub fn tape_through(episode_count: Int, from_seed: Int = seed) -> Tape {
-  var season = Season(from_seed), tape = Tape { seed: from_seed }
+pub fn tape_through(episode_count: Int) -> Tape {
+  var season = Season(seed), tape = Tape { seed }
   for number in 0..episode_count {
     if number > 0 { season.start_next_episode() }
     var moves = List<Move>()

@@ -26,14 +26,28 @@ pub fn start_season() {
   @saved.set(Tape { seed: Random.below(1_000_000_000), episodes: [[]] })
 }
 
-// If another tab has moved first, this move was chosen for a position that has gone, so it's
-// dropped.
-pub fn play(move: Move) {
-  seen = @recorded
-  @saved.change(it => if it == seen { it.episodes[it.episodes.size - 1].push(move) })
+// If another tab has moved first, this move was chosen for a position that has gone. It's then
+// dropped, and the result is false.
+pub fn play(move: Move) -> ignorable Bool {
+  // A tape with a refused move on it can't be loaded, so one must never be saved.
+  var trial = copy @current
+  trial.play(move) catch _ { panic("the page offered a move that the rules refuse") }
+
+  var next = copy @recorded
+  next.episodes[next.episodes.size - 1].push(move)
+  save(next)
 }
 
 pub fn start_next_episode() {
+  if @current.step != :over or @playback.season.is_over() { return }
+  _ = save(Tape { ..@recorded, episodes: @recorded.episodes + [List<Move>()] })
+}
+
+fn save(next: Tape) -> Bool {
   seen = @recorded
-  @saved.change(it => if it == seen { it.episodes.push([]) })
+  @saved.change(it => {
+    if it != seen { return false }
+    it = copy next
+    true
+  })
 }

@@ -12,6 +12,9 @@ task take_turns {
 }
 
 pub fn fast_forward() {
-  while game.is_rivals_turn { game.play(rival.choose_move(game.current)) }
+  while game.is_rivals_turn {
+    if not game.play(rival.choose_move(game.current)) { return }
+  }
+
   broadcast.catch_up()
 }
