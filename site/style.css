@@ -5,8 +5,6 @@
 /* These are shared by every screen. A view's own styles are in the sheet beside it. */
 :root {
   --font-heading: "Iowan Old Style", "Palatino Linotype", Palatino, Georgia, "Liberation Serif", serif;
-  --background: #32122e;
-  --border: #ffffff26;
   --gold: #f3cd7a;
   --cream: #fdf5e6;
   --ink: #2a1622;
@@ -15,6 +13,10 @@
   --good: #6fe3b0;
   --bad: #b81436;
   --invitation: 0 0 0 2px var(--good), 0 0 14px #6fe3b066;
+}
+
+@media (min-width: 1700px) and (min-height: 900px) {
+  html { font-size: 125%; }
 }
 
 .page {

@@ -30,11 +30,13 @@ pub fn title_of(board: Board) -> Text {
   }
 }
 
-// Asks about the newest facts, which are the freshest in viewers' minds, and one for each person.
+// Asks about the newest facts, which are the freshest in viewers' minds, without repeating itself.
 pub fn cliffhangers(board: Board) -> List<Text> {
   var newest = List<Fact>()
   for fact in reverse board.bible.facts {
-    if not newest.any(other => other.is_about(fact.who)) { newest.push(fact) }
+    if not newest.any(other => other.is_about(fact.who) or other.state == fact.state) {
+      newest.push(fact)
+    }
   }
 
   newest.truncate(most_cliffhangers)

@@ -96,12 +96,12 @@ fn row_for(card: Event) -> EventRow {
 
 view EventList() {
   live columns = [
-    data_table.column("title", "Event"),
-    data_table.column("needs", "Needs"),
-    data_table.column("unless", "Not if"),
-    data_table.column("gives", "Gives"),
-    data_table.column("ratings", "Ratings"),
-    data_table.column("copies", "Cards"),
+    data_table.column("title", "Event", width: 170),
+    data_table.column("needs", "Needs", width: 105),
+    data_table.column("unless", "Not if", width: 105),
+    data_table.column("gives", "Gives", width: 105),
+    data_table.column("ratings", "Ratings", width: 100),
+    data_table.column("copies", "Cards", width: 90),
   ]
   live table = data_table.table(Event.all.map(row_for), row => row.title, @columns, is_paged: false)
 

@@ -57,10 +57,16 @@
 @keyframes slam { from { scale: 2.5; opacity: 0; } }
 @keyframes sweep { from { rotate: -18deg; } }
 
+@media (max-height: 720px) {
+  .screen { --portrait: 28%; --emblem: 13%; aspect-ratio: 3; }
+  .caption { min-height: 4.2rem; font-size: 0.9rem; }
+}
+
 @media (max-width: 1050px) {
   .television { display: grid; grid-template-columns: 42% 1fr; padding: 6px; border-radius: 16px; }
   .television::before, .television::after { display: none; }
-  .screen { aspect-ratio: auto; border: 3px solid #150812; border-radius: 12px 0 0 12px; }
+  .screen :global(.emblem) { z-index: 1; margin: 2.5rem -10% 0; }
+  .screen { --portrait: 46%; --emblem: 22%; gap: 0; aspect-ratio: auto; border: 3px solid #150812; border-radius: 12px 0 0 12px; }
   .caption { min-height: 6.25rem; border-radius: 0 12px 12px 0; font-size: 0.88rem; }
   .logo { margin: 0 0 1.5rem 1.5rem; font-size: 1.05rem; line-height: 1.1; text-align: center; }
 }

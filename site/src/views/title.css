@@ -8,7 +8,7 @@
   text-align: center;
 }
 
-h1 { font-size: clamp(3rem, 8vw, 5.75rem); line-height: 1.15; }
+h1 { font-size: clamp(3rem, 8vw, 5.75rem); line-height: 1.3; }
 .pitch { max-width: 42rem; font: 1.25rem/1.45 var(--font-heading); }
 
 ul {
