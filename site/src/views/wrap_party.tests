@@ -91,3 +91,18 @@ test "a whole season can be played by following the page's hints" {
 
   expect tab.has_text(css(".award"), "the Golden Soap Dish!")
 }
+
+test "the second half of a double click can't skip the recap" {
+  (episodes, label) = each((1, "Roll episode 2"), (3, "Renew for another season"))
+  tab = open_tape(tape_through(episodes))
+
+  // On a phone of the right height, that button appears just where "Read the recap" was.
+  tab.resize(390, 800)
+  first = tab.bounding_box("Read the recap")
+  tab.click("Read the recap")
+  second = tab.bounding_box(label)
+  tab.reload()
+  tab.resize(390, (808.0 + second.y - first.y).to_int_clamped(300, 1200))
+  tab.double_click("Read the recap")
+  expect tab.is_visible(label)
+}
