@@ -22,7 +22,7 @@ pub type BadPitch = too_short | too_long | costar_off_set
 pub data Storyline { lead: Character, owner: Writer? = none, is_wrapped: Bool = false }
 
 // An event card on the table. `entry` is its place in the bible's history.
-pub data Played { scene: Scene, storyline: Int, writer: Writer, entry: Int }
+pub data Played { scene: Scene, storyline: Int, entry: Int }
 
 pub type Board {
   pub readonly bible: Bible,
@@ -94,7 +94,7 @@ pub fn Board.with_pitch(self, writer: Writer, pitch: Pitch) -> Board {
   // This works on a copy, so that a conflict in the last scene undoes the earlier ones.
   var board = copy self
   storyline = @open_storyline(pitch.lead) else @storylines.size
-  for scene in pitch.scenes { board.lay(scene, storyline, writer) }
+  for scene in pitch.scenes { board.lay(scene, storyline) }
 
   is_wrapped = holds(board.bible.facts, pitch.lead, :dead)
   taken = Storyline { lead: pitch.lead, owner: writer, is_wrapped }
@@ -107,14 +107,14 @@ pub fn Board.with_pitch(self, writer: Writer, pitch: Pitch) -> Board {
   board
 }
 
-fn Board.lay(edit self, scene: Scene, storyline: Int, writer: Writer) {
+fn Board.lay(edit self, scene: Scene, storyline: Int) {
   if not @castings(@bible.facts, scene.event, scene.lead).has(scene) {
     fail BadPitch.costar_off_set
   }
 
   entry = @bible.history.size
   @bible.record(scene)
-  @played.push(Played { scene, storyline, writer, entry })
+  @played.push(Played { scene, storyline, entry })
 }
 
 // Every way to cast this event, whether or not continuity allows it. A co-star comes from the

@@ -1,7 +1,7 @@
 // The players, in the order that they take turns.
 
-pub table Writer | called: Str | whose: Str {
-  you            | "You"       | "your"
-  marge          | "Marge"     | "Marge’s"
-  sal            | "Sal"       | "Sal’s"
+pub table Writer | called: Str {
+  you            | "You"
+  marge          | "Marge"
+  sal            | "Sal"
 }
