@@ -1,5 +1,9 @@
 import test_tabs { BrowserTab, css, open_tab }
-import ../helpers { click_each, open_season, pass_first_turn }
+import ../helpers { click_each, open_season, open_tape, pass_first_turn }
+import ../rules/board { Pitch }
+import ../rules/continuity { Scene }
+import ../rules/episode { Move }
+import ../state/tape { Tape }
 
 with test_tabs
 
@@ -106,4 +110,17 @@ test "a draft lapses when another tab makes the move" {
   click_each(tab, ["Extend Rex’s storyline", "Play Alien Abduction"])
   click_each(open_tab("/"), ["Skip to discard", "Discard Alien Abduction"])
   expect not tab.is_visible("Air it") and tab.count(css(".hand [aria-pressed=true]")) == 0
+}
+
+test "extending your own storyline steals nothing" {
+  abduction = Pitch { lead: :rex, scenes: [Scene { event: :abduction, lead: :rex }] }
+  yours: List<Move> = [:draw, :air(abduction), :discard(:event(:flashback))]
+  theirs: List<Move> = [:draw, :discard(:event(:secret_baby)), :draw, :discard(:character(:raven))]
+  tab = open_tape(Tape { seed: 3, episodes: [yours + theirs] })
+  expect tab.texts(css(".scoreboard [aria-current=true] strong")) == ["You"]
+  click_each(tab, ["Draw from the deck", "Extend Rex’s storyline", "Play Dramatic Return"])
+  expect tab.texts(css(".summary b")) == ["Earns 4 ★."]
+  expect tab.texts(css(".steps [aria-current=true]")) == ["Write"]
+  tab.click("Air it")
+  expect tab.is_visible("Drew a card. Extended Rex’s storyline.")
 }

@@ -1,5 +1,6 @@
 import test_tabs { css }
-import ../helpers { click_each, open_season }
+import ../helpers { click_each, open_season, open_tape, tape_through }
+import ../rules/facts { Fact }
 
 with test_tabs
 
@@ -34,4 +35,17 @@ test "a character that you discard holds a grudge" {
   tab = open_season()
   click_each(tab, ["Draw from the deck", "Skip to discard", "Discard Thorne Sterling"])
   expect tab.texts(css(".outcast:last-child .tag")) == ["Wed to Vivica", "Secret", "Grudge"]
+}
+
+test "the television shows both actors, and a wrapped storyline keeps the old one" {
+  // Crystal dies in the third episode's second turn, and Marge then recasts her.
+  var tape = tape_through(3)
+  tape.episodes[2].truncate(6)
+  tape.episodes[2].push(:recast(:crystal, Fact { who: :crystal, state: :dead }))
+  tab = open_tape(tape)
+  old_hair = tab.attribute(css(".screen > :first-child .hair"), "d")
+  expect tab.attribute(css(".screen > :last-child .hair"), "d") != old_hair
+  expect tab.attribute(css(".wrapped .hair"), "d") == old_hair
+  expect tab.texts(css(".wrapped .tag")).has("Dead")
+  expect tab.has_text(css(".caption"), "It is never again mentioned that Crystal is dead.")
 }

@@ -106,3 +106,11 @@ test "the second half of a double click can't skip the recap" {
   tab.double_click("Read the recap")
   expect tab.is_visible(label)
 }
+
+test "a paragraph's picture shows its character as the paragraph leaves them" {
+  tab = open_tape(tape_through(1))
+  tab.click("Read the recap")
+  [first, second] = tab.texts(css(".passage:has(.faded) p")) else panic("two people go missing")
+  expect first.contains("Gale is taken up by a flying saucer")
+  expect second.contains("Thorne vanishes into the fog")
+}
