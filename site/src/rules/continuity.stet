@@ -113,6 +113,12 @@ pub fn Scene.outcome(self, facts: [Fact]) -> List<Fact> {
   }
 
   claim every fact in facts { result.has(fact) == not @uses_up(fact) }
+
+  // Nothing goes but what the card needs, and nothing comes but what it gives.
+  claim every fact in facts {
+    result.has(fact) or (fact.is_about(@lead) and @event.needs == fact.state)
+  }
+
   claim every fact in result {
     facts.has(fact) or (fact.who == @lead and @event.gives == fact.state)
   }
