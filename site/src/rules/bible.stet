@@ -1,7 +1,7 @@
 // The show's bible, which records what's true now and everything that has ever happened.
 import ./cast { Character }
-import ./continuity { Scene, allows }
-import ./facts { Fact, backstory, holds }
+import ./continuity { Scene, after_scene, allows }
+import ./facts { Fact, backstory, holds, is_on_record }
 
 pub type Beat = scene(Scene) | cut(Character) | recast(who: Character, canceled: Fact)
 
@@ -20,6 +20,25 @@ pub fn Entry.subject(self) -> Character {
   }
 }
 
+// What's true once someone has been cut from the show.
+pub spec fn after_cut(facts: [Fact], who: Character) -> [Fact] {
+  if is_on_record(facts, who, :grudge) { facts } else { facts + [Fact { who, state: :grudge }] }
+}
+
+// The facts that an entry leaves.
+spec fn left_by(entry: Entry) -> [Fact] {
+  match entry.beat {
+    :scene(scene) => after_scene(entry.before, scene)
+    :cut(who) => after_cut(entry.before, who)
+    :recast(_, canceled) => entry.before.filter(fact => fact != canceled)
+  }
+}
+
+// The facts that stand once the first `count` entries have happened.
+spec fn facts_after(history: [Entry], count: Int) -> [Fact] {
+  if count == 0 { backstory } else { left_by(history[count - 1]) }
+}
+
 // Two facts overlap if they put the same person in the same state, as bigamy would.
 spec fn overlap(a: Fact, b: Fact) -> Bool {
   a.state == b.state and (b.is_about(a.who) or (a.partner is some(partner) and b.is_about(partner)))
@@ -30,8 +49,15 @@ pub type Bible { pub readonly facts: List<Fact>, pub readonly history: List<Entr
   claim every entry in @history {
     if entry.beat is :scene(scene) { allows(entry.before, scene) }
   }
+  // The history has no gaps, so no fact comes or goes without an entry that accounts for it.
+  claim every position, entry in @history { entry.before == facts_after(@history, position) }
+  claim @facts == facts_after(@history, @history.size)
   claim every later in 0..@facts.size {
     every earlier in 0..later { not overlap(@facts[earlier], @facts[later]) }
+  }
+  // A marriage or a romance has two people in it, and any other fact has one.
+  claim every fact in @facts {
+    (fact.partner is not none) == fact.state.is_shared and fact.partner != fact.who
   }
 
 pub fn Bible.new() -> Bible { Bible { facts: backstory, history: [] } }
@@ -39,7 +65,7 @@ pub fn Bible.new() -> Bible { Bible { facts: backstory, history: [] } }
 // Fails with the scene's Conflict, if it has one.
 pub fn Bible.record(edit self, scene: Scene) {
   claim succeeds == allows(old @facts, scene)
-  claim if fails { identical(self, old self) } else { @facts == scene.outcome(old @facts) }
+  claim if fails { identical(self, old self) } else { @facts == after_scene(old @facts, scene) }
   claim if succeeds {
     @history == old @history + [Entry { beat: :scene(scene), before: old @facts }]
   }
@@ -52,7 +78,8 @@ pub fn Bible.record(edit self, scene: Scene) {
 
 // Whoever is cut from the show holds a grudge, so a recasting always has a fact to cancel.
 pub fn Bible.cut(edit self, who: Character) {
-  claim holds(@facts, who, :grudge)
+  claim @facts == after_cut(old @facts, who)
+  claim is_on_record(@facts, who, :grudge)
   claim every fact in old @facts { @facts.has(fact) }
   claim @history == old @history + [Entry { beat: :cut(who), before: old @facts }]
 
@@ -90,6 +117,8 @@ pub data Likeness { who: Character, actor: Int, facts: List<Fact> }
 
 // How a character looked once the first `count` entries had happened.
 pub fn Bible.likeness_after(self, who: Character, count: Int) -> Likeness {
+  claim result.facts == facts_after(@history, count).filter(fact => fact.is_about(who))
+
   actor = @history[..count].count(entry => entry.beat is :recast(recast, _) and recast == who)
   known = if count < @history.size { @history[count].before } else { @facts }
   Likeness { who, actor, facts: facts.facts_about(known, who) }

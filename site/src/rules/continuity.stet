@@ -2,7 +2,7 @@
 import json { Json }
 import ./cast { Character }
 import ./events { Event }
-import ./facts { Fact, State, holds }
+import ./facts { Fact, State, is_on_record }
 
 // An event as it happens to someone.
 pub data Scene { event: Event, lead: Character, costar: Character? = none }
@@ -22,7 +22,7 @@ pub spec fn allows(facts: [Fact], scene: Scene) -> Bool {
 
 spec fn has_what_it_needs(facts: [Fact], scene: Scene) -> Bool {
   state = scene.event.needs else return true
-  if not state.is_shared { return holds(facts, scene.lead, state) }
+  if not state.is_shared { return is_on_record(facts, scene.lead, state) }
   costar = scene.costar else return false
   any fact in facts {
     fact.state == state and fact.is_about(scene.lead) and fact.is_about(costar)
@@ -31,7 +31,7 @@ spec fn has_what_it_needs(facts: [Fact], scene: Scene) -> Bool {
 
 spec fn lead_is_free(facts: [Fact], scene: Scene) -> Bool {
   every state: State {
-    if holds(facts, scene.lead, state) {
+    if is_on_record(facts, scene.lead, state) {
       scene.event.gives != state
         and scene.event.unless != state
         and (not state.sidelines or scene.event.needs == state)
@@ -42,10 +42,23 @@ spec fn lead_is_free(facts: [Fact], scene: Scene) -> Bool {
 spec fn costar_is_free(facts: [Fact], scene: Scene) -> Bool {
   costar = scene.costar else return true
   every state: State {
-    if holds(facts, costar, state) {
+    if is_on_record(facts, costar, state) {
       not state.sidelines and not (state.is_shared and scene.event.gives == state)
     }
   }
+}
+
+// What's true after a scene, going by its card: the fact that it needs goes, and the one that it
+// gives comes.
+pub spec fn after_scene(facts: [Fact], scene: Scene) -> [Fact] {
+  kept = facts.filter(fact => not is_needed(fact, scene))
+  state = scene.event.gives else return kept
+  kept
+    + [Fact { who: scene.lead, state, partner: if state.is_shared { scene.costar } else { none } }]
+}
+
+spec fn is_needed(fact: Fact, scene: Scene) -> Bool {
+  has_what_it_needs([fact], scene) and scene.event.needs is not none
 }
 
 // Returns why the scene can't happen, or none if it can.
@@ -107,9 +120,10 @@ fn Scene.fact_of(self, state: State) -> Fact {
 
 // Returns what's true once the scene has happened.
 pub fn Scene.outcome(self, facts: [Fact]) -> List<Fact> {
-  claim if @event.gives is some(state) { holds(result, @lead, state) }
+  claim result == after_scene(facts, self)
+  claim if @event.gives is some(state) { is_on_record(result, @lead, state) }
   claim if @event.gives is some(state) and state.is_shared and @costar is some(costar) {
-    holds(result, costar, state)
+    is_on_record(result, costar, state)
   }
 
   claim every fact in facts { result.has(fact) == not @uses_up(fact) }
@@ -132,10 +146,10 @@ pub fn Scene.outcome(self, facts: [Fact]) -> List<Fact> {
 pub proof fn viewers_never_see(facts: [Fact], scene: Scene) {
   require allows(facts, scene)
 
-  claim if holds(facts, scene.lead, :dead) { scene.event == :resurrection }
-  claim if holds(facts, scene.lead, :coma) { scene.event == :awakening }
-  claim if scene.event == :divorce { holds(facts, scene.lead, :married) }
+  claim if is_on_record(facts, scene.lead, :dead) { scene.event == :resurrection }
+  claim if is_on_record(facts, scene.lead, :coma) { scene.event == :awakening }
+  claim if scene.event == :divorce { is_on_record(facts, scene.lead, :married) }
   claim if scene.costar is some(costar) {
-    not holds(facts, costar, :dead) and not holds(facts, costar, :missing)
+    not is_on_record(facts, costar, :dead) and not is_on_record(facts, costar, :missing)
   }
 }

@@ -34,11 +34,20 @@ pub fn Fact.other_than(self, character: Character) -> Character? {
   if @who == character { @partner } else { @who }
 }
 
+// The claims say this where the code says `holds`, so that one slip can't change them both.
+pub spec fn is_on_record(facts: [Fact], who: Character, state: State) -> Bool {
+  any fact in facts {
+    fact.state == state and (fact.who == who or fact.partner == who)
+  }
+}
+
 pub fn facts_about(facts: [Fact], who: Character) -> List<Fact> {
   facts.filter(fact => fact.is_about(who))
 }
 
 pub fn holds(facts: [Fact], who: Character, state: State) -> Bool {
+  claim result == is_on_record(facts, who, state)
+
   facts.any(fact => fact.state == state and fact.is_about(who))
 }
 
