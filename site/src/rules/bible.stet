@@ -1,6 +1,6 @@
 // The show's bible, which records what's true now and everything that has ever happened.
 import ./cast { Character }
-import ./continuity { Scene, after_scene, allows }
+import ./continuity { Conflict, Scene, after_scene, allows, explains }
 import ./facts { Fact, backstory, holds, is_on_record }
 
 pub type Beat = scene(Scene) | cut(Character) | recast(who: Character, canceled: Fact)
@@ -44,6 +44,16 @@ spec fn overlap(a: Fact, b: Fact) -> Bool {
   a.state == b.state and (b.is_about(a.who) or (a.partner is some(partner) and b.is_about(partner)))
 }
 
+// No two facts overlap. A marriage or a romance has two people in it, and any other fact has one.
+pub spec fn is_coherent(facts: [Fact]) -> Bool {
+  (every later in 0..facts.size {
+    every earlier in 0..later { not overlap(facts[earlier], facts[later]) }
+  })
+    and (every fact in facts {
+      (fact.partner is not none) == fact.state.is_shared and fact.partner != fact.who
+    })
+}
+
 pub type Bible { pub readonly facts: List<Fact>, pub readonly history: List<Entry> }
   // Every scene on record was allowed by the facts of its day.
   claim every entry in @history {
@@ -52,19 +62,14 @@ pub type Bible { pub readonly facts: List<Fact>, pub readonly history: List<Entr
   // The history has no gaps, so no fact comes or goes without an entry that accounts for it.
   claim every position, entry in @history { entry.before == facts_after(@history, position) }
   claim @facts == facts_after(@history, @history.size)
-  claim every later in 0..@facts.size {
-    every earlier in 0..later { not overlap(@facts[earlier], @facts[later]) }
-  }
-  // A marriage or a romance has two people in it, and any other fact has one.
-  claim every fact in @facts {
-    (fact.partner is not none) == fact.state.is_shared and fact.partner != fact.who
-  }
+  claim is_coherent(@facts)
 
 pub fn Bible.new() -> Bible { Bible { facts: backstory, history: [] } }
 
 // Fails with the scene's Conflict, if it has one.
 pub fn Bible.record(edit self, scene: Scene) {
   claim succeeds == allows(old @facts, scene)
+  claim if fails Conflict(conflict) { explains(conflict, old @facts, scene) }
   claim if fails { identical(self, old self) } else { @facts == after_scene(old @facts, scene) }
   claim if succeeds {
     @history == old @history + [Entry { beat: :scene(scene), before: old @facts }]

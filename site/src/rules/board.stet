@@ -1,10 +1,10 @@
 // The storylines that are on the table in one episode.
 import json { Json }
-import ./bible { Bible }
+import ./bible { Bible, after_cut, is_coherent, is_recasting }
 import ./cast { Character }
-import ./continuity { Scene }
+import ./continuity { Conflict, Scene, after_scene, after_scenes, allows, explains }
 import ./events { Event }
-import ./facts { Fact, holds }
+import ./facts { Fact, holds, is_on_record }
 import ./writers { Writer }
 
 pub const fewest_to_open = 2
@@ -53,6 +53,8 @@ pub fn Board.open_storyline(self, lead: Character) -> Int? {
 
 // The characters whose cards are on the table.
 pub fn Board.on_set(self) -> List<Character> {
+  claim every who: Character { result.has(who) == @is_on_set(who) }
+
   @storylines.filter(storyline => not storyline.is_wrapped).map(storyline => storyline.lead)
 }
 
@@ -74,10 +76,48 @@ pub fn Board.fewest_scenes(self, lead: Character) -> Int {
   if @open_storyline(lead) is none { fewest_to_open } else { 1 }
 }
 
+pub spec fn Board.is_on_set(self, who: Character) -> Bool {
+  any storyline in @storylines { storyline.lead == who and not storyline.is_wrapped }
+}
+
+// Whether a scene can come next, once `known` is true. A co-star has to be on the table, unless the
+// event needs the lead's own lover or spouse.
+pub spec fn Board.admits(self, known: [Fact], scene: Scene) -> Bool {
+  if not allows(known, scene) { return false }
+  costar = scene.costar else return true
+  @is_on_set(costar) or (scene.event.needs is some(state) and state.is_shared)
+}
+
+// Whether each scene can follow the ones before it.
+pub spec fn Board.admits_all(self, scenes: [Scene]) -> Bool {
+  last = scenes.last() else return true
+  earlier = scenes[..scenes.size - 1]
+  @admits_all(earlier) and @admits(after_scenes(@bible.facts, earlier), last)
+}
+
+// It takes two events to open a storyline, and one or two to extend one.
+pub spec fn Board.accepts(self, pitch: Pitch) -> Bool {
+  (pitch.scenes.size == 2 or (pitch.scenes.size == 1 and @is_on_set(pitch.lead)))
+    and @admits_all(pitch.scenes)
+}
+
+// Whether a conflict is the true reason that the first scene to be refused can't follow the others.
+pub spec fn Board.is_stopped_by(self, pitch: Pitch, conflict: Conflict) -> Bool {
+  any count, scene in pitch.scenes {
+    @admits_all(pitch.scenes[..count])
+      and explains(conflict, after_scenes(@bible.facts, pitch.scenes[..count]), scene)
+  }
+}
+
 // Lays down a new storyline, or extends the lead's open one. Either way it's then the writer's.
 // Fails with a BadPitch or a Conflict.
 pub fn Board.with_pitch(self, writer: Writer, pitch: Pitch) -> Board {
+  claim succeeds == @accepts(pitch)
+  claim if fails Conflict(conflict) { @is_stopped_by(pitch, conflict) }
   claim if succeeds { result.scenes() == @scenes() + pitch.scenes }
+  claim if succeeds {
+    result.bible.facts == after_scenes(@bible.facts, pitch.scenes)
+  }
 
   // That storyline changes hands, and no other does. Nobody ever loses one that's wrapped.
   spec target = @open_storyline(pitch.lead) else @storylines.size
@@ -94,7 +134,14 @@ pub fn Board.with_pitch(self, writer: Writer, pitch: Pitch) -> Board {
   // This works on a copy, so that a conflict in the last scene undoes the earlier ones.
   var board = copy self
   storyline = @open_storyline(pitch.lead) else @storylines.size
-  for scene in pitch.scenes { board.lay(scene, storyline) }
+  for count, scene in pitch.scenes {
+    invariant board.storylines == @storylines
+    invariant board.scenes() == @scenes() + pitch.scenes[..count]
+    invariant board.bible.facts == after_scenes(@bible.facts, pitch.scenes[..count])
+    invariant @admits_all(pitch.scenes[..count])
+
+    board.lay(scene, storyline)
+  }
 
   is_wrapped = holds(board.bible.facts, pitch.lead, :dead)
   taken = Storyline { lead: pitch.lead, owner: writer, is_wrapped }
@@ -108,6 +155,11 @@ pub fn Board.with_pitch(self, writer: Writer, pitch: Pitch) -> Board {
 }
 
 fn Board.lay(edit self, scene: Scene, storyline: Int) {
+  claim succeeds == (old self).admits(old @bible.facts, scene)
+  claim if fails Conflict(conflict) { explains(conflict, old @bible.facts, scene) }
+  claim if succeeds { @bible.facts == after_scene(old @bible.facts, scene) }
+  claim if succeeds { @scenes() == old @scenes() + [scene] }
+
   if not @castings(@bible.facts, scene.event, scene.lead).has(scene) {
     fail BadPitch.costar_off_set
   }
@@ -120,6 +172,13 @@ fn Board.lay(edit self, scene: Scene, storyline: Int) {
 // Every way to cast this event, whether or not continuity allows it. A co-star comes from the
 // table, except that a lover or a spouse is called in from anywhere for a scene that needs them.
 pub fn Board.castings(self, known: [Fact], event: Event, lead: Character) -> List<Scene> {
+  claim every scene in result { scene.event == event and scene.lead == lead }
+  claim every scene: Scene {
+    if is_coherent(known) and scene.event == event and scene.lead == lead and allows(known, scene) {
+      result.has(scene) == @admits(known, scene)
+    }
+  }
+
   if not event.has_costar { return [Scene { event, lead }] }
   bond = known.first_where(fact => event.needs == fact.state and fact.is_about(lead))
   costars: List<Character> = if bond?.other_than(lead) is some(partner) {
@@ -128,10 +187,29 @@ pub fn Board.castings(self, known: [Fact], event: Event, lead: Character) -> Lis
     @on_set()
   }
 
-  costars.filter(costar => costar != lead).map(costar => Scene { event, lead, costar })
+  var scenes = List<Scene>()
+  for count, costar in costars {
+    invariant every scene: Scene {
+      scenes.has(scene)
+        == (scene.event == event
+          and scene.lead == lead
+          and scene.costar is some(other)
+          and costars[..count].has(other))
+    }
+
+    if costar != lead { scenes.push(Scene { event, lead, costar }) }
+  }
+
+  scenes
 }
 
-pub fn Board.cut(edit self, who: Character) { @bible.cut(who) }
+pub fn Board.cut(edit self, who: Character) {
+  claim @bible.facts == after_cut(old @bible.facts, who)
+
+  spec told = @bible.history[@first_entry..]
+  @bible.cut(who)
+  prove @bible.history[@first_entry..] == told + [@bible.history[@bible.history.size - 1]]
+}
 
 pub fn Board.recast(edit self, who: Character, canceled: Fact) -> Bool {
   @bible.recast(who, canceled)

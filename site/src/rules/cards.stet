@@ -38,6 +38,8 @@ pub fn Card.rank(self) -> Int {
   }
 }
 
+pub spec fn copies_in(pile: [Card], card: Card) -> Int { pile.count(other => other == card) }
+
 // The opener starts on the table, and the outcast in the discards.
 pub data Deal { opener: Character, outcast: Character, hands: List<List<Card>>, deck: List<Card> }
 

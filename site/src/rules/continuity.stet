@@ -57,24 +57,31 @@ pub spec fn after_scene(facts: [Fact], scene: Scene) -> [Fact] {
     + [Fact { who: scene.lead, state, partner: if state.is_shared { scene.costar } else { none } }]
 }
 
+// What's true after each of these scenes in turn.
+pub spec fn after_scenes(facts: [Fact], scenes: [Scene]) -> [Fact] {
+  last = scenes.last() else return facts
+  after_scene(after_scenes(facts, scenes[..scenes.size - 1]), last)
+}
+
 spec fn is_needed(fact: Fact, scene: Scene) -> Bool {
   has_what_it_needs([fact], scene) and scene.event.needs is not none
+}
+
+// Whether a conflict is a true reason to refuse this scene.
+pub spec fn explains(conflict: Conflict, facts: [Fact], scene: Scene) -> Bool {
+  match conflict {
+    // The fact is really on record, and would be in the way even if it were the only one.
+    :contradicts(fact) =>
+      facts.has(fact) and not (lead_is_free([fact], scene) and costar_is_free([fact], scene))
+    // The fact is really lacking, and is all that the event needs.
+    :lacks(fact) => not has_what_it_needs(facts, scene) and has_what_it_needs([fact], scene)
+  }
 }
 
 // Returns why the scene can't happen, or none if it can.
 pub fn Scene.conflict(self, facts: [Fact]) -> Conflict? {
   claim (result is none) == allows(facts, self)
-
-  // The fact that's named is really on record, and would be in the way even if it were the only
-  // one.
-  claim if result is some(:contradicts(fact)) {
-    facts.has(fact) and not (lead_is_free([fact], self) and costar_is_free([fact], self))
-  }
-
-  // A fact that's said to be lacking really is, and is all that the event needs.
-  claim if result is some(:lacks(fact)) {
-    not has_what_it_needs(facts, self) and has_what_it_needs([fact], self)
-  }
+  claim if result is some(conflict) { explains(conflict, facts, self) }
 
   // The most glaring conflict is named. Being dead is a better excuse than being married, and the
   // lead's excuses come before the co-star's.

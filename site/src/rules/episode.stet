@@ -1,11 +1,12 @@
 // One round of the game. In each turn a writer draws, may air a pitch, and discards.
 import json { Json }
-import ./bible { Bible, is_recasting }
+import ./bible { Bible, after_cut, is_recasting }
 import ./board { Board, Pitch }
-import ./cards { Card, Deal }
+import ./cards { Card, Deal, copies_in }
 import ./cast { Character }
+import ./continuity { Conflict, after_scenes }
 import ./events { Event }
-import ./facts { Fact }
+import ./facts { Fact, is_on_record }
 import ./writers { Writer }
 
 // Each writer has one turn in an act.
@@ -76,9 +77,40 @@ table is_due(step: Step, move: Move) -> Bool {
   _                       | _                                     => false
 }
 
+// The moves that the rules allow, as a player is told them.
+pub spec fn Episode.permits(self, move: Move) -> Bool {
+  hand = @hand(@writer())
+  match move {
+    :draw => @step == :drawing and @deck.size > 0
+    :take_event => @step == :drawing and @discarded_events.size > 0
+    :recast(who, canceled) => @step == :drawing
+      and @discarded_characters.has(who)
+      and @board.bible.facts.has(canceled)
+      and canceled.is_about(who)
+    :air(pitch) => @step == :writing and @can_pay_for(pitch) and @board.accepts(pitch)
+    :discard(card) => (@step == :writing or @step == :discarding) and hand.has(card)
+  }
+}
+
+pub spec fn Episode.can_pay_for(self, pitch: Pitch) -> Bool {
+  every card: Card { @cost_of(pitch, card) <= copies_in(@hand(@writer()), card) }
+}
+
+// How many of this card a pitch takes. It takes each event, and the lead unless they're on set.
+pub spec fn Episode.cost_of(self, pitch: Pitch, card: Card) -> Int {
+  match card {
+    :event(event) => pitch.scenes.count(scene => scene.event == event)
+    :character(who) => if who == pitch.lead and not @board.is_on_set(who) { 1 } else { 0 }
+  }
+}
+
 // Makes a move for the writer whose turn it is. Fails with a BadMove, a BadPitch or a Conflict.
 pub fn Episode.play(edit self, move: Move) {
+  claim succeeds == (old self).permits(move)
   claim if fails { identical(self, old self) }
+  claim if fails Conflict(conflict) {
+    move is :air(pitch) and (old @board).is_stopped_by(pitch, conflict)
+  }
 
   // A recast cancels one fact, and it's the only way for a character to leave the discards.
   claim if succeeds and move is :recast(who, canceled) {
@@ -128,6 +160,8 @@ fn Episode.recast(edit self, who: Character, canceled: Fact) {
 
 // The cards that a pitch takes from its writer's hand.
 pub fn Episode.cards_for(self, pitch: Pitch) -> List<Card> {
+  claim every card: Card { copies_in(result, card) == @cost_of(pitch, card) }
+
   var needed = pitch.scenes.map(scene => Card.event(scene.event))
   if @board.open_storyline(pitch.lead) is none { needed.push(:character(pitch.lead)) }
   needed
@@ -164,8 +198,19 @@ fn Episode.write_out(edit self, who: Character) {
 }
 
 fn without(hand: [Card], spent: [Card]) -> List<Card> {
+  claim succeeds == every card: Card { copies_in(spent, card) <= copies_in(hand, card) }
+  claim if succeeds {
+    every card: Card {
+      copies_in(result, card) == copies_in(hand, card) - copies_in(spent, card)
+    }
+  }
+
   var kept: List<Card> = hand
-  for card in spent {
+  for count, card in spent {
+    invariant every other: Card {
+      copies_in(kept, other) == copies_in(hand, other) - copies_in(spent[..count], other)
+    }
+
     position = kept.find(card) else fail BadMove.no_such_card
     _ = kept.remove(position)
   }
