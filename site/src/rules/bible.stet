@@ -66,6 +66,11 @@ pub type Bible { pub readonly facts: List<Fact>, pub readonly history: List<Entr
 
 pub fn Bible.new() -> Bible { Bible { facts: backstory, history: [] } }
 
+// The earlier bible's history is all still there, and anything new comes after it.
+pub spec fn Bible.continues(self, earlier: Bible) -> Bool {
+  earlier.history.size <= @history.size and @history[..earlier.history.size] == earlier.history
+}
+
 // Fails with the scene's Conflict, if it has one.
 pub fn Bible.record(edit self, scene: Scene) {
   claim succeeds == allows(old @facts, scene)

@@ -34,6 +34,12 @@ pub type Board {
   claim @first_entry <= @bible.history.size
   claim @played.map(card => card.scene)
     == @bible.history[@first_entry..].filter_map(entry => entry.scene())
+  // Nobody leads two open storylines.
+  claim every i, one in @storylines {
+    every j, other in @storylines {
+      if i != j and one.lead == other.lead { one.is_wrapped or other.is_wrapped }
+    }
+  }
 
 // One character starts on the table, so that the first wedding has someone to marry.
 pub fn Board.new(take bible: Bible, opener: Character) -> Board {
@@ -48,6 +54,11 @@ pub fn Board.new(take bible: Bible, opener: Character) -> Board {
 pub fn Board.scenes(self) -> List<Scene> { @played.map(card => card.scene) }
 
 pub fn Board.open_storyline(self, lead: Character) -> Int? {
+  claim (result is not none) == @is_on_set(lead)
+  claim if result is some(position) {
+    @storylines.get(position) is some(found) and found.lead == lead and not found.is_wrapped
+  }
+
   @storylines.find_where(storyline => storyline.lead == lead and not storyline.is_wrapped)
 }
 
@@ -109,6 +120,18 @@ pub spec fn Board.is_stopped_by(self, pitch: Pitch, conflict: Conflict) -> Bool 
   }
 }
 
+// On the later board, the lead's storyline is this writer's, and is wrapped just if they're dead.
+// No other changes hands or appears, and nobody ever loses one that's wrapped.
+pub spec fn Board.is_taken_in(self, later: Board, writer: Writer, lead: Character) -> Bool {
+  target = @open_storyline(lead) else @storylines.size
+  is_wrapped = is_on_record(later.bible.facts, lead, :dead)
+  later.storylines.get(target) == Storyline { lead, owner: writer, is_wrapped }
+    and later.storylines.size == max(@storylines.size, target + 1)
+    and every position, other in @storylines {
+      if position != target or other.is_wrapped { later.storylines[position] == other }
+    }
+}
+
 // Lays down a new storyline, or extends the lead's open one. Either way it's then the writer's.
 // Fails with a BadPitch or a Conflict.
 pub fn Board.with_pitch(self, writer: Writer, pitch: Pitch) -> Board {
@@ -119,14 +142,11 @@ pub fn Board.with_pitch(self, writer: Writer, pitch: Pitch) -> Board {
     result.bible.facts == after_scenes(@bible.facts, pitch.scenes)
   }
 
-  // That storyline changes hands, and no other does. Nobody ever loses one that's wrapped.
-  spec target = @open_storyline(pitch.lead) else @storylines.size
-  claim if succeeds { result.storylines.get(target)?.owner == writer }
   claim if succeeds {
-    every position, other in @storylines {
-      if position != target or other.is_wrapped { result.storylines.get(position) == other }
-    }
+    result.bible.continues(@bible) and result.first_entry == @first_entry
   }
+
+  claim if succeeds { @is_taken_in(result, writer, pitch.lead) }
 
   if pitch.scenes.size < @fewest_scenes(pitch.lead) { fail BadPitch.too_short }
   if pitch.scenes.size > most_in_a_turn { fail BadPitch.too_long }
@@ -135,7 +155,8 @@ pub fn Board.with_pitch(self, writer: Writer, pitch: Pitch) -> Board {
   var board = copy self
   storyline = @open_storyline(pitch.lead) else @storylines.size
   for count, scene in pitch.scenes {
-    invariant board.storylines == @storylines
+    invariant board.storylines == @storylines and board.first_entry == @first_entry
+    invariant board.bible.continues(@bible)
     invariant board.scenes() == @scenes() + pitch.scenes[..count]
     invariant board.bible.facts == after_scenes(@bible.facts, pitch.scenes[..count])
     invariant @admits_all(pitch.scenes[..count])
@@ -159,6 +180,7 @@ fn Board.lay(edit self, scene: Scene, storyline: Int) {
   claim if fails Conflict(conflict) { explains(conflict, old @bible.facts, scene) }
   claim if succeeds { @bible.facts == after_scene(old @bible.facts, scene) }
   claim if succeeds { @scenes() == old @scenes() + [scene] }
+  claim @bible.continues(old @bible)
 
   if not @castings(@bible.facts, scene.event, scene.lead).has(scene) {
     fail BadPitch.costar_off_set

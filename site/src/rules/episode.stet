@@ -104,12 +104,38 @@ pub spec fn Episode.cost_of(self, pitch: Pitch, card: Card) -> Int {
   }
 }
 
+// What's true after any move but a recast. A lead who's left dead is cut, as a discard is.
+spec fn after_move(facts: [Fact], move: Move) -> [Fact] {
+  match move {
+    :air(pitch) => {
+      aired = after_scenes(facts, pitch.scenes)
+      if is_on_record(aired, pitch.lead, :dead) { after_cut(aired, pitch.lead) } else { aired }
+    }
+    :discard(:character(who)) => after_cut(facts, who)
+    else => facts
+  }
+}
+
 // Makes a move for the writer whose turn it is. Fails with a BadMove, a BadPitch or a Conflict.
 pub fn Episode.play(edit self, move: Move) {
   claim succeeds == (old self).permits(move)
   claim if fails { identical(self, old self) }
   claim if fails Conflict(conflict) {
     move is :air(pitch) and (old @board).is_stopped_by(pitch, conflict)
+  }
+
+  // A move changes only the facts on its cards, and never rewrites the history.
+  claim if succeeds and move is not :recast(_, _) {
+    @board.bible.facts == after_move(old @board.bible.facts, move)
+  }
+
+  claim @board.bible.continues(old @board.bible) and @board.first_entry == old @board.first_entry
+
+  // A storyline goes to the writer whose turn it is, and only by their writing on it.
+  claim if succeeds and move is :air(pitch) {
+    (old @board).is_taken_in(@board, old @writer(), pitch.lead)
+  } else {
+    @board.storylines == old @board.storylines
   }
 
   // A recast cancels one fact, and it's the only way for a character to leave the discards.
