@@ -1,6 +1,6 @@
 // The storylines that are on the table in one episode.
 import json { Json }
-import ./bible { Bible, after_cut, is_coherent, is_recasting }
+import ./bible { Bible, Entry, after_cut, is_coherent, is_recasting }
 import ./cast { Character }
 import ./continuity { Conflict, Scene, after_scene, after_scenes, allows, explains }
 import ./events { Event }
@@ -24,6 +24,10 @@ pub data Storyline { lead: Character, owner: Writer? = none, is_wrapped: Bool = 
 // An event card on the table. `entry` is its place in the bible's history.
 pub data Played { scene: Scene, storyline: Int, entry: Int }
 
+spec fn are_on_record(played: [Played], entries: [Entry]) -> Bool {
+  played.map(card => card.scene) == entries.filter_map(entry => entry.scene())
+}
+
 pub type Board {
   pub readonly bible: Bible,
   pub readonly first_entry: Size,
@@ -32,8 +36,11 @@ pub type Board {
 }
   // The cards on the table are exactly the scenes that the bible has for this episode, in order.
   claim @first_entry <= @bible.history.size
-  claim @played.map(card => card.scene)
-    == @bible.history[@first_entry..].filter_map(entry => entry.scene())
+  claim are_on_record(@played, @bible.history[@first_entry..])
+  // An open storyline never has a dead lead.
+  claim every storyline in @storylines {
+    storyline.is_wrapped or not is_on_record(@bible.facts, storyline.lead, :dead)
+  }
   // Nobody leads two open storylines.
   claim every i, one in @storylines {
     every j, other in @storylines {
@@ -43,6 +50,8 @@ pub type Board {
 
 // One character starts on the table, so that the first wedding has someone to marry.
 pub fn Board.new(take bible: Bible, opener: Character) -> Board {
+  require not holds(bible.facts, opener, :dead)
+
   Board {
     first_entry: bible.history.size,
     bible,
@@ -151,44 +160,35 @@ pub fn Board.with_pitch(self, writer: Writer, pitch: Pitch) -> Board {
   if pitch.scenes.size < @fewest_scenes(pitch.lead) { fail BadPitch.too_short }
   if pitch.scenes.size > most_in_a_turn { fail BadPitch.too_long }
 
-  // This works on a copy, so that a conflict in the last scene undoes the earlier ones.
-  var board = copy self
+  // This works on copies, so that a conflict in the last scene undoes the earlier ones.
+  var bible = copy @bible, played = copy @played, storylines = copy @storylines
   storyline = @open_storyline(pitch.lead) else @storylines.size
   for count, scene in pitch.scenes {
-    invariant board.storylines == @storylines and board.first_entry == @first_entry
-    invariant board.bible.continues(@bible)
-    invariant board.scenes() == @scenes() + pitch.scenes[..count]
-    invariant board.bible.facts == after_scenes(@bible.facts, pitch.scenes[..count])
     invariant @admits_all(pitch.scenes[..count])
+    invariant bible.continues(@bible)
+    invariant bible.facts == after_scenes(@bible.facts, pitch.scenes[..count])
+    invariant played.map(card => card.scene) == @scenes() + pitch.scenes[..count]
+    invariant are_on_record(played, bible.history[@first_entry..])
+    invariant every who: Character {
+      if who != pitch.lead and is_on_record(bible.facts, who, :dead) {
+        is_on_record(@bible.facts, who, :dead)
+      }
+    }
 
-    board.lay(scene, storyline)
+    if not @castings(bible.facts, scene.event, scene.lead).has(scene) {
+      fail BadPitch.costar_off_set
+    }
+
+    spec told = bible.history[@first_entry..]
+    played.push(Played { scene, storyline, entry: bible.history.size })
+    bible.record(scene)
+    prove bible.history[@first_entry..] == told + [bible.history[bible.history.size - 1]]
   }
 
-  is_wrapped = holds(board.bible.facts, pitch.lead, :dead)
+  is_wrapped = holds(bible.facts, pitch.lead, :dead)
   taken = Storyline { lead: pitch.lead, owner: writer, is_wrapped }
-  if storyline < board.storylines.size {
-    board.storylines[storyline] = taken
-  } else {
-    board.storylines.push(taken)
-  }
-
-  board
-}
-
-fn Board.lay(edit self, scene: Scene, storyline: Int) {
-  claim succeeds == (old self).admits(old @bible.facts, scene)
-  claim if fails Conflict(conflict) { explains(conflict, old @bible.facts, scene) }
-  claim if succeeds { @bible.facts == after_scene(old @bible.facts, scene) }
-  claim if succeeds { @scenes() == old @scenes() + [scene] }
-  claim @bible.continues(old @bible)
-
-  if not @castings(@bible.facts, scene.event, scene.lead).has(scene) {
-    fail BadPitch.costar_off_set
-  }
-
-  entry = @bible.history.size
-  @bible.record(scene)
-  @played.push(Played { scene, storyline, entry })
+  if storyline < storylines.size { storylines[storyline] = taken } else { storylines.push(taken) }
+  Board { bible, first_entry: @first_entry, storylines, played }
 }
 
 // Every way to cast this event, whether or not continuity allows it. A co-star comes from the
@@ -234,5 +234,8 @@ pub fn Board.cut(edit self, who: Character) {
 }
 
 pub fn Board.recast(edit self, who: Character, canceled: Fact) -> Bool {
-  @bible.recast(who, canceled)
+  spec told = @bible.history[@first_entry..]
+  if not @bible.recast(who, canceled) { return false }
+  prove @bible.history[@first_entry..] == told + [@bible.history[@bible.history.size - 1]]
+  true
 }

@@ -3,7 +3,7 @@ import json { Json }
 import random { Rng }
 import ./cast { Character }
 import ./events { Event }
-import ./facts { Fact, is_sidelined }
+import ./facts { Fact, holds, is_on_record, is_sidelined }
 import ./writers { Writer }
 
 const characters_in_hand = 2
@@ -44,13 +44,15 @@ pub spec fn copies_in(pile: [Card], card: Card) -> Int { pile.count(other => oth
 pub data Deal { opener: Character, outcast: Character, hands: List<List<Card>>, deck: List<Card> }
 
 pub fn deal(known: [Fact], edit rng: Rng) -> Deal {
+  claim not is_on_record(known, result.opener, :dead)
+
   var characters: List<Character> = Character.all
   var events = Event.all.flat_map(event => List.filled(event.copies, Card.event(event)))
   rng.shuffle(edit characters)
   rng.shuffle(edit events)
 
-  // The opener should be fit to co-star, and the outcast should be worth recasting.
-  opener = characters.remove(characters.find_where(who => not is_sidelined(known, who)) else 0)
+  // The outcast should be worth recasting.
+  opener = characters.remove(find_opener(known, characters))
   outcast = characters.remove(characters.find_where(who => is_sidelined(known, who)) else 0)
 
   var leads = characters.map(who => Card.character(who)), hands = List<List<Card>>()
@@ -62,6 +64,13 @@ pub fn deal(known: [Fact], edit rng: Rng) -> Deal {
   var deck = leads + events
   rng.shuffle(edit deck)
   Deal { opener, outcast, hands, deck }
+}
+
+// The opener should be fit to co-star, and has to be alive, since their storyline starts open.
+fn find_opener(known: [Fact], characters: [Character]) -> Int {
+  if characters.find_where(who => not is_sidelined(known, who)) is some(fit) { return fit }
+  characters.find_where(who => not holds(known, who, :dead))
+    else panic("a season has too few fatal cards to kill the whole cast")
 }
 
 fn take_top(edit pile: List<Card>, count: Int) -> List<Card> {
