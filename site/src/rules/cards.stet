@@ -40,14 +40,41 @@ pub fn Card.rank(self) -> Int {
 
 pub spec fn copies_in(pile: [Card], card: Card) -> Int { pile.count(other => other == card) }
 
+pub spec fn copies_in_hands(hands: [List<Card>], card: Card) -> Int {
+  hands.sum(hand => copies_in(hand, card))
+}
+
+pub spec fn copies_in_the_box(card: Card) -> Int {
+  match card {
+    :character(_) => 1
+    :event(event) => event.copies
+  }
+}
+
 // The opener starts on the table, and the outcast in the discards.
 pub data Deal { opener: Character, outcast: Character, hands: List<List<Card>>, deck: List<Card> }
 
+pub spec fn Deal.copies_of(self, card: Card) -> Int {
+  copies_in([:character(@opener), :character(@outcast)], card)
+    + copies_in_hands(@hands, card)
+    + copies_in(@deck, card)
+}
+
+const character_cards = Character.all.map(who => Card.character(who))
+const event_cards = Event.all.flat_map(event => List.filled(event.copies, Card.event(event)))
+
+proof fn box_is_complete(card: Card) {
+  claim copies_in(character_cards, card) + copies_in(event_cards, card) == copies_in_the_box(card)
+}
+
 pub fn deal(known: [Fact], edit rng: Rng) -> Deal {
   claim not is_on_record(known, result.opener, :dead)
+  claim every card: Card { result.copies_of(card) == copies_in_the_box(card) }
+  claim result.hands.size == 3 and every hand in result.hands { hand.size == 9 }
+  claim result.deck.size == 48
 
   var characters: List<Character> = Character.all
-  var events = Event.all.flat_map(event => List.filled(event.copies, Card.event(event)))
+  var events: List<Card> = event_cards
   rng.shuffle(edit characters)
   rng.shuffle(edit events)
 
@@ -55,15 +82,58 @@ pub fn deal(known: [Fact], edit rng: Rng) -> Deal {
   opener = characters.remove(find_opener(known, characters))
   outcast = characters.remove(characters.find_where(who => is_sidelined(known, who)) else 0)
 
-  var leads = characters.map(who => Card.character(who)), hands = List<List<Card>>()
-  for _ in Writer.all {
+  var leads = characters.map(who => Card.character(who))
+  spec face_up = [Card.character(opener), Card.character(outcast)]
+  prove every card: Card {
+    copies_in(face_up, card) + copies_in(leads, card)
+      == copies_in(Character.all.map(who => Card.character(who)), card)
+  }
+
+  prove every card: Card {
+    copies_in(face_up, card) + copies_in(leads, card) + copies_in(events, card)
+      == copies_in_the_box(card)
+  } by {
+    box_is_complete(card)
+  }
+
+  hands = deal_hands(edit leads, edit events)
+  deck = shuffled_together(leads, events, edit rng)
+  Deal { opener, outcast, hands, deck }
+}
+
+fn deal_hands(edit leads: List<Card>, edit events: List<Card>) -> List<List<Card>> {
+  claim result.size == 3 and every hand in result { hand.size == 9 }
+  claim leads.size + events.size == old leads.size + old events.size - 27
+  claim every card: Card {
+    copies_in_hands(result, card) + copies_in(leads, card) + copies_in(events, card)
+      == copies_in(old leads, card) + copies_in(old events, card)
+  }
+
+  var hands = List<List<Card>>()
+  for count, _ in Writer.all {
+    invariant hands.size == count and every hand in hands { hand.size == 9 }
+    invariant leads.size + events.size == old leads.size + old events.size - 9 * count
+    invariant every card: Card {
+      copies_in_hands(hands, card) + copies_in(leads, card) + copies_in(events, card)
+        == copies_in(old leads, card) + copies_in(old events, card)
+    }
+
     hand = take_top(edit leads, characters_in_hand) + take_top(edit events, events_in_hand)
     hands.push(hand.sorted_by(card => card.rank()))
   }
 
+  hands
+}
+
+fn shuffled_together(leads: [Card], events: [Card], edit rng: Rng) -> List<Card> {
+  claim result.size == leads.size + events.size
+  claim every card: Card {
+    copies_in(result, card) == copies_in(leads, card) + copies_in(events, card)
+  }
+
   var deck = leads + events
   rng.shuffle(edit deck)
-  Deal { opener, outcast, hands, deck }
+  deck
 }
 
 // The opener should be fit to co-star, and has to be alive, since their storyline starts open.
@@ -74,6 +144,11 @@ fn find_opener(known: [Fact], characters: [Character]) -> Int {
 }
 
 fn take_top(edit pile: List<Card>, count: Int) -> List<Card> {
+  claim result.size == count and pile.size == old pile.size - count
+  claim every card: Card {
+    copies_in(result, card) + copies_in(pile, card) == copies_in(old pile, card)
+  }
+
   top: List<Card> = pile[..count]
   pile.remove_range(0, count)
   top

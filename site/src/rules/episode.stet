@@ -2,7 +2,7 @@
 import json { Json }
 import ./bible { Bible, after_cut, is_recasting }
 import ./board { Board, Pitch }
-import ./cards { Card, Deal, copies_in }
+import ./cards { Card, Deal, copies_in, copies_in_hands, copies_in_the_box }
 import ./cast { Character }
 import ./continuity { Conflict, after_scenes }
 import ./events { Event }
@@ -38,6 +38,10 @@ pub type Episode {
 }
 
 pub fn Episode.new(number: Int, take bible: Bible, take deal: Deal) -> Episode {
+  claim result.board.bible.continues(bible)
+  claim result.board.bible.facts == after_cut(bible.facts, deal.outcast)
+  claim every card: Card { result.copies_of(card) == deal.copies_of(card) }
+
   bible.cut(deal.outcast)
   Episode {
     number,
@@ -104,6 +108,23 @@ pub spec fn Episode.cost_of(self, pitch: Pitch, card: Card) -> Int {
   }
 }
 
+// How many of this card there are, wherever they may be.
+pub spec fn Episode.copies_of(self, card: Card) -> Int {
+  face_up = match card {
+    :character(who) => @discarded_characters.count(other => other == who)
+      + (if @board.is_on_set(who) { 1 } else { 0 })
+    :event(event) => @discarded_events.count(other => other == event)
+      + @board.scenes().count(scene => scene.event == event)
+  }
+
+  face_up + copies_in(@deck, card) + copies_in_hands(@hands, card)
+}
+
+// All of the cards are in play, once each.
+pub spec fn Episode.has_every_card(self) -> Bool {
+  every card: Card { @copies_of(card) == copies_in_the_box(card) }
+}
+
 // What's true after any move but a recast. A lead who's left dead is cut, as a discard is.
 spec fn after_move(facts: [Fact], move: Move) -> [Fact] {
   match move {
@@ -137,6 +158,9 @@ pub fn Episode.play(edit self, move: Move) {
   } else {
     @board.storylines == old @board.storylines
   }
+
+  // No card is lost or copied.
+  claim every card: Card { @copies_of(card) == (old self).copies_of(card) }
 
   // A recast cancels one fact, and it's the only way for a character to leave the discards.
   claim if succeeds and move is :recast(who, canceled) {

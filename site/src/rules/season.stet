@@ -13,12 +13,15 @@ pub type Season {
   pub readonly earlier: List<Episode>,
   pub readonly current: Episode,
 }
+  claim @current.has_every_card()
 
 pub fn Season.new(seed: Int) -> Season {
   Season { seed, earlier: [], current: deal_episode(seed, 1, Bible()) }
 }
 
 fn deal_episode(seed: Int, number: Int, take bible: Bible) -> Episode {
+  claim result.has_every_card()
+
   var rng = random.stream(seed, number)
   deal = cards.deal(bible.facts, edit rng)
   Episode(number, bible, deal)
