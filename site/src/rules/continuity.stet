@@ -149,6 +149,16 @@ pub fn Scene.outcome(self, facts: [Fact]) -> List<Fact> {
   after
 }
 
+// Scenes never add or remove a fact that isn't about their lead.
+pub proof fn others_are_left_alone(facts: [Fact], scenes: [Scene], fact: Fact) {
+  require every scene in scenes { not fact.is_about(scene.lead) }
+  claim after_scenes(facts, scenes).has(fact) == facts.has(fact)
+
+  if scenes.size > 0 {
+    others_are_left_alone(facts, scenes[..scenes.size - 1], fact)
+  }
+}
+
 // These are the mistakes that viewers would write in about, whatever the cards say.
 pub proof fn viewers_never_see(facts: [Fact], scene: Scene) {
   require allows(facts, scene)

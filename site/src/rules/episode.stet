@@ -4,7 +4,7 @@ import ./bible { Bible, after_cut, is_recasting }
 import ./board { Board, Pitch }
 import ./cards { Card, Deal, copies_in, copies_in_hands, copies_in_the_box }
 import ./cast { Character }
-import ./continuity { Conflict, after_scenes }
+import ./continuity { Conflict, after_scenes, others_are_left_alone }
 import ./events { Event }
 import ./facts { Fact, is_on_record }
 import ./writers { Writer }
@@ -36,10 +36,13 @@ pub type Episode {
   pub readonly step: Step = :drawing,
   hands: List<List<Card>>,
 }
+  claim @number >= 1
+    and @hands.size == Writer.all.size
+    and 0 <= @turns_taken < acts * Writer.all.size
 
 pub fn Episode.new(number: Int, take bible: Bible, take deal: Deal) -> Episode {
-  claim result.board.bible.continues(bible)
-  claim result.board.bible.facts == after_cut(bible.facts, deal.outcast)
+  require number >= 1, deal.hands.size == Writer.all.size
+  claim result.follows(bible)
   claim every card: Card { result.copies_of(card) == deal.copies_of(card) }
 
   bible.cut(deal.outcast)
@@ -50,6 +53,17 @@ pub fn Episode.new(number: Int, take bible: Bible, take deal: Deal) -> Episode {
     discarded_characters: [deal.outcast],
     hands: deal.hands,
   }
+}
+
+// Whether this is a fresh episode that starts from all of that history, and from just those facts
+// and the outcast's grudge.
+pub spec fn Episode.follows(self, bible: Bible) -> Bool {
+  @step == :drawing
+    and @turns_taken == 0
+    and @board.played.is_empty()
+    and @board.bible.continues(bible)
+    and @discarded_characters is [outcast]
+    and @board.bible.facts == after_cut(bible.facts, outcast)
 }
 
 // Whose turn it is. Each episode is opened by the next writer round the table.
@@ -125,6 +139,17 @@ pub spec fn Episode.has_every_card(self) -> Bool {
   every card: Card { @copies_of(card) == copies_in_the_box(card) }
 }
 
+// Until the episode is over, everyone has a card to discard, and the deck has one for each draw
+// that's still to come.
+pub spec fn Episode.can_go_on(self) -> Bool {
+  draws_left = acts * 3 - @turns_taken - (if @step == :drawing { 0 } else { 1 })
+  @step == :over or (@deck.size >= draws_left and every hand in @hands { hand.size > 0 })
+}
+
+pub spec fn Episode.discards_hold_grudges(self) -> Bool {
+  every who in @discarded_characters { @board.bible.facts.has(Fact { who, state: :grudge }) }
+}
+
 // What's true after any move but a recast. A lead who's left dead is cut, as a discard is.
 spec fn after_move(facts: [Fact], move: Move) -> [Fact] {
   match move {
@@ -134,6 +159,14 @@ spec fn after_move(facts: [Fact], move: Move) -> [Fact] {
     }
     :discard(:character(who)) => after_cut(facts, who)
     else => facts
+  }
+}
+
+spec fn step_after(move: Move) -> Step {
+  match move {
+    :draw | :take_event | :recast(_, _) => :writing
+    :air(_) => :discarding
+    :discard(_) => :drawing
   }
 }
 
@@ -161,6 +194,25 @@ pub fn Episode.play(edit self, move: Move) {
 
   // No card is lost or copied.
   claim every card: Card { @copies_of(card) == (old self).copies_of(card) }
+
+  // A turn is a draw, at most one pitch, and a discard, after which it's the next writer's turn.
+  // The episode ends when that writer's hand is empty, or with the last turn's discard.
+  spec seat = Int(old @writer())
+  claim if succeeds {
+    is_last_move = @hands[seat].is_empty() or (move is :discard(_) and old @turns_taken == 17)
+    @step == if is_last_move { Step.over } else { step_after(move) }
+  }
+
+  claim @number == old @number
+  claim @turns_taken == old @turns_taken + (if succeeds and @step == :drawing { 1 } else { 0 })
+  claim if succeeds and @step == :drawing { Int(@writer()) == (seat + 1) % 3 }
+  claim every other, hand in old @hands { other == seat or @hands[other] == hand }
+
+  // These are what a season needs, so that nobody is ever left without a move.
+  claim if (old self).can_go_on() { @can_go_on() }
+  claim if (old self).has_every_card() and (old self).discards_hold_grudges() {
+    @discards_hold_grudges()
+  }
 
   // A recast cancels one fact, and it's the only way for a character to leave the discards.
   claim if succeeds and move is :recast(who, canceled) {
@@ -194,6 +246,17 @@ pub fn Episode.play(edit self, move: Move) {
   }
 }
 
+// Whoever's turn it is can always draw or discard, and in place of a draw can recast anyone who's
+// in the discards.
+pub proof fn Episode.has_a_move(self) {
+  require @can_go_on(), @discards_hold_grudges()
+  claim if @step == :drawing { @permits(:draw) }
+  claim if @step == :writing or @step == :discarding { @permits(:discard(@hand(@writer())[0])) }
+  claim if @step == :drawing {
+    every who in @discarded_characters { @permits(:recast(who, Fact { who, state: :grudge })) }
+  }
+}
+
 fn Episode.pick_up(edit self, card: Card) {
   seat = Int(@writer())
   @hands[seat].push(card)
@@ -218,8 +281,26 @@ pub fn Episode.cards_for(self, pitch: Pitch) -> List<Card> {
 }
 
 fn Episode.air(edit self, pitch: Pitch) {
+  claim if (old self).has_every_card() and (old self).discards_hold_grudges() {
+    @discards_hold_grudges()
+  }
+
   writer = @writer()
   kept = without(@hand(writer), @cards_for(pitch))
+  prove if @has_every_card() { not @discarded_characters.has(pitch.lead) } by {
+    prove @copies_of(:character(pitch.lead)) == 1
+    prove @board.is_on_set(pitch.lead)
+      or copies_in(@hands[Int(writer)], :character(pitch.lead)) >= 1
+  }
+
+  prove every who in @discarded_characters {
+    if who != pitch.lead and @discards_hold_grudges() {
+      after_scenes(@board.bible.facts, pitch.scenes).has(Fact { who, state: :grudge })
+    }
+  } by {
+    others_are_left_alone(@board.bible.facts, pitch.scenes, Fact { who, state: :grudge })
+  }
+
   @board = @board.with_pitch(writer, pitch)
   @step = if kept.is_empty() { :over } else { :discarding }
   @hands[Int(writer)] = kept

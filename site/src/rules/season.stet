@@ -14,22 +14,43 @@ pub type Season {
   pub readonly current: Episode,
 }
   claim @current.has_every_card()
+  claim @current.can_go_on() and @current.discards_hold_grudges()
+  claim @current.number == @earlier.size + 1 and @current.number <= episode_count
 
 pub fn Season.new(seed: Int) -> Season {
   Season { seed, earlier: [], current: deal_episode(seed, 1, Bible()) }
 }
 
 fn deal_episode(seed: Int, number: Int, take bible: Bible) -> Episode {
-  claim result.has_every_card()
+  require 1 <= number <= episode_count
+  claim result.has_every_card() and result.can_go_on() and result.discards_hold_grudges()
+  claim result.number == number and result.follows(bible)
 
   var rng = random.stream(seed, number)
   deal = cards.deal(bible.facts, edit rng)
   Episode(number, bible, deal)
 }
 
-pub fn Season.play(edit self, move: Move) { @current.play(move) }
+pub fn Season.play(edit self, move: Move) {
+  claim succeeds == (old @current).permits(move)
+  claim @earlier == old @earlier
+
+  @current.play(move)
+}
+
+pub proof fn Season.is_never_stuck(self) {
+  claim @current.step == :over or any move: Move { @current.permits(move) }
+
+  @current.has_a_move()
+}
 
 pub fn Season.start_next_episode(edit self) {
+  claim succeeds == (old @current.step == :over and old @current.number < 3)
+  claim if fails { identical(self, old self) }
+  claim if succeeds {
+    @earlier == old @earlier + [old @current] and @current.follows(old @current.board.bible)
+  }
+
   if @current.step != :over or @is_over() { fail BadMove.out_of_step }
   next = deal_episode(@seed, @current.number + 1, @current.board.bible)
   @earlier.push(replace(edit @current, next))
