@@ -27,7 +27,7 @@ pub Move is Json
 pub type BadMove = out_of_step | no_such_card | no_such_fact
 
 pub type Episode {
-  pub readonly number: Int,
+  pub readonly number: Size,
   pub readonly board: Board,
   pub readonly deck: List<Card>,
   pub readonly discarded_events: List<Event> = [],
@@ -40,7 +40,7 @@ pub type Episode {
     and @hands.size == Writer.all.size
     and 0 <= @turns_taken < acts * Writer.all.size
 
-pub fn Episode.new(number: Int, take bible: Bible, take deal: Deal) -> Episode {
+pub fn Episode.new(number: Size, take bible: Bible, take deal: Deal) -> Episode {
   require number >= 1, deal.hands.size == Writer.all.size
   claim result.follows(bible)
   claim every card: Card { result.copies_of(card) == deal.copies_of(card) }
@@ -162,6 +162,14 @@ spec fn after_move(facts: [Fact], move: Move) -> [Fact] {
   }
 }
 
+spec fn discards_after(events: [Event], move: Move) -> [Event] {
+  match move {
+    :take_event => events[..events.size - 1]
+    :discard(:event(event)) => events + [event]
+    else => events
+  }
+}
+
 spec fn step_after(move: Move) -> Step {
   match move {
     :draw | :take_event | :recast(_, _) => :writing
@@ -207,6 +215,20 @@ pub fn Episode.play(edit self, move: Move) {
   claim @turns_taken == old @turns_taken + (if succeeds and @step == :drawing { 1 } else { 0 })
   claim if succeeds and @step == :drawing { Int(@writer()) == (seat + 1) % 3 }
   claim every other, hand in old @hands { other == seat or @hands[other] == hand }
+
+  // Only the top card of a pile can be taken, and a discarded event goes on top.
+  claim if succeeds and move is :draw {
+    @deck == (old @deck)[..old @deck.size - 1]
+  } else {
+    @deck == old @deck
+  }
+
+  claim if succeeds {
+    @discarded_events == discards_after(old @discarded_events, move)
+  }
+
+  claim if succeeds and move is :recast(who, _) { @hands[seat].has(:character(who)) }
+  claim if succeeds and move is :discard(:character(who)) { @discarded_characters.has(who) }
 
   // These are what a season needs, so that nobody is ever left without a move.
   claim if (old self).can_go_on() { @can_go_on() }
