@@ -54,6 +54,11 @@ pub spec fn is_coherent(facts: [Fact]) -> Bool {
     })
 }
 
+pub proof fn stays_coherent(facts: [Fact], scene: Scene) {
+  require is_coherent(facts), allows(facts, scene)
+  claim is_coherent(after_scene(facts, scene))
+}
+
 pub type Bible { pub readonly facts: List<Fact>, pub readonly history: List<Entry> }
   // Every scene on record was allowed by the facts of its day.
   claim every entry in @history {

@@ -1,6 +1,6 @@
 // The storylines that are on the table in one episode.
 import json { Json }
-import ./bible { Bible, Entry, after_cut, is_coherent, is_recasting }
+import ./bible { Bible, Entry, after_cut, is_coherent, is_recasting, stays_coherent }
 import ./cast { Character }
 import ./continuity { Conflict, Scene, after_scene, after_scenes, allows, explains }
 import ./events { Event }
@@ -113,6 +113,17 @@ pub spec fn Board.admits_all(self, scenes: [Scene]) -> Bool {
   last = scenes.last() else return true
   earlier = scenes[..scenes.size - 1]
   @admits_all(earlier) and @admits(after_scenes(@bible.facts, earlier), last)
+}
+
+pub proof fn Board.stays_coherent_through(self, scenes: [Scene]) {
+  require @admits_all(scenes)
+  claim is_coherent(after_scenes(@bible.facts, scenes))
+
+  if scenes.last() is some(last) {
+    earlier = scenes[..scenes.size - 1]
+    @stays_coherent_through(earlier)
+    stays_coherent(after_scenes(@bible.facts, earlier), last)
+  }
 }
 
 // It takes two events to open a storyline, and one or two to extend one.
