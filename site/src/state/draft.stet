@@ -4,7 +4,7 @@ import ../rules/board { Board, Pitch }
 import ../rules/cast { Character }
 import ../rules/continuity { Conflict, Scene, after_scenes, allows, explains }
 import ../rules/events { Event }
-import ../rules/facts { Fact }
+import ../rules/facts { Fact, facts_about }
 import ../story/phrases { listed, objection }
 
 // `position` is the event card's place in your hand.
@@ -93,9 +93,14 @@ pub fn Draft.refusal(self, board: Board, event: Event) -> Text? {
     if not reasons.has(reason) { reasons.push(reason) }
   }
 
-  if reasons.is_empty() {
-    "there’s nobody else on the table to co-star"
-  } else {
-    listed(reasons, "and")
-  }
+  if not reasons.is_empty() { return listed(reasons, "and") }
+  @objection_to_lead(board, event) else "there’s nobody else on the table to co-star"
+}
+
+// The lead's own fact that rules out an event with a co-star, whoever that might be. The scene is
+// tried with a stand-in, whose facts are left out.
+fn Draft.objection_to_lead(self, board: Board, event: Event) -> Text? {
+  stand_in: Character = if @lead == :rex { :faith } else { :rex }
+  scene = Scene { event, lead: @lead, costar: stand_in }
+  audition_for(scene, facts_about(@facts(board), @lead)).objection
 }

@@ -51,7 +51,8 @@ pub fn objection(scene: Scene, conflict: Conflict, known: [Fact]) -> Text {
     :lacks(fact) => clause(fact.who, denied(fact.state), fact.partner)
     :contradicts(fact) => {
       who = if fact.is_about(scene.lead) { scene.lead } else { scene.costar else fact.who }
-      statement(fact, who) + (if scene.event.gives == fact.state { " already" } else { "" })
+      would_get_it = scene.event.gives == fact.state and (who == scene.lead or fact.state.is_shared)
+      statement(fact, who) + (if would_get_it { " already" } else { "" })
     }
   }
 }
