@@ -1,8 +1,9 @@
 import json
+import random
 import test_tabs { BrowserTab, becomes_true, open_tab }
 import ./rules/episode { Move }
 import ./rules/rival
-import ./rules/season { Season }
+import ./rules/season { Season, whim }
 import ./state/tape { Tape }
 
 // With this seed, Rex is on the table and is rich, and Odile is in the discards and is dead. You
@@ -44,6 +45,23 @@ pub fn tape_through(episode_count: Int) -> Tape {
     }
 
     tape.episodes.push(moves)
+  }
+
+  tape
+}
+
+// A whole season of random moves.
+pub fn tape_of_whims(deal: Int) -> Tape {
+  var season = Season(deal), rng = random.new(deal), tape = Tape { seed: deal, episodes: [[]] }
+  while not season.is_over() {
+    if season.current.step == :over {
+      season.start_next_episode()
+      tape.episodes.push([])
+    }
+
+    move = whim(season.current, edit rng)
+    season.play(move)
+    tape.episodes[tape.episodes.size - 1].push(move)
   }
 
   tape

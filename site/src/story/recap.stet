@@ -45,6 +45,10 @@ pub fn write_recap(board: Board) -> List<Paragraph> {
   // Every event on the table has one line, in the order that it was played.
   claim lines_of(result).filter_map(line => line.scene) == board.scenes()
 
+  // So has everyone who was written out or recast along the way.
+  claim lines_of(result).map(line => line.entry)
+    == range_list(board.first_entry, board.bible.history.size)
+
   // A line's words were written for its own scene.
   claim every line in lines_of(result) { tells_its_scene(line, board) }
 
@@ -52,6 +56,8 @@ pub fn write_recap(board: Board) -> List<Paragraph> {
   var paragraphs = List<Paragraph>()
   for count, entry in history {
     invariant every line in lines_of(paragraphs) { tells_its_scene(line, board) }
+    invariant lines_of(paragraphs).map(line => line.entry)
+      == range_list(board.first_entry, board.first_entry + count)
     invariant lines_of(paragraphs).filter_map(line => line.scene)
       == history[..count].filter_map(told => told.scene())
 

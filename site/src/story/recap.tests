@@ -1,8 +1,10 @@
 import ../rules/bible { Bible }
 import ../rules/board { Pitch }
 import ../rules/events { Event }
-import ../rules/season { played_out }
-import ./billing { cliffhangers, title_of }
+import ../rules/season { played_out, positions_of }
+import ./billing { cliffhangers, plain_text, title_of }
+import ./narration { events_told_by }
+import ./phrases { statement }
 
 fn solo(lead: Character, events: [Event]) -> Pitch {
   Pitch { lead, scenes: events.map(event => Scene { event, lead }) }
@@ -39,6 +41,43 @@ test "each recap of a season tells its own episode's events, and never in the sa
     for position, card in episode.board.played {
       expect told[position] == narrate(episode.board.bible, card.entry)
       expect told[position].starts_with(card.scene.lead.called)
+    }
+  }
+}
+
+test "a reader of any recap can tell who did what, in order" (seed: u32) {
+  season = positions_of(seed).last() else panic("no positions")
+  for episode in season.episodes() {
+    lines = write_recap(episode.board).flat_map(paragraph => paragraph.lines)
+    entries = episode.board.bible.history[episode.board.first_entry..]
+    expect lines.size == entries.size
+    for position, entry in entries {
+      text = lines[position].text
+      match entry.beat {
+        :scene(scene) => {
+          expect events_told_by(text) == [scene.event] and text.starts_with(scene.lead.called)
+          expect Character.all.all(
+            who => text.contains(who.called) == (who == scene.lead or who == scene.costar)
+          )
+        }
+        :cut(who) => expect text.starts_with(who.called) and events_told_by(text).is_empty()
+        :recast(who, canceled) => expect text.starts_with(who.called)
+          and text.ends_with("never again mentioned that {statement(canceled, who)}.")
+      }
+    }
+  }
+}
+
+test "the text to copy has each of the episode's events once, in order" (seed: u32) {
+  season = positions_of(seed).last() else panic("no positions")
+  for episode in season.episodes() {
+    text = plain_text(episode)
+    var read_to = 0
+    for card in episode.board.played {
+      (before, some(after)) =
+        text.cut_text(narrate(episode.board.bible, card.entry)) else panic("an event is missing")
+      expect before.size >= read_to and not after.contains(narrate(episode.board.bible, card.entry))
+      read_to = text.size - after.size
     }
   }
 }

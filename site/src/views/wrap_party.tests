@@ -1,5 +1,6 @@
 import test_tabs { BrowserTab, css }
-import ../helpers { click_each, open_season, open_tape, tape_through }
+import ../helpers { click_each, open_season, open_tape, tape_of_whims, tape_through }
+import ../story/narration { events_told_by }
 
 with test_tabs
 
@@ -31,6 +32,22 @@ test "the recap that's copied is the one that's shown" {
   click_each(tab, ["Read the recap", "Copy this recap"])
   parts = (tab.copied() else "").split_text("\n\n").list().map(part => "{part}")
   expect parts[1..parts.size - 1] == tab.texts(css(".passage p"))
+}
+
+test "every episode's recap, shown or copied, tells the events that were aired" {
+  set_time_limit(2m)
+  tape = tape_of_whims(each(0..4))
+  tab = open_tape(tape)
+  tab.click("Read the recap")
+  for position, moves in tape.episodes {
+    click_each(tab, ["Episode {position + 1}", "Copy this recap"])
+    aired = moves.flat_map(move => if move is :air(pitch) { pitch.scenes } else { [] })
+    expect tab.texts(css(".told")).flat_map(events_told_by) == aired.map(scene => scene.event)
+
+    heading = "As the Deck Turns, episode {position + 1}: {tab.texts(css(".digest h2"))[0]}"
+    ending = tab.texts(css(".digest footer p")).join(" ")
+    expect tab.copied() == ([heading] + tab.texts(css(".passage p")) + [ending]).join("\n\n")
+  }
 }
 
 test "a double click rolls one episode, with the last one's ratings banked" {
