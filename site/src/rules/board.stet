@@ -180,6 +180,8 @@ pub fn Board.with_pitch(self, writer: Writer, pitch: Pitch) -> Board {
     invariant bible.facts == after_scenes(@bible.facts, pitch.scenes[..count])
     invariant played.map(card => card.scene) == @scenes() + pitch.scenes[..count]
     invariant are_on_record(played, bible.history[@first_entry..])
+
+    // Only the lead can die, so no other storyline needs wrapping.
     invariant every who: Character {
       if who != pitch.lead and is_on_record(bible.facts, who, :dead) {
         is_on_record(@bible.facts, who, :dead)

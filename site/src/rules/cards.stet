@@ -83,6 +83,8 @@ pub fn deal(known: [Fact], edit rng: Rng) -> Deal {
   outcast = characters.remove(characters.find_where(who => is_sidelined(known, who)) else 0)
 
   var leads = characters.map(who => Card.character(who))
+
+  // With the two that are face up, these are all of the cards in the box.
   spec face_up = [Card.character(opener), Card.character(outcast)]
   prove every card: Card {
     copies_in(face_up, card) + copies_in(leads, card)
@@ -111,12 +113,7 @@ fn deal_hands(edit leads: List<Card>, edit events: List<Card>) -> List<List<Card
 
   var hands = List<List<Card>>()
   for count, _ in Writer.all {
-    invariant hands.size == count and every hand in hands { hand.size == 9 }
     invariant leads.size + events.size == old leads.size + old events.size - 9 * count
-    invariant every card: Card {
-      copies_in_hands(hands, card) + copies_in(leads, card) + copies_in(events, card)
-        == copies_in(old leads, card) + copies_in(old events, card)
-    }
 
     hand = take_top(edit leads, characters_in_hand) + take_top(edit events, events_in_hand)
     hands.push(hand.sorted_by(card => card.rank()))

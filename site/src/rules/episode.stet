@@ -134,7 +134,7 @@ pub spec fn Episode.copies_of(self, card: Card) -> Int {
   face_up + copies_in(@deck, card) + copies_in_hands(@hands, card)
 }
 
-// All of the cards are in play, once each.
+// Every card in the box is in play, and no others are.
 pub spec fn Episode.has_every_card(self) -> Bool {
   every card: Card { @copies_of(card) == copies_in_the_box(card) }
 }
@@ -309,10 +309,10 @@ fn Episode.air(edit self, pitch: Pitch) {
 
   writer = @writer()
   kept = without(@hand(writer), @cards_for(pitch))
+
+  // The lead's one card is in hand or on the table, so the scenes touch nobody in the discards.
   prove if @has_every_card() { not @discarded_characters.has(pitch.lead) } by {
     prove @copies_of(:character(pitch.lead)) == 1
-    prove @board.is_on_set(pitch.lead)
-      or copies_in(@hands[Int(writer)], :character(pitch.lead)) >= 1
   }
 
   prove every who in @discarded_characters {

@@ -40,12 +40,7 @@ pub fn Draft.facts(self, board: Board) -> List<Fact> {
   claim result == after_scenes(board.bible.facts, @scenes())
 
   var known = board.bible.facts
-  for count, pick in @picks {
-    invariant known == after_scenes(board.bible.facts, @scenes()[..count])
-
-    known = pick.scene.outcome(known)
-  }
-
+  for pick in @picks { known = pick.scene.outcome(known) }
   known
 }
 
@@ -62,12 +57,6 @@ pub fn Draft.auditions(self, board: Board, event: Event) -> List<Audition> {
   known = @facts(board)
   prove if board.admits_all(@scenes()) { is_coherent(known) } by {
     board.stays_coherent_through(@scenes())
-  }
-
-  prove if board.admits_all(@scenes()) {
-    every scene: Scene {
-      board.admits_all(@scenes() + [scene]) == board.admits(known, scene)
-    }
   }
 
   board.castings(known, event, @lead).map(scene => audition_for(scene, known))

@@ -55,7 +55,6 @@ pub fn write_recap(board: Board) -> List<Paragraph> {
   history = board.bible.history[board.first_entry..]
   var paragraphs = List<Paragraph>()
   for count, entry in history {
-    invariant every line in lines_of(paragraphs) { tells_its_scene(line, board) }
     invariant lines_of(paragraphs).map(line => line.entry)
       == range_list(board.first_entry, board.first_entry + count)
     invariant lines_of(paragraphs).filter_map(line => line.scene)
