@@ -165,8 +165,18 @@ pub proof fn viewers_never_see(facts: [Fact], scene: Scene) {
 
   claim if is_on_record(facts, scene.lead, :dead) { scene.event == :resurrection }
   claim if is_on_record(facts, scene.lead, :coma) { scene.event == :awakening }
+  claim if is_on_record(facts, scene.lead, :missing) {
+    scene.event is :entrance | :washed_ashore | :funeral
+  }
+
+  claim if is_on_record(facts, scene.lead, :jailed) { scene.event is :witness | :jailbreak }
   claim if scene.event == :divorce { is_on_record(facts, scene.lead, :married) }
+  claim if scene.event == :resurrection { is_on_record(facts, scene.lead, :dead) }
+  claim if scene.event == :awakening { is_on_record(facts, scene.lead, :coma) }
   claim if scene.costar is some(costar) {
-    not is_on_record(facts, costar, :dead) and not is_on_record(facts, costar, :missing)
+    not is_on_record(facts, costar, :dead)
+      and not is_on_record(facts, costar, :missing)
+      and not is_on_record(facts, costar, :coma)
+      and not is_on_record(facts, costar, :jailed)
   }
 }

@@ -1,4 +1,5 @@
 import ../rules/events { Event }
+import ../rules/facts { State }
 
 // The words by which a reader knows each event. A new script needs one of its event's.
 table giveaways(event: Event) -> List<Text> {
@@ -50,6 +51,29 @@ test "every script tells its own event and no other, whoever leads" {
       expect events_told_by(text) == [event]
       expect not wrong_words.any(word => text.contains(word))
     }
+  }
+}
+
+// What a reader takes each event to leave its lead with, and to have put an end to.
+const stories: List<(State, List<Event>, List<Event>)> = [
+  (:dead, [:poison, :clifftop, :funeral], [:resurrection]),
+  (:missing, [:disappearance, :abduction, :jailbreak], [:entrance, :washed_ashore, :funeral]),
+  (:coma, [:staircase], [:awakening]),
+  (:jailed, [:arrest, :framed, :revenge], [:witness, :jailbreak]),
+  (:amnesia, [:amnesia, :washed_ashore], [:flashback]),
+  (:secret, [:dark_secret, :flashback], [:secret_baby, :arrest]),
+  (:rich, [:inheritance, :blackmail], [:takeover, :poison]),
+  (:grudge, [:jilted, :takeover, :slap], [:blackmail, :revenge, :clifftop]),
+  (:twin, [:evil_twin], [:unmasking, :framed]),
+  (:in_love, [:kiss], [:elopement, :jilted]),
+  (:married, [:wedding, :elopement], [:divorce]),
+]
+
+test "each card records what its scripts say has happened" {
+  expect stories.map(story => story.0) == State.all
+  for (state, starters, enders) in stories {
+    expect Event.all.filter(event => event.gives == state) == starters
+    expect Event.all.filter(event => event.needs == state) == enders
   }
 }
 
