@@ -18,19 +18,30 @@ It's written in Stet, whose pages are experimental, and has only been tried in C
 - A marriage or a romance is one fact that two people share, so canceling it frees both.
 - Any discarded character can be taken, but only the top discarded event.
 - If an event needs a fact that isn't there, the refusal names that one, as in "Rex isn't in a coma".
+- With nobody to co-star, a refusal names the lead's own fact if one would rule the event out anyway.
+- An episode opens with someone on the table who isn't sidelined. If everyone is, it's someone who's at least alive.
 - The recap also tells who was written out or recast during play, in italics.
 
 ## The rules that it keeps
 
-These are proved, for every position:
+These are proved of the rules, for every position and every move. The proofs are about calls that return, so they don't rule out a panic.
 
-- **Continuity.** Every event on the table was allowed, when it was played, by the recorded facts of its lead and its co-star, and continuity refuses nothing that they allow. An event changes only the facts on its card. Whatever the cards say, the dead do nothing but come back, and nobody is married twice at once.
-- **Refusals.** When continuity refuses an event, it gives a fact that's on record and in the way, or one that's needed and absent. A refused move changes nothing. Putting the fact into words is only tested.
-- **Recasting.** It cancels exactly the one chosen fact about that character, and keeps every other fact and all of the history. No other move takes a character from the discards. The new face is only tested.
-- **The recap.** It has one line for each event on the table, in the order of play, and that line is the narration of that event. What the narration says is only tested.
-- **Stealing.** Writing on a storyline makes it yours, and changes no other storyline's owner. Writing never takes a wrapped one. Wrapping a storyline at a death, and adding up the ratings, are only tested.
+- **Continuity.** Every event on the table was allowed, when it was played, by the recorded facts of its lead and its co-star. Someone who's dead, missing, jailed or in a coma never co-stars, and leads only an event that ends that. Nobody is married twice at once, and an open storyline never has a dead lead.
+- **Moves.** A move is accepted exactly when the rules allow it. So a pitch is never refused if it's time to write, you hold its cards, it's the right length, its co-stars are available and continuity allows each scene. A refused move changes nothing.
+- **Facts.** A move changes only the facts on its cards, except that a recast cancels one, and whoever goes to the discards gains a grudge. Each entry of the history starts from what the one before it left, back to the backstory. The facts and the history carry over between episodes.
+- **Refusals.** When continuity refuses a pitch, it gives a fact that's on record and in the way, or one that's needed and absent. A draft whose scenes are allowed so far offers exactly the next scenes that the rules would take, and each objection in it is made from such a fact. The words for that fact, and the sentence that joins several, are only tested. So is the refusal when there's nobody to co-star.
+- **Recasting.** It cancels exactly the one chosen fact about that character, and keeps every other fact and all of the history. Anyone in the discards can be recast as a draw, and no other move takes them from there. The new face is only tested.
+- **The recap.** It has one line for each event on the table and for each change of cast during play, in order, and that line is the narration of that entry. What the narration says, and the text that's copied, are only tested.
+- **Stealing.** Writing on a storyline gives it to the writer whose turn it is, and wraps it just if its lead is left dead. No other storyline changes hands, no other move changes an owner, and a wrapped storyline is never taken. Which cards count toward a storyline, and adding up the ratings, are only tested.
+- **Cards and turns.** No card is lost or copied, in the deal or afterward. A turn is a draw, at most one pitch and a discard, and then passes to the next writer. Until an episode is over, whoever's turn it is has a move.
 
-The rest is only tested: dealing, the order of turns, that no card is lost or copied, that facts carry over between episodes, the rivals' play, and all that the page shows. Page tests play a whole season, and try double clicks, reloads, two tabs, full storage, a damaged save and a phone's screen. They run the organ, but can't hear it.
+The proofs take the table of events as given, apart from a few rows that continuity's claims name. A test compares what each card needs and gives with a list that's written by hand. One rule is checked on every deal: someone has to be alive to open the episode, or the deal panics. A test counts that a season has too few fatal cards for that to happen.
+
+The rest is only tested:
+
+- **Words.** All 22 phrases for facts are read back through refusals. Each script has to contain a phrase that gives its own event away, and none of another's.
+- **Ratings and rivals.** In seasons of random moves, the ratings are compared with a plain scorekeeper, and a rival's move has to be accepted in every position.
+- **The page.** No claim covers what it shows, or how clicks become a draft and a move. In ten positions, tests click through every pitch or every recasting, and compare those with what the rules take. In four seasons, they compare each recap, shown and copied, with the moves. Others play a whole season, and try double clicks, reloads, two tabs, full storage, a damaged save and a phone's screen. They run the organ, but can't hear it.
 
 The season is saved in the browser as its seed and its moves, and is played through the rules again when it's loaded. If the rules refuse a save, as they may after a change to the cards or the deal, the page starts from the opening credits.
 
