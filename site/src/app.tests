@@ -1,5 +1,6 @@
+import json
 import test_tabs { css, open_tab }
-import ./helpers { open_season, open_tape, tape_through }
+import ./helpers { click_each, open_season, open_tape, tape_through }
 
 with test_tabs
 
@@ -30,6 +31,33 @@ test "a damaged save leads back to the opening credits" {
   tab.reload()
   tab.click("Start the season")
   expect tab.count(css(".hand li")) == 9
+}
+
+test "a save that the rules refuse is kept unless you agree to replace it" {
+  var tape = tape_through(2)
+  tape.episodes[1].push(:draw)
+  tab = open_tape(tape)
+  tab.click("Start the season")
+  expect tab.stored(:local, "season") == json.encode(tape)
+  tab.click("Keep it")
+  expect tab.stored(:local, "season") == json.encode(tape)
+}
+
+test "a finished season's recaps are kept unless you agree to lose them" {
+  tape = tape_through(3)
+  tab = open_tape(tape)
+  click_each(tab, ["Read the recap", "Renew for another season"])
+  expect tab.stored(:local, "season") == json.encode(tape)
+  tab.click("Keep reading")
+  expect tab.is_visible("While Crystal Was Sleeping")
+}
+
+test "opening credits that haven't heard of another tab's season don't replace it" {
+  tab = open_tab("/")
+  theirs = json.encode(tape_through(1))
+  tab.store(:local, "season", theirs, is_heard: false)
+  tab.click("Start the season")
+  expect tab.stored(:local, "season") == theirs and tab.is_visible("Read the recap")
 }
 
 test "random clicks, keys and reloads never break the page or lose the season" {
