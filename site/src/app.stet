@@ -7,6 +7,9 @@ import ./views/studio { Studio }
 import ./views/title { TitleScreen }
 import ./views/wrap_party { WrapParty }
 
+// Whatever is saved is only ever thrown away once you've agreed to that.
+claim before game.start_season() { dialog.confirm returned true }
+
 view Page() {
   <div class="page dark">
     if game.has_season {
