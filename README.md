@@ -43,7 +43,7 @@ The rest is only tested:
 - **Ratings and rivals.** In seasons of random moves, the ratings are compared with a plain scorekeeper, and a rival's move has to be accepted in every position.
 - **The page.** No claim covers what it shows, or how clicks become a draft and a move. In ten positions, tests click through every pitch or every recasting, and compare those with what the rules take. In four seasons, they compare each recap, shown and copied, with the moves. Others play a whole season, and try double clicks, reloads, two tabs, full storage, a damaged save and a phone's screen. They run the organ, but can't hear it.
 
-The season is saved in the browser as its seed and its moves, and is played through the rules again when it's loaded. If the rules refuse a save, as they may after a change to the cards or the deal, the page starts from the opening credits.
+The season is saved in the browser as its seed and its moves, and is played through the rules again when it's loaded. If the rules refuse a save, as they may after a change to the cards or the deal, the page starts from the opening credits. A new season asks before it replaces any save, even one that's finished or can't be loaded.
 
 ## The code
 

@@ -8,7 +8,7 @@ import ./views/title { TitleScreen }
 import ./views/wrap_party { WrapParty }
 
 // Whatever is saved is only ever thrown away once you've agreed to that.
-claim before game.start_season() { dialog.confirm returned true }
+claim before game.replace_season() { dialog.confirm returned true }
 
 view Page() {
   <div class="page dark">

@@ -29,7 +29,7 @@ test "a damaged save leads back to the opening credits" {
   tab = open_tab("/")
   tab.store(:local, "season", each("nonsense", `{"seed":3,"episodes":[["draw","draw"]]}`))
   tab.reload()
-  tab.click("Start the season")
+  click_each(tab, ["Start the season", "Start a new one"])
   expect tab.count(css(".hand li")) == 9
 }
 

@@ -22,9 +22,17 @@ pub live your_step = if @current.writer() == :you and @current.step != :over {
 
 pub live is_rivals_turn = @current.step != :over and @your_step is none
 
-pub fn start_season() {
-  @saved.set(Tape { seed: Random.below(1_000_000_000), episodes: [[]] })
+// This is true even of a save that can't be loaded.
+pub live has_save = @saved.is_unreadable or not @recorded.episodes.is_empty()
+
+// Does nothing if there's a save, even one that another tab has only just made.
+pub fn start_first_season() {
+  if not @has_save { _ = save(new_tape()) }
 }
+
+pub fn replace_season() { @saved.set(new_tape()) }
+
+fn new_tape() -> Tape { Tape { seed: Random.below(1_000_000_000), episodes: [[]] } }
 
 // If another tab has moved first, this move was chosen for a position that has gone. It's then
 // dropped, and the result is false.

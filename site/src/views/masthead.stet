@@ -1,11 +1,11 @@
 // The bar along the top of a season.
 import icons { Icon }
-import widgets/dialog
 import ../rules/episode { acts }
 import ../rules/season { episode_count }
 import ../state/game
 import ../state/organ
 import ./help { HelpButton }
+import ./new_season { start_season }
 
 pub view Masthead() {
   <header class="masthead">
@@ -19,19 +19,7 @@ pub view Masthead() {
         "Organ"
       </button>
       <HelpButton class="ghost small"/>
-      <button class="ghost small" on.click={await abandon_season()}>"New season"</button>
+      <button class="ghost small" on.click={await start_season()}>"New season"</button>
     </div>
   </header>
-}
-
-fn abandon_season() {
-  if await dialog.confirm(
-    "Cancel this season?",
-    detail: "Its storylines and ratings will be lost. It will all have been a dream.",
-    accept: "Start a new one",
-    decline: "Keep playing",
-    is_destructive: true,
-  ) {
-    game.start_season()
-  }
 }

@@ -2,8 +2,8 @@
 import ../art/portrait { Portrait }
 import ../rules/bible { Bible }
 import ../rules/cast { Character }
-import ../state/game
 import ./help { HelpButton }
+import ./new_season { start_season }
 
 pub view TitleScreen() {
   live pilot = Bible()
@@ -16,7 +16,7 @@ pub view TitleScreen() {
       "Bring back the dead with a different face. Just don’t break continuity."
     </p>
     <div class="row">
-      <button class="primary large" on.click={game.start_season()}>"Start the season"</button>
+      <button class="primary large" on.click={await start_season()}>"Start the season"</button>
       <HelpButton class="large"/>
     </div>
     <ul aria-label="Starring">

@@ -4,6 +4,7 @@ import ../rules/writers { Writer }
 import ../state/game
 import ../story/billing { verdict }
 import ./digest { Digest }
+import ./new_season { start_season }
 import ./standings { Standings }
 
 pub view WrapParty() {
@@ -17,7 +18,7 @@ pub view WrapParty() {
       <h2 class="kicker">"Season ratings"</h2>
       <Standings/>
       if @season.is_over() {
-        <button class="primary large" on.click={game.start_season()}>
+        <button class="primary large" on.click={await start_season()}>
           "Renew for another season"
         </button>
       } else {

@@ -1,0 +1,44 @@
+// Starts a season, and asks first if it would replace one that's saved.
+import widgets/dialog
+import ../state/game
+
+data Warning { title: Str, detail: Str, decline: Str }
+
+const unloadable = Warning {
+  title: "Replace the saved season?",
+  detail: "It can’t be loaded, perhaps because the game has changed. A new one will erase it.",
+  decline: "Keep it",
+}
+
+const finished = Warning {
+  title: "Tape over this season?",
+  detail: "Its recaps and ratings will be lost, so copy any recap that you want to keep.",
+  decline: "Keep reading",
+}
+
+const unfinished = Warning {
+  title: "Cancel this season?",
+  detail: "Its storylines and ratings will be lost. It will all have been a dream.",
+  decline: "Keep playing",
+}
+
+pub fn start_season() {
+  if not game.has_save { return game.start_first_season() }
+  warning = if not game.has_season {
+    unloadable
+  } else if game.playback.season.is_over() {
+    finished
+  } else {
+    unfinished
+  }
+
+  if await dialog.confirm(
+    warning.title,
+    detail: warning.detail,
+    accept: "Start a new one",
+    decline: warning.decline,
+    is_destructive: true,
+  ) {
+    game.replace_season()
+  }
+}
