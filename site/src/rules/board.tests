@@ -50,3 +50,12 @@ test "a co-star has to be on the table, unless the scene is about their own rela
   expect board.with_pitch(:you, duet(:kiss, :vivica, :rex)) fails BadPitch.costar_off_set
   expect board.with_pitch(:you, duet(:divorce, :vivica, :thorne)).ratings(:you) == 3
 }
+
+test "a divorce from the wrong person is refused for the marriage that isn't on record" {
+  board = Board(Bible(), :vivica).with_pitch(:sal, solo(:rex, [:amnesia, :evil_twin]))
+  expect board.with_pitch(:you, duet(:divorce, :vivica, :rex)) fails Conflict.lacks(Fact {
+    who: :vivica,
+    state: :married,
+    partner: some(:rex),
+  })
+}
