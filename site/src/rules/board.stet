@@ -127,9 +127,20 @@ pub proof fn Board.stays_coherent_through(self, scenes: [Scene]) {
 }
 
 // It takes two events to open a storyline, and one or two to extend one.
+pub spec fn Board.has_airtime_for(self, pitch: Pitch) -> Bool {
+  pitch.scenes.size == 2 or (pitch.scenes.size == 1 and @is_on_set(pitch.lead))
+}
+
 pub spec fn Board.accepts(self, pitch: Pitch) -> Bool {
-  (pitch.scenes.size == 2 or (pitch.scenes.size == 1 and @is_on_set(pitch.lead)))
-    and @admits_all(pitch.scenes)
+  @has_airtime_for(pitch) and @admits_all(pitch.scenes)
+}
+
+// Whether a pitch is the right length, and the facts rule out the first scene that can't follow.
+pub spec fn Board.breaks_continuity(self, pitch: Pitch) -> Bool {
+  @has_airtime_for(pitch) and any count, scene in pitch.scenes {
+    @admits_all(pitch.scenes[..count])
+      and not allows(after_scenes(@bible.facts, pitch.scenes[..count]), scene)
+  }
 }
 
 // Whether a conflict is the true reason that the first scene to be refused can't follow the others.
@@ -156,6 +167,7 @@ pub spec fn Board.is_taken_in(self, later: Board, writer: Writer, lead: Characte
 // Fails with a BadPitch or a Conflict.
 pub fn Board.with_pitch(self, writer: Writer, pitch: Pitch) -> Board {
   claim succeeds == @accepts(pitch)
+  claim if @breaks_continuity(pitch) { fails Conflict(_) }
   claim if fails Conflict(conflict) { @is_stopped_by(pitch, conflict) }
   claim if succeeds { result.scenes() == @scenes() + pitch.scenes }
   claim if succeeds {

@@ -182,6 +182,12 @@ spec fn step_after(move: Move) -> Step {
 pub fn Episode.play(edit self, move: Move) {
   claim succeeds == (old self).permits(move)
   claim if fails { identical(self, old self) }
+
+  // If only continuity is in a pitch's way, the refusal is a conflict, and that conflict is true.
+  claim if move is :air(pitch) and old @step == :writing and (old self).can_pay_for(pitch) {
+    if (old @board).breaks_continuity(pitch) { fails Conflict(_) }
+  }
+
   claim if fails Conflict(conflict) {
     move is :air(pitch) and (old @board).is_stopped_by(pitch, conflict)
   }
