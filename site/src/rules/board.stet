@@ -137,6 +137,8 @@ pub spec fn Board.accepts(self, pitch: Pitch) -> Bool {
 
 // Whether a pitch is the right length, and the facts rule out the first scene that can't follow.
 pub spec fn Board.breaks_continuity(self, pitch: Pitch) -> Bool {
+  opaque
+
   @has_airtime_for(pitch) and any count, scene in pitch.scenes {
     @admits_all(pitch.scenes[..count])
       and not allows(after_scenes(@bible.facts, pitch.scenes[..count]), scene)
@@ -200,13 +202,12 @@ pub fn Board.with_pitch(self, writer: Writer, pitch: Pitch) -> Board {
       }
     }
 
-    if not @castings(bible.facts, scene.event, scene.lead).has(scene) {
-      fail BadPitch.costar_off_set
-    }
-
+    // Continuity is asked first, so that a fact that's in the way is always named.
+    is_castable = @castings(bible.facts, scene.event, scene.lead).has(scene)
     spec told = bible.history[@first_entry..]
     played.push(Played { scene, storyline, entry: bible.history.size })
     bible.record(scene)
+    if not is_castable { fail BadPitch.costar_off_set }
     prove bible.history[@first_entry..] == told + [bible.history[bible.history.size - 1]]
   }
 

@@ -286,6 +286,10 @@ pub proof fn Episode.has_a_move(self) {
 }
 
 fn Episode.pick_up(edit self, card: Card) {
+  claim every other: Card {
+    copies_in_hands(@hands, other) == copies_in_hands(old @hands, other) + copies_in([card], other)
+  }
+
   seat = Int(@writer())
   @hands[seat].push(card)
   @hands[seat].sort_by(held => held.rank())
@@ -293,6 +297,8 @@ fn Episode.pick_up(edit self, card: Card) {
 }
 
 fn Episode.recast(edit self, who: Character, canceled: Fact) {
+  claim every card: Card { @copies_of(card) == (old self).copies_of(card) }
+
   position = @discarded_characters.find(who) else fail BadMove.no_such_card
   if not @board.recast(who, canceled) { fail BadMove.no_such_fact }
   _ = @discarded_characters.remove(position)
@@ -309,6 +315,7 @@ pub fn Episode.cards_for(self, pitch: Pitch) -> List<Card> {
 }
 
 fn Episode.air(edit self, pitch: Pitch) {
+  claim every card: Card { @copies_of(card) == (old self).copies_of(card) }
   claim if (old self).has_every_card() and (old self).discards_hold_grudges() {
     @discards_hold_grudges()
   }
@@ -336,6 +343,8 @@ fn Episode.air(edit self, pitch: Pitch) {
 }
 
 fn Episode.discard(edit self, card: Card) {
+  claim every other: Card { @copies_of(other) == (old self).copies_of(other) }
+
   writer = @writer()
   @hands[Int(writer)] = without(@hand(writer), [card])
   match card {
