@@ -1,6 +1,7 @@
 // These go through the table as someone would who can see it, but has only a keyboard.
-import test_tabs { css, role, wait }
-import ../helpers { open_season, pass_first_turn }
+import test_tabs { BrowserTab, css, role, wait }
+import ../helpers { open_season, open_tape, pass_first_turn, tape_of_whims }
+import ../rules/episode { Step }
 
 with test_tabs
 
@@ -12,4 +13,41 @@ test "a scene on the table tells its story to the keyboard" {
   wait(1s)
   expect tab.texts(role(:tooltip))
     == ["Faith weds Rex in a small, private ceremony for nine hundred enemies."]
+}
+
+// A random season, at the last time that its final episode waits for you at this step.
+fn open_late(seed: Int, step: Step) -> BrowserTab {
+  var tape = tape_of_whims(seed)
+  loop {
+    episode = tape.play_back()?.season.current else panic("the tape was refused")
+    if episode.step == step and (step == :over or episode.writer() == :you) {
+      return open_tape(tape)
+    }
+
+    _ = tape.episodes[2].pop() else panic("you never came to that step")
+  }
+}
+
+// Presses Tab until it has been all the way round the page, and calls `visit` at each stop.
+fn tab_round(tab: BrowserTab, visit: fn()) {
+  tab.focus("Organ")
+  for _ in 0..100 {
+    tab.press("tab")
+    if tab.is_focused("Organ") { return }
+    if tab.count(css(":focus")) > 0 { visit() }
+  }
+
+  panic("Tab never came back round")
+}
+
+test "Tab stops at every tooltip that the pointer can bring up" {
+  set_time_limit(2m)
+  tab = open_late(each(1, 2), each(Step.drawing, Step.writing, Step.discarding, Step.over))
+  expect tab.count(css("[data-tip]")) > 0
+
+  var stops = 0
+  tab_round(tab, () => { stops += tab.count(css("[data-tip]:focus")) })
+
+  // A storyline that you can extend is one button, which covers its scenes.
+  expect stops == tab.count(css("[data-tip]:not(.storyline:has(.choose) *)"))
 }
