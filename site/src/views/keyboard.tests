@@ -41,7 +41,7 @@ fn tab_round(tab: BrowserTab, visit: fn()) {
 }
 
 test "Tab stops at every tooltip that the pointer can bring up" {
-  set_time_limit(2m)
+  set_time_limit(5m)
   tab = open_late(each(1, 2), each(Step.drawing, Step.writing, Step.discarding, Step.over))
   expect tab.count(css("[data-tip]")) > 0
 

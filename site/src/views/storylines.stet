@@ -61,7 +61,12 @@ view StorylineRow(position: Int, storyline: Storyline) {
         <li class="idle">"Gazing out of a window. One event claims this storyline."</li>
       }
       for card in @cards key card.entry {
-        <SceneTile card={card.scene.event} data-tip={narrate(game.bible, card.entry)}/>
+        // While the button covers a scene, Tab passes it by just as the pointer does.
+        <SceneTile
+          card={card.scene.event}
+          data-tip={narrate(game.bible, card.entry)}
+          tabindex={if @can_extend { -1 } else { 0 }}
+        />
       }
     </ol>
     <p class="worth" key={storyline.owner}>
