@@ -1,6 +1,6 @@
 // These go through the table as someone would who can see it, but has only a keyboard.
 import test_tabs { BrowserTab, css, role, wait }
-import ../helpers { open_season, open_tape, pass_first_turn, tape_of_whims }
+import ../helpers { open_season, open_tape, pass_first_turn, tape_of_whims, tape_through }
 import ../rules/episode { Step }
 
 with test_tabs
@@ -50,4 +50,15 @@ test "Tab stops at every tooltip that the pointer can bring up" {
 
   // A storyline that you can extend is one button, which covers its scenes.
   expect stops == tab.count(css("[data-tip]:not(.storyline:has(.choose) *)"))
+}
+
+test "a discarded character who's behind the desk comes into view with the focus" {
+  var tape = tape_through(1)
+  tape.episodes[0].truncate(27)
+  tab = open_tape(tape)
+  tab.resize(1366, 650)
+  tab.focus("Recast Vivica")
+  tab.press("tab")
+  expect tab.is_focused("Recast Dante")
+  expect not tab.bounding_box("Recast Dante").overlaps(tab.bounding_box(css(".desk")))
 }
