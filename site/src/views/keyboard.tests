@@ -52,13 +52,35 @@ test "Tab stops at every tooltip that the pointer can bring up" {
   expect stops == tab.count(css("[data-tip]:not(.storyline:has(.choose) *)"))
 }
 
-test "a discarded character who's behind the desk comes into view with the focus" {
+// It's your draw, with five storylines on the table and four characters in the discards.
+fn open_crowded_table() -> BrowserTab {
   var tape = tape_through(1)
   tape.episodes[0].truncate(27)
-  tab = open_tape(tape)
+  open_tape(tape)
+}
+
+test "a discarded character who's behind the desk comes into view with the focus" {
+  tab = open_crowded_table()
   tab.resize(1366, 650)
   tab.focus("Recast Vivica")
   tab.press("tab")
   expect tab.is_focused("Recast Dante")
   expect not tab.bounding_box("Recast Dante").overlaps(tab.bounding_box(css(".desk")))
+}
+
+test "whatever has the focus on the table is clear of the desk, and shows any tooltip that it has" {
+  set_time_limit(5m)
+  (width, height) = each((1366, 650), (1700, 900), (390, 700))
+  tab = open_crowded_table()
+  tab.resize(width, height)
+  if each(false, true) { tab.click("Draw from the deck") }
+  tab_round(tab, () => {
+    if tab.count(css(".floor :focus")) == 0 { return }
+    (focused, desk) = (tab.bounding_box(css(":focus")), tab.bounding_box(css(".desk")))
+    expect 0.0 <= focused.y and focused.y + focused.height <= desk.y
+    if tab.attribute(css(":focus"), "data-tip") is some(tip) {
+      wait(500ms)
+      expect tab.texts(role(:tooltip)) == [tip]
+    }
+  })
 }
