@@ -55,4 +55,4 @@ The season is saved in the browser as its seed and its moves, and is played thro
 | art/ | The SVG portraits, and the events' emblems |
 | views/ | The screens, each with its styles beside it |
 
-The page uses Stet's look, icons, dialog, tabs, toasts, tooltips and data_table. It leaves out sortable, because a hand sorts itself and a turn's two events are ordered by clicking them. It leaves out shortcuts, because nearly every action picks a particular card, and each card is a button that the keyboard reaches.
+The page uses Stet's look, icons, dialog, tabs, toasts, hover cards and data_table. It leaves out plain tooltips, because one goes away when Tab scrolls the page. It leaves out sortable, because a hand sorts itself and a turn's two events are ordered by clicking them. It leaves out shortcuts, because nearly every action picks a particular card, and each card is a button that the keyboard reaches.

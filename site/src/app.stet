@@ -1,6 +1,5 @@
 import widgets/dialog
 import widgets/toasts
-import widgets/tooltips
 import ./state/game
 import ./views/masthead { Masthead }
 import ./views/studio { Studio }
@@ -20,7 +19,6 @@ view Page() {
     }
     <dialog.ConfirmDialog/>
     <toasts.ToastList/>
-    <tooltips.Tooltips/>
   </div>
 }
 

@@ -1,7 +1,8 @@
 // These go through the table as someone would who can see it, but has only a keyboard.
-import test_tabs { BrowserTab, css, role, wait }
+import test_tabs { BrowserTab, css, wait }
 import ../helpers { open_season, open_tape, pass_first_turn, tape_of_whims, tape_through }
 import ../rules/episode { Step }
+import ../story/narration { events_told_by }
 
 with test_tabs
 
@@ -11,7 +12,7 @@ test "a scene on the table tells its story to the keyboard" {
   tab.focus("New season")
   tab.press("tab")
   wait(1s)
-  expect tab.texts(role(:tooltip))
+  expect tab.texts(css(".scene-story"))
     == ["Faith weds Rex in a small, private ceremony for nine hundred enemies."]
 }
 
@@ -40,16 +41,16 @@ fn tab_round(tab: BrowserTab, visit: fn()) {
   panic("Tab never came back round")
 }
 
-test "Tab stops at every tooltip that the pointer can bring up" {
+test "Tab stops at every scene that the pointer can rest on" {
   set_time_limit(5m)
   tab = open_late(each(1, 2), each(Step.drawing, Step.writing, Step.discarding, Step.over))
-  expect tab.count(css("[data-tip]")) > 0
+  expect tab.count(css(".scene")) > 0
 
   var stops = 0
-  tab_round(tab, () => { stops += tab.count(css("[data-tip]:focus")) })
+  tab_round(tab, () => { stops += tab.count(css(".scene:focus")) })
 
   // A storyline that you can extend is one button, which covers its scenes.
-  expect stops == tab.count(css("[data-tip]:not(.storyline:has(.choose) *)"))
+  expect stops == tab.count(css(".scene:not(.storyline:has(.choose) *)"))
 }
 
 // It's your draw, with five storylines on the table and four characters in the discards.
@@ -68,7 +69,7 @@ test "a discarded character who's behind the desk comes into view with the focus
   expect not tab.bounding_box("Recast Dante").overlaps(tab.bounding_box(css(".desk")))
 }
 
-test "whatever has the focus on the table is clear of the desk, and shows any tooltip that it has" {
+test "whatever has the focus on the table is clear of the desk, and a scene still tells its story" {
   set_time_limit(5m)
   (width, height) = each((1366, 650), (1700, 900), (390, 700))
   tab = open_crowded_table()
@@ -78,9 +79,10 @@ test "whatever has the focus on the table is clear of the desk, and shows any to
     if tab.count(css(".floor :focus")) == 0 { return }
     (focused, desk) = (tab.bounding_box(css(":focus")), tab.bounding_box(css(".desk")))
     expect 0.0 <= focused.y and focused.y + focused.height <= desk.y
-    if tab.attribute(css(":focus"), "data-tip") is some(tip) {
+    if tab.count(css(".scene:focus")) == 1 {
       wait(500ms)
-      expect tab.texts(role(:tooltip)) == [tip]
+      told = tab.texts(css(".scene-story")).flat_map(events_told_by)
+      expect told.map(event => "{event.title}") == tab.texts(css(":focus"))
     }
   })
 }

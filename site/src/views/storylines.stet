@@ -1,4 +1,5 @@
 // The storylines on the table.
+import widgets/tooltips
 import ../art/emblems { Emblem, FactTags }
 import ../art/portrait { Portrait }
 import ../rules/board { Storyline }
@@ -64,7 +65,7 @@ view StorylineRow(position: Int, storyline: Storyline) {
         // While the button covers a scene, Tab passes it by just as the pointer does.
         <SceneTile
           card={card.scene.event}
-          data-tip={narrate(game.bible, card.entry)}
+          story={narrate(game.bible, card.entry)}
           tabindex={if @can_extend { -1 } else { 0 }}
         />
       }
@@ -77,6 +78,14 @@ view StorylineRow(position: Int, storyline: Storyline) {
   </article>
 }
 
-view SceneTile(card: Event, ...li) {
-  <li class="scene" ...><Emblem card={card}/> <span>{card.title}</span></li>
+// This is a hover card, since a plain tooltip goes away when Tab scrolls the page.
+view SceneTile(card: Event, story: Str, ...span) {
+  <li>
+    <tooltips.HoverCard popup_class="scene-story" delay={300ms}>
+      view label() {
+        <span class="scene" ...><Emblem card={card}/> <span>{card.title}</span></span>
+      }
+      {story}
+    </tooltips.HoverCard>
+  </li>
 }

@@ -18,3 +18,8 @@
   .floor { grid-template-columns: minmax(0, 1fr); gap: 0.75rem; padding-inline: 0.75rem; }
   .booth { grid-template-columns: repeat(auto-fit, minmax(17rem, 1fr)); align-items: start; }
 }
+
+/* The desk covers the foot of the window, so whatever gets the focus is scrolled clear of it. */
+@media (min-height: 560px) {
+  .floor :global(:is(button, [tabindex])) { scroll-margin-block: 1rem 17rem; }
+}

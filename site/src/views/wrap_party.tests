@@ -1,4 +1,4 @@
-import test_tabs { BrowserTab, css }
+import test_tabs { BrowserTab, css, wait }
 import ../helpers { click_each, open_season, open_tape, tape_of_whims, tape_through }
 import ../story/narration { events_told_by }
 
@@ -10,7 +10,7 @@ test "the recap tells each event on the table once, in the order that it was pla
   expect tab.is_visible("That’s a wrap! Marge went out, for a bonus of 5 ★.")
   expect tab.texts(css(".worth b")) == ["2 ★", "22 ★", "5 ★", "12 ★", "4 ★"]
 
-  // Each move's scenes are found on the table, where their tooltips tell them.
+  // Each move's scenes are found on the table, where their hover cards tell them.
   leads = tab.texts(css(".storyline h3"))
   var expected = List<Text>(), counts = List.filled(leads.size, 0)
   for move in tape.episodes[0] {
@@ -18,8 +18,10 @@ test "the recap tells each event on the table once, in the order that it was pla
     row = leads.find(pitch.lead.called) else panic("a storyline is missing")
     for _ in pitch.scenes {
       counts[row] += 1
-      tile = css(".storyline:nth-of-type({row + 1}) .scene:nth-child({counts[row]})")
-      expected.push(tab.attribute(tile, "data-tip") else panic("a tooltip is missing"))
+      tab.hover(css(".storyline:nth-of-type({row + 1}) li:nth-child({counts[row]}) .scene"))
+      wait(1s)
+      expected.extend(tab.texts(css(".scene-story")))
+      tab.press("escape")
     }
   }
 
