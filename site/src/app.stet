@@ -1,10 +1,13 @@
 import widgets/dialog
 import widgets/toasts
 import ./state/game
+import ./state/speaker { Speaker, WebAudio }
 import ./views/masthead { Masthead }
 import ./views/studio { Studio }
 import ./views/title { TitleScreen }
 import ./views/wrap_party { WrapParty }
+
+with Speaker = WebAudio {}
 
 // Whatever is saved is only ever thrown away once you've agreed to that.
 claim before game.replace_season() { dialog.confirm returned true }
