@@ -12,6 +12,9 @@ with Speaker = WebAudio {}
 // Whatever is saved is only ever thrown away once you've agreed to that.
 claim before game.replace_season() { dialog.confirm returned true }
 
+// Notes that the browser held back would all sound at once later.
+claim before Speaker.play(_) { Speaker.is_allowed returned true }
+
 view Page() {
   <div class="page dark">
     if game.has_season {
