@@ -13,7 +13,7 @@ with Speaker = WebAudio {}
 claim before game.replace_season() { dialog.confirm returned true }
 
 // Notes that the browser held back would all sound at once later.
-claim before Speaker.play(_) { Speaker.is_allowed returned true }
+claim before WebAudio.play(_) { WebAudio.is_allowed returned true }
 
 view Page() {
   <div class="page dark">

@@ -26,5 +26,5 @@ fn sting_for(beat: Beat) -> List<List<Int>> {
 }
 
 fn play(chords: [List<Int>]) {
-  if @is_on { Speaker.play(chords) }
+  if @is_on and Speaker.is_allowed() { Speaker.play(chords) }
 }
