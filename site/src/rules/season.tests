@@ -1,4 +1,5 @@
 import random { Rng }
+import ./bible { Beat }
 import ./cards { Card }
 import ./cast { Character }
 import ./events { Event }
@@ -150,5 +151,32 @@ test "a rival's move is accepted, however the season has gone" (seed: u32) {
     if season.current.step == :over { continue }
     var episode = copy season.current
     expect episode.play(rival.choose_move(season.current)) succeeds
+  }
+}
+
+// The recap tells the history, so whatever this leaves out or makes up, the recap would too.
+test "the history has each scene, write-out and recasting that was played, and no more" (
+  seed: u32,
+) {
+  var season = Season(seed), rng = random.new(seed)
+  for number in 1..=3 {
+    if number > 1 { season.start_next_episode() }
+    var beats = List<Beat>()
+    while season.current.step != :over {
+      move = whim(season.current, edit rng)
+      season.play(move)
+      match move {
+        :air(pitch) => {
+          beats.extend(pitch.scenes.map(scene => Beat.scene(scene)))
+          if pitch.scenes.last()?.event.gives == :dead { beats.push(:cut(pitch.lead)) }
+        }
+        :recast(who, canceled) => beats.push(:recast(who, canceled))
+        :discard(:character(who)) => beats.push(:cut(who))
+        else => {}
+      }
+    }
+
+    board = season.current.board
+    expect board.bible.history[board.first_entry..].map(entry => entry.beat) == beats
   }
 }
