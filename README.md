@@ -11,6 +11,14 @@ In each turn you draw, may write, and discard. Lay down a character and two even
 
 It's written in Stet, whose pages are experimental, and has only been tried in Chromium.
 
+## Questions for the owner
+
+- **Should a recap's closing questions leave the dead alone?** They ask about the newest facts, so about one recap in eight asks something like "Why is Rex smiling like that?" of someone dead. It could ask whether he's really dead instead.
+- **Should a widow be free to marry?** A marriage outlasts a death, and the dead can't co-star in a divorce. So she's stuck until her spouse is revived or a recast cancels the marriage. A death could end it instead.
+- **Should a recast have to cancel an awkward fact?** You can cancel Odile's grudge, so that she "returns" still dead, and you can discard her again in the same turn. Either could be forbidden.
+- **Should someone in the discards co-star?** A spouse or a lover is called in from there for a divorce, an elopement or a jilting, with their old face. They could have to be recast first.
+- **Should a phone on its side stay on your hand?** After you air a pitch, the page scrolls up to the television. In a window under 560 pixels high, that takes your hand and "Pick a card to discard" off the screen.
+
 ## Where the spec was open
 
 - A steal takes all of a storyline's ratings, so scores swing widely. Leaving the lead missing, jailed or in a coma makes a steal harder. Leaving them dead wraps the storyline, which rules one out.
@@ -29,11 +37,13 @@ These are proved of the rules, for every position and every move. The proofs are
 - **Continuity.** Every event on the table was allowed, when it was played, by the recorded facts of its lead and its co-star. Someone who's dead, missing, jailed or in a coma never co-stars, and leads only an event that ends that. Nobody is married twice at once, and an open storyline never has a dead lead.
 - **Moves.** A move is accepted exactly when the rules allow it. So a pitch is never refused if it's time to write, you hold its cards, it's the right length, its co-stars are available and continuity allows each scene. A refused move changes nothing.
 - **Facts.** A move changes only the facts on its cards, except that a recast cancels one, and whoever goes to the discards gains a grudge. Each entry of the history starts from what the one before it left, back to the backstory. The facts and the history carry over between episodes.
-- **Refusals.** When continuity refuses a pitch, it gives a fact that's on record and in the way, or one that's needed and absent. A draft whose scenes are allowed so far offers exactly the next scenes that the rules would take, and each objection in it is made from such a fact. The words for that fact, and the sentence that joins several, are only tested. So is the refusal when there's nobody to co-star.
+- **Refusals.** If a pitch is in turn, in your hand and the right length, and it first goes wrong by breaking continuity, the refusal gives a fact. That fact is on record and in the way, or else is needed and absent. A draft whose scenes are allowed so far offers exactly the next scenes that the rules would take, and each objection in it is made from such a fact. The words for that fact, and the sentence that joins several, are only tested. So is the refusal when there's nobody to co-star.
 - **Recasting.** It cancels exactly the one chosen fact about that character, and keeps every other fact and all of the history. Anyone in the discards can be recast as a draw, and no other move takes them from there. The new face is only tested.
-- **The recap.** It has one line for each event on the table and for each change of cast during play, in order, and that line is the narration of that entry. What the narration says, and the text that's copied, are only tested.
+- **The recap.** It has one line for each event on the table and for each change of cast in the episode's history, in order, and that line is the narration of that entry. That the history has just the write-outs that happened is only tested. So are the narration's words and the text that's copied.
 - **Stealing.** Writing on a storyline gives it to the writer whose turn it is, and wraps it just if its lead is left dead. No other storyline changes hands, no other move changes an owner, and a wrapped storyline is never taken. Which cards count toward a storyline, and adding up the ratings, are only tested.
 - **Cards and turns.** No card is lost or copied, in the deal or afterward. A turn is a draw, at most one pitch and a discard, and then passes to the next writer. Until an episode is over, whoever's turn it is has a move.
+
+Two things are proved of the page, by Stet's experimental model of one. The function that replaces a save is only called after you've said yes, and the organ plays only once the browser has allowed sound. That starting a first season never overwrites a save is only tested.
 
 The proofs take the table of events as given, apart from a few rows that continuity's claims name. A test compares what each card needs and gives with a list that's written by hand. One rule is checked on every deal: someone has to be alive to open the episode, or the deal panics. A test counts that a season has too few fatal cards for that to happen.
 
@@ -41,7 +51,7 @@ The rest is only tested:
 
 - **Words.** All 22 phrases for facts are read back through refusals. Each script has to contain a phrase that gives its own event away, and none of another's.
 - **Ratings and rivals.** In seasons of random moves, the ratings are compared with a plain scorekeeper, and a rival's move has to be accepted in every position.
-- **The page.** No claim covers what it shows, or how clicks become a draft and a move. In ten positions, tests click through every pitch or every recasting, and compare those with what the rules take. In four seasons, they compare each recap, shown and copied, with the moves. Others play a whole season, and try double clicks, reloads, two tabs, full storage, a damaged save and a phone's screen. They run the organ, but can't hear it.
+- **The page.** No claim covers what it shows, how clicks become a draft and a move, or how saved moves are handed to the rules. In ten positions, tests click through every pitch or every recasting, and compare those with what the rules take. In four seasons, they compare each recap, shown and copied, with the moves. Others play a whole season, and try double clicks, reloads, two tabs, full storage, a damaged save, a phone's screen and the Tab key. They count the organ's stings, but can't hear them.
 
 The season is saved in the browser as its seed and its moves, and is played through the rules again when it's loaded. If the rules refuse a save, as they may after a change to the cards or the deal, the page starts from the opening credits. A new season asks before it replaces any save, even one that's finished or can't be loaded.
 
