@@ -9,7 +9,7 @@ import ./views/wrap_party { WrapParty }
 
 with Speaker = WebAudio {}
 
-// Whatever is saved is only ever thrown away once you've agreed to that.
+// This throws away whatever is saved, so no screen may call it until you've agreed.
 claim before game.replace_season() { dialog.confirm returned true }
 
 // Notes that the browser held back would all sound at once later.
