@@ -11,18 +11,17 @@ In each turn you draw, may write, and discard. Lay down a character and two even
 
 It's written in Stet, whose pages are experimental, and has only been tried in Chromium.
 
-## Questions for the owner
+## Till death do us part
 
-- **Should a recap's closing questions leave the dead alone?** They ask about the newest facts, so about one recap in eight asks something like "Why is Rex smiling like that?" of someone dead. It could ask whether he's really dead instead.
-- **Should a widow be free to marry?** A marriage outlasts a death, and the dead can't co-star in a divorce. So she's stuck until her spouse is revived or a recast cancels the marriage. A death could end it instead.
-- **Should a recast have to cancel an awkward fact?** You can cancel Odile's grudge, so that she "returns" still dead, and you can discard her again in the same turn. Either could be forbidden.
-- **Should someone in the discards co-star?** A spouse or a lover is called in from there for a divorce, an elopement or a jilting, with their old face. They could have to be recast first.
-- **Should a phone on its side stay on your hand?** After you air a pitch, the page scrolls up to the television. In a window under 560 pixels high, that takes your hand and "Pick a card to discard" off the screen.
+An event that leaves its lead dead also ends the lead's marriage and romance, for both people, at that scene. Whoever is left behind keeps every other fact, gains none, and may marry or fall in love at once. The scene's telling names them, and it goes in their history too.
+
+Nothing restores the couple: not Back from the Dead, even in the same pitch, and not a recast that cancels the death. They may start again. Being missing, in a coma or in prison ends nothing.
 
 ## Where the spec was open
 
 - A steal takes all of a storyline's ratings, so scores swing widely. Leaving the lead missing, jailed or in a coma makes a steal harder. Leaving them dead wraps the storyline, which rules one out.
-- Whoever reaches the discards holds a grudge, so a recasting always has a fact to cancel. The player picks the fact, and it needn't be an awkward one.
+- Whoever reaches the discards holds a grudge, so a recasting always has a fact to cancel. A recast may cancel any one fact, awkward or not, and that character may be discarded in the same turn.
+- A lover or a spouse who's in the discards may still co-star.
 - A marriage or a romance is one fact that two people share, so canceling it frees both.
 - Any discarded character can be taken, but only the top discarded event.
 - If an event needs a fact that isn't there, the refusal names that one, as in "Rex isn't in a coma".
