@@ -1,6 +1,7 @@
 import test_tabs { css }
 import ../helpers { click_each, open_season, open_tape, tape_through }
 import ../rules/facts { Fact }
+import ../state/tape { Tape }
 
 with test_tabs
 
@@ -48,4 +49,23 @@ test "the television shows both actors, and a wrapped storyline keeps the old on
   expect tab.attribute(css(".wrapped .hair"), "d") == old_hair
   expect tab.texts(css(".wrapped .tag")).has("Dead")
   expect tab.has_text(css(".caption"), "It is never again mentioned that Crystal is dead.")
+}
+
+test "someone who's recast while they're gone is told as still gone" {
+  (seed, name, whereabouts) =
+    each((3, "Odile", "still dead"), (2, "Gale", "still missing"), (1, "Raven", "still in a coma"))
+  tab = open_tape(Tape { seed, episodes: [[]] })
+  click_each(tab, ["Recast {name}", "{name} holds a grudge", "Recast and take"])
+  story = tab.texts(css(".caption"))[0].replace("Recast! ", "")
+  expect story.contains(whereabouts) and story.contains("face")
+  expect story.ends_with("It is never again mentioned that {name} holds a grudge.")
+  expect not ["returns", "is back", "comes home"].any(words => story.contains(words))
+}
+
+test "someone whose death is canceled returns" {
+  tab = open_season()
+  click_each(tab, ["Recast Odile", "Odile is dead", "Recast and take"])
+  expect tab.texts(css(".caption")) == [
+    "Recast! Odile returns with an entirely different face. It is never again mentioned that Odile is dead.",
+  ]
 }
