@@ -1,5 +1,6 @@
 import ../rules/events { Event }
 import ../rules/facts { State }
+import ../rules/season { positions_of }
 
 // The words by which a reader knows each event. A new script needs one of its event's.
 table giveaways(event: Event) -> List<Text> {
@@ -108,4 +109,50 @@ test "a biography outlasts a recasting, and has a co-star's scenes too" {
   bible.record(Scene { event: :amnesia, lead: :rex })
   _ = bible.recast(:faith, Fact { who: :faith, state: :secret })
   expect biography(bible, :faith) == [narrate(bible, 0), narrate(bible, 2)]
+}
+
+const whereabouts: List<(State, Text)> = [
+  (:dead, "still dead"),
+  (:missing, "still missing"),
+  (:coma, "still in a coma"),
+  (:jailed, "still in prison"),
+]
+
+// A change of cast may say that someone is back only if they are. A recast has to say where they
+// are, by the facts that it leaves.
+fn expect_true_whereabouts(bible: Bible, position: Int) {
+  (entry, text) = (bible.history[position], narrate(bible, position))
+  states = bible.likeness_after(entry.subject(), position + 1).facts.map(fact => fact.state)
+  is_gone = states.any(state => state.sidelines)
+  is_said_to_be_back = ["return", " back", " home"].any(words => text.contains(words))
+  if entry.beat is :cut(_) { expect not is_said_to_be_back }
+  :recast(who, canceled) = entry.beat else return
+  expect is_said_to_be_back == not is_gone
+  for (state, words) in whereabouts { expect text.contains(words) == states.has(state) }
+  expect text.starts_with(who.called) and text.contains(" face") and not text.contains("$")
+  expect text.ends_with(" It is never again mentioned that {statement(canceled, who)}.")
+  expect biography(bible, who).has(text)
+}
+
+test "every way of telling a recast says where the character is, whichever fact is canceled" {
+  expect whereabouts.map(pair => pair.0) == State.all.filter(state => state.sidelines)
+  var bible = Bible()
+  bible.record(Scene { event: :arrest, lead: :thorne })
+  who = each(Character.odile, :gale, :raven, :thorne, :rex)
+  for _ in 0..each(0..6) {
+    bible.cut(who)
+    expect bible.recast(who, Fact { who, state: :grudge })
+  }
+
+  bible.cut(who)
+  for canceled in bible.likeness(who).facts {
+    var after = copy bible
+    expect after.recast(who, canceled)
+    for position in 0..after.history.size { expect_true_whereabouts(after, position) }
+  }
+}
+
+test "no change of cast in any season misplaces anyone" (seed: u32) {
+  bible = positions_of(seed).last()?.current.board.bible else panic("no positions")
+  for position in 0..bible.history.size { expect_true_whereabouts(bible, position) }
 }
