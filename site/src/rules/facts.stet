@@ -55,6 +55,11 @@ pub fn is_sidelined(facts: [Fact], who: Character) -> Bool {
   facts.any(fact => fact.state.sidelines and fact.is_about(who))
 }
 
+// The fact that this character is dead, missing, in a coma or in prison, if they are.
+pub fn sideline_of(facts: [Fact], who: Character) -> Fact? {
+  facts.first_where(fact => fact.state.sidelines and fact.is_about(who))
+}
+
 // What's true before the first episode.
 pub const backstory: List<Fact> = [
   Fact { who: :vivica, state: :married, partner: :thorne },

@@ -2,7 +2,7 @@
 import ../rules/bible { Bible }
 import ../rules/cast { Character }
 import ../rules/continuity { Scene }
-import ../rules/facts { Fact, holds, is_sidelined }
+import ../rules/facts { Fact, State, holds, is_sidelined, sideline_of }
 import ./phrases { statement }
 import ./scripts { scripts_for }
 
@@ -29,11 +29,36 @@ const posthumous_walkouts: List<Text> = [
   "is reduced to an oil portrait, whose eyes follow people resentfully.",
 ]
 
-const new_faces: List<Text> = [
-  "returns with an entirely different face.",
-  "is back, four inches taller and with a new face.",
-  "comes home with a new face, and is told that the rest has done wonders.",
-]
+// A recast is told wherever it leaves the character, which may be nowhere near the set.
+fn new_faces(sideline: State?) -> List<Text> {
+  match sideline {
+    some(:dead) => [
+      "is still dead, but the oil portrait over the fireplace has an entirely different face.",
+      "is still dead, but has a new face in the oil portrait, and the mourners agree that it’s a better likeness.",
+      "is still dead, and gets a new face in the oil portrait. The coffin is let out four inches.",
+    ]
+    some(:missing) => [
+      "is still missing, but the posters now show an entirely different face.",
+      "is still missing, and has a new face on the posters, which may be why the search is going badly.",
+      "is still missing, with a new face on every milk carton. The bloodhounds ask to start over.",
+    ]
+    some(:coma) => [
+      "is still in a coma, with an entirely different face under the bandages.",
+      "is still in a coma, but has a new face under the bandages, and lies there with far more range.",
+      "is still in a coma, with a new face under the bandages and four more inches sticking out of the bed.",
+    ]
+    some(:jailed) => [
+      "is still in prison, but the mug shot now has an entirely different face.",
+      "is still in prison, with a new face in the mug shot. The warden counts heads and is satisfied.",
+      "is still in prison, where a new face turns up in the mug shot and agrees to serve the rest.",
+    ]
+    else => [
+      "returns with an entirely different face.",
+      "is back, four inches taller and with a new face.",
+      "comes home with a new face, and is told that the rest has done wonders.",
+    ]
+  }
+}
 
 pub fn narrate(bible: Bible, position: Int) -> Text {
   (earlier, entry) = (bible.history[..position], bible.history[position])
@@ -46,8 +71,10 @@ pub fn narrate(bible: Bible, position: Int) -> Text {
     }
     :cut(who) => walkout(who, entry.before, earlier.count(other => other.beat is :cut(_)))
     :recast(who, canceled) => {
-      arrival = in_rotation(new_faces, earlier.count(other => other.beat is :recast(_, _)))
-      "{who.called} {arrival} It is never again mentioned that {statement(canceled, who)}."
+      sideline = sideline_of(bible.likeness_after(who, position + 1).facts, who)
+      recasts = earlier.count(other => other.beat is :recast(_, _))
+      new_face = in_rotation(new_faces(sideline?.state), recasts)
+      "{who.called} {new_face} It is never again mentioned that {statement(canceled, who)}."
     }
   }
 }
