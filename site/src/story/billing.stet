@@ -1,5 +1,6 @@
 // The words around a recap: its title, the questions that it leaves open, and the season's award.
 import ../rules/board { Board }
+import ../rules/cast { Character }
 import ../rules/episode { Episode }
 import ../rules/facts { Fact }
 import ../rules/season { episode_count }
@@ -30,17 +31,41 @@ pub fn title_of(board: Board) -> Text {
   }
 }
 
-// Asks about the newest facts, which are the freshest in viewers' minds, without repeating itself.
 pub fn cliffhangers(board: Board) -> List<Text> {
+  loose_ends(board.bible.facts).map(question_about)
+}
+
+// The facts to ask about. It starts from the newest, which are the freshest in viewers' minds.
+fn loose_ends(known: [Fact]) -> List<Fact> {
+  claim result.size <= 3 and every fact in result { known.has(fact) }
+  claim if known.last() is some(last) and last.partner is none {
+    result.first() is some(first) and first.is_about(last.who)
+  }
+
+  // Nothing is asked about someone who's gone, alone or in a couple, but what became of them.
+  claim every fact in result {
+    every other in known {
+      if other.state.sidelines and fact.is_about(other.who) { fact.state.sidelines }
+    }
+  }
+
+  // No form of question comes up twice, and nor does any person.
+  claim every later, fact in result {
+    every other in result[..later] {
+      fact.state != other.state
+        and every who: Character { not (fact.is_about(who) and other.is_about(who)) }
+    }
+  }
+
   var newest = List<Fact>()
-  for fact in reverse board.bible.facts {
+  for fact in reverse known {
     if not newest.any(other => other.is_about(fact.who) or other.state == fact.state) {
       newest.push(fact)
     }
   }
 
   newest.truncate(most_cliffhangers)
-  newest.map(question_about)
+  newest
 }
 
 fn question_about(fact: Fact) -> Text {

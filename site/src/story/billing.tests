@@ -2,7 +2,8 @@ import ../rules/bible { Bible }
 import ../rules/board { Pitch }
 import ../rules/continuity { Scene }
 import ../rules/events { Event }
-import ../rules/season { played_out }
+import ../rules/facts { State }
+import ../rules/season { played_out, positions_of }
 
 fn questions_about(name: Str, board: Board) -> List<Text> {
   cliffhangers(board).filter(question => question.contains(name))
@@ -35,4 +36,36 @@ test "a couple isn't asked about while one of them is gone" {
 
 test "someone who has had a question isn't asked about again as half of a couple" {
   expect questions_about("Rex", after_the_wedding(:amnesia)) == ["Will Rex remember any of this?"]
+}
+
+// The words by which a reader knows what a question is about.
+table gist(state: State) -> Str {
+  :dead    => "really dead"
+  :missing => "Where is"
+  :coma    => "finger just move"
+  :jailed  => "prison"
+  :amnesia => "remember"
+  :secret  => "hiding"
+  :rich    => "’s will"
+  :grudge  => "smiling"
+  :twin    => "the real "
+  :in_love => "shut a door"
+  :married => "stay married"
+}
+
+test "wherever a season stops, its questions are true to the facts and never repeat" (seed: u32) {
+  for season in positions_of(seed) {
+    board = season.current.board
+    questions = cliffhangers(board)
+    expect 1 <= questions.size <= 3
+    expect State.all.all(state => questions.count(asked => asked.contains(gist(state))) <= 1)
+    for who in Character.all {
+      asked = questions_about(who.called, board)
+      expect asked.size <= 1
+      question = asked.first() else continue
+      states = board.bible.likeness(who).facts.map(fact => fact.state)
+      expect states.any(state => question.contains(gist(state)))
+      expect states.all(state => not state.sidelines or question.contains(gist(state)))
+    }
+  }
 }
