@@ -2,7 +2,7 @@
 import ../rules/board { Board }
 import ../rules/cast { Character }
 import ../rules/episode { Episode }
-import ../rules/facts { Fact }
+import ../rules/facts { Fact, is_sidelined, sideline_of }
 import ../rules/season { episode_count }
 import ../rules/writers { Writer }
 import ./phrases { listed }
@@ -59,13 +59,25 @@ fn loose_ends(known: [Fact]) -> List<Fact> {
 
   var newest = List<Fact>()
   for fact in reverse known {
-    if not newest.any(other => other.is_about(fact.who) or other.state == fact.state) {
-      newest.push(fact)
-    }
+    topic = topic_for(fact, known) else continue
+    if not newest.any(other => repeats(topic, other)) { newest.push(topic) }
   }
 
   newest.truncate(most_cliffhangers)
   newest
+}
+
+// Any news of someone who's gone raises the question of what became of them. A couple raises none
+// while either is gone.
+fn topic_for(fact: Fact, known: [Fact]) -> Fact? {
+  partner = fact.partner else return sideline_of(known, fact.who) else fact
+  if is_sidelined(known, fact.who) or is_sidelined(known, partner) { none } else { fact }
+}
+
+fn repeats(fact: Fact, other: Fact) -> Bool {
+  other.state == fact.state
+    or other.is_about(fact.who)
+    or (fact.partner is some(partner) and other.is_about(partner))
 }
 
 fn question_about(fact: Fact) -> Text {
