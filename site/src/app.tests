@@ -1,6 +1,11 @@
 import json
 import test_tabs { css, open_tab }
 import ./helpers { click_each, open_season, open_tape, tape_through }
+import ./rules/board { Pitch }
+import ./rules/continuity { Scene }
+import ./rules/episode { Move }
+import ./rules/facts { Fact }
+import ./state/tape { Tape }
 
 with test_tabs
 
@@ -40,6 +45,25 @@ test "a save that the rules refuse is kept unless you agree to replace it" {
   tab.click("Start the season")
   expect tab.stored(:local, "season") == json.encode(tape)
   tab.click("Keep it")
+  expect tab.stored(:local, "season") == json.encode(tape)
+}
+
+test "a save from before death ended a marriage loads, unless it relied on that marriage" {
+  (canceled, is_loaded) = each(
+    (Fact { who: :vivica, state: :dead }, true),
+    (Fact { who: :vivica, state: :married, partner: :thorne }, false),
+  )
+  poisoning = Pitch { lead: :vivica, scenes: [Scene { event: :poison, lead: :vivica }] }
+  moves: List<Move> = [
+    :draw,
+    :air(poisoning),
+    :discard(:event(:jailbreak)),
+    :recast(:vivica, canceled),
+  ]
+  tape = Tape { seed: 101, episodes: [moves] }
+  tab = open_tape(tape)
+  expect tab.is_visible("Marge is writing…") == is_loaded
+  if not is_loaded { click_each(tab, ["Start the season", "Keep it"]) }
   expect tab.stored(:local, "season") == json.encode(tape)
 }
 

@@ -1,7 +1,7 @@
 // The show's bible, which records what's true now and everything that has ever happened.
 import ./cast { Character }
 import ./continuity { Conflict, Scene, after_scene, allows, explains }
-import ./facts { Fact, backstory, holds, is_on_record }
+import ./facts { Fact, State, backstory, holds, is_on_record }
 
 pub type Beat = scene(Scene) | cut(Character) | recast(who: Character, canceled: Fact)
 
@@ -59,6 +59,23 @@ pub proof fn stays_coherent(facts: [Fact], scene: Scene) {
   claim is_coherent(after_scene(facts, scene))
 }
 
+spec fn is_single(facts: [Fact], who: Character) -> Bool {
+  not is_on_record(facts, who, :married) and not is_on_record(facts, who, :in_love)
+}
+
+// Everyone else comes through a death with just the facts that they had, less any that they shared
+// with the lead. So no other couple ends, and whoever is left behind is free.
+pub proof fn death_spares_the_living(facts: [Fact], scene: Scene, other: Character, state: State) {
+  require is_coherent(facts), scene.event.gives == :dead, other != scene.lead
+
+  spec was_shared = any fact in facts {
+    fact.state == state and fact.is_about(other) and fact.is_about(scene.lead)
+  }
+
+  claim is_on_record(after_scene(facts, scene), other, state)
+    == (is_on_record(facts, other, state) and not was_shared)
+}
+
 pub type Bible { pub readonly facts: List<Fact>, pub readonly history: List<Entry> }
   // Every scene on record was allowed by the facts of its day.
   claim every entry in @history {
@@ -68,6 +85,10 @@ pub type Bible { pub readonly facts: List<Fact>, pub readonly history: List<Entr
   claim every position, entry in @history { entry.before == facts_after(@history, position) }
   claim @facts == facts_after(@history, @history.size)
   claim is_coherent(@facts)
+  // Nobody who's dead is married or in love, even between the scenes of one pitch.
+  claim every who: Character {
+    if is_on_record(@facts, who, :dead) { is_single(@facts, who) }
+  }
 
 pub fn Bible.new() -> Bible { Bible { facts: backstory, history: [] } }
 
@@ -86,6 +107,7 @@ pub fn Bible.record(edit self, scene: Scene) {
   }
 
   if scene.conflict(@facts) is some(conflict) { fail conflict }
+  proof stays_coherent(@facts, scene)
   after = scene.outcome(@facts)
   @history.push(Entry { beat: :scene(scene), before: @facts })
   @facts = after

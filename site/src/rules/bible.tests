@@ -1,4 +1,5 @@
 import ./continuity { Conflict }
+import ./events { Event }
 
 const death = Fact { who: :odile, state: :dead }
 const grudge = Fact { who: :odile, state: :grudge }
@@ -41,4 +42,53 @@ test "being cut twice leaves one grudge" {
   bible.cut(:odile)
   bible.cut(:odile)
   expect bible.likeness(:odile).facts == [death, grudge]
+}
+
+// Vivica is married to Thorne and in love with Rex, and Crystal is in love with Dante.
+fn with_a_triangle() -> Bible {
+  var bible = Bible()
+  bible.record(Scene { event: :kiss, lead: :rex, costar: :vivica })
+  bible.record(Scene { event: :slap, lead: :vivica, costar: :faith })
+  bible
+}
+
+fn couples_in(bible: Bible) -> List<Fact> { bible.facts.filter(fact => fact.state.is_shared) }
+
+const romance = Fact { who: :crystal, state: :in_love, partner: :dante }
+
+test "any death ends the lead's marriage and romance, and leaves the survivors the rest" {
+  var bible = with_a_triangle()
+  event = each(Event.poison, :clifftop, :funeral)
+  if event == :funeral { bible.record(Scene { event: :disappearance, lead: :vivica }) }
+  bible.record(Scene {
+    event,
+    lead: :vivica,
+    costar: if event.has_costar { :thorne } else { none },
+  })
+
+  expect couples_in(bible) == [romance]
+  expect bible.likeness(:thorne).facts == [Fact { who: :thorne, state: :secret }]
+  expect bible.likeness(:rex).facts == [Fact { who: :rex, state: :rich }]
+  expect bible.record(Scene { event: :wedding, lead: :thorne, costar: :faith }) succeeds
+  expect bible.record(Scene { event: :kiss, lead: :faith, costar: :rex }) succeeds
+}
+
+test "undoing a death doesn't restore the couple, but they may start again" {
+  var bible = with_a_triangle()
+  bible.record(Scene { event: :poison, lead: :vivica })
+  if each(true, false) {
+    bible.record(Scene { event: :resurrection, lead: :vivica })
+  } else {
+    expect bible.recast(:vivica, Fact { who: :vivica, state: :dead })
+  }
+
+  expect couples_in(bible) == [romance]
+  expect bible.record(Scene { event: :wedding, lead: :vivica, costar: :thorne }) succeeds
+}
+
+test "being missing, in a coma or in prison ends no couple" {
+  var bible = with_a_triangle()
+  event = each(Event.disappearance, :staircase, :revenge)
+  bible.record(Scene { event, lead: :vivica, costar: if event.has_costar { :faith } else { none } })
+  expect couples_in(bible) == couples_in(with_a_triangle()) and couples_in(bible).size == 3
 }

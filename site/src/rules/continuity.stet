@@ -49,9 +49,9 @@ spec fn costar_is_free(facts: [Fact], scene: Scene) -> Bool {
 }
 
 // What's true after a scene, going by its card: the fact that it needs goes, and the one that it
-// gives comes.
+// gives comes. A death also takes the lead's marriage and romance.
 pub spec fn after_scene(facts: [Fact], scene: Scene) -> [Fact] {
-  kept = facts.filter(fact => not is_needed(fact, scene))
+  kept = facts.filter(fact => not is_needed(fact, scene) and not dies_with_lead(fact, scene))
   state = scene.event.gives else return kept
   kept
     + [Fact { who: scene.lead, state, partner: if state.is_shared { scene.costar } else { none } }]
@@ -65,6 +65,11 @@ pub spec fn after_scenes(facts: [Fact], scenes: [Scene]) -> [Fact] {
 
 spec fn is_needed(fact: Fact, scene: Scene) -> Bool {
   has_what_it_needs([fact], scene) and scene.event.needs is not none
+}
+
+spec fn dies_with_lead(fact: Fact, scene: Scene) -> Bool {
+  scene.event.gives == :dead
+    and (is_on_record([fact], scene.lead, :married) or is_on_record([fact], scene.lead, :in_love))
 }
 
 // Whether a conflict is a true reason to refuse this scene.
@@ -121,6 +126,11 @@ pub fn Scene.uses_up(self, fact: Fact) -> Bool {
     and (not fact.state.is_shared or @has_costar_in(fact))
 }
 
+// Whether this is a marriage or a romance that the scene ends by killing its lead.
+pub fn Scene.parts(self, fact: Fact) -> Bool {
+  @event.gives == :dead and fact.state.is_shared and fact.is_about(@lead)
+}
+
 fn Scene.fact_of(self, state: State) -> Fact {
   Fact { who: @lead, state, partner: if state.is_shared { @costar } else { none } }
 }
@@ -133,18 +143,20 @@ pub fn Scene.outcome(self, facts: [Fact]) -> List<Fact> {
     is_on_record(result, costar, state)
   }
 
-  claim every fact in facts { result.has(fact) == not @uses_up(fact) }
+  claim every fact in facts { result.has(fact) == not (@uses_up(fact) or @parts(fact)) }
 
-  // Nothing goes but what the card needs, and nothing comes but what it gives.
+  // Nothing goes but what the card needs or a dead lead shared, and nothing comes but what it
+  // gives.
   claim every fact in facts {
-    result.has(fact) or (fact.is_about(@lead) and @event.needs == fact.state)
+    is_bereavement = @event.gives == :dead and fact.state.is_shared
+    result.has(fact) or (fact.is_about(@lead) and (@event.needs == fact.state or is_bereavement))
   }
 
   claim every fact in result {
     facts.has(fact) or (fact.who == @lead and @event.gives == fact.state)
   }
 
-  var after = facts.filter(fact => not @uses_up(fact))
+  var after = facts.filter(fact => not @uses_up(fact) and not @parts(fact))
   if @event.gives is some(state) { after.push(@fact_of(state)) }
   after
 }

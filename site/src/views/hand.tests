@@ -93,7 +93,7 @@ fn explore(tab: BrowserTab, hand: [Card], picked: [Int], edit offered: Set<Text>
 test "the page lets you air exactly the pitches that the rules take" {
   set_time_limit(5m)
 
-  // These seeds have from no pitches to fourteen, with and without co-stars.
+  // These seeds have from no pitches to forty-two, with and without co-stars.
   (tape, episode) = stopped_at(each(1, 2, 5, 6, 8, 18), :writing)
   tab = open_tape(tape)
   taken = pitches_the_rules_take(episode)
@@ -114,7 +114,7 @@ test "the page lets you air exactly the pitches that the rules take" {
 
 test "the page offers exactly the recastings that the rules take, and makes the one that's picked" {
   set_time_limit(2m)
-  (tape, episode) = stopped_at(each(0, 5, 6, 9), :drawing)
+  (tape, episode) = stopped_at(each(4, 5, 9, 16), :drawing)
   expect not episode.discarded_characters.is_empty()
   tab = open_tape(tape)
   for who in Character.all {
