@@ -20,6 +20,13 @@ pub fn Entry.subject(self) -> Character {
   }
 }
 
+// Whom the lead leaves behind, if this entry is a death and they were married or in love.
+pub fn Entry.left_behind(self, bond: State) -> Character? {
+  scene = try @scene()
+  ended = try @before.first_where(fact => fact.state == bond and scene.parts(fact))
+  ended.other_than(scene.lead)
+}
+
 // What's true once someone has been cut from the show.
 pub spec fn after_cut(facts: [Fact], who: Character) -> [Fact] {
   if is_on_record(facts, who, :grudge) { facts } else { facts + [Fact { who, state: :grudge }] }

@@ -1,5 +1,5 @@
-// Tells one entry of the bible as a sentence or two.
-import ../rules/bible { Bible }
+// Tells one entry of the bible in a few sentences.
+import ../rules/bible { Bible, Entry }
 import ../rules/cast { Character }
 import ../rules/continuity { Scene }
 import ../rules/facts { Fact, State, holds, is_sidelined, sideline_of }
@@ -27,6 +27,20 @@ const posthumous_walkouts: List<Text> = [
   "is written out and, though dead, is furious.",
   "leaves the cast, and does not rest in peace.",
   "is reduced to an oil portrait, whose eyes follow people resentfully.",
+]
+
+// In these, $survivor is whoever a death leaves behind. They may be in a coma or in prison
+// themselves, so nothing here puts them on the set.
+const widowings: List<Text> = [
+  "$survivor is widowed, and will look devastating in black.",
+  "This leaves $survivor widowed, and the most eligible mourner in Port Regret.",
+  "$survivor, now widowed, is sent eleven casseroles and four proposals.",
+]
+
+const heartbreaks: List<Text> = [
+  "The romance with $survivor is over, even by local standards.",
+  "$survivor is left with a broken heart and half a locket.",
+  "So ends the affair with $survivor, who is sent the motel bill.",
 ]
 
 // A recast is told wherever it leaves the character, which may be nowhere near the set.
@@ -67,7 +81,9 @@ pub fn narrate(bible: Bible, position: Int) -> Text {
       // The scripts are used in rotation, starting from one that differs from game to game.
       start = earlier.find_where(other => other.scene()?.event == scene.event) else position
       repeats = earlier.count(other => other.scene()?.event == scene.event)
-      fill_in(in_rotation(scripts_for(scene.event), start + repeats), scene)
+      story = fill_in(in_rotation(scripts_for(scene.event), start + repeats), scene)
+      deaths = earlier.count(other => other.scene()?.event.gives == :dead)
+      ([story] + condolences(entry, deaths)).join(" ")
     }
     :cut(who) => walkout(who, entry.before, earlier.count(other => other.beat is :cut(_)))
     :recast(who, canceled) => {
@@ -79,16 +95,33 @@ pub fn narrate(bible: Bible, position: Int) -> Text {
   }
 }
 
-// Everything that has happened to a character, as lead or as co-star, whoever played them.
+// Everything that has happened to a character, whoever played them: as lead, as co-star, or as the
+// one who's left behind.
 pub fn biography(bible: Bible, who: Character) -> List<Text> {
   var lines = List<Text>()
   for position, entry in bible.history {
-    if entry.subject() == who or entry.scene()?.costar == who {
+    is_bereaved = entry.left_behind(:married) == who or entry.left_behind(:in_love) == who
+    if entry.subject() == who or entry.scene()?.costar == who or is_bereaved {
       lines.push(narrate(bible, position))
     }
   }
 
   lines
+}
+
+// A sentence for each person whom a death leaves behind.
+fn condolences(entry: Entry, count: Int) -> List<Text> {
+  var sentences = List<Text>()
+  spouse = entry.left_behind(:married)
+  if spouse is some(survivor) {
+    sentences.push(in_rotation(widowings, count).replace("$survivor", survivor.called))
+  }
+
+  if entry.left_behind(:in_love) is some(survivor) and survivor != spouse {
+    sentences.push(in_rotation(heartbreaks, count).replace("$survivor", survivor.called))
+  }
+
+  sentences
 }
 
 fn walkout(who: Character, known: [Fact], count: Int) -> Text {

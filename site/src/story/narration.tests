@@ -111,6 +111,29 @@ test "a biography outlasts a recasting, and has a co-star's scenes too" {
   expect biography(bible, :faith) == [narrate(bible, 0), narrate(bible, 2)]
 }
 
+test "a death names each person who's left behind once, and goes in their history" {
+  (lover, mourning) = each(
+    (
+      Character.rex,
+      "Thorne is widowed, and will look devastating in black. The romance with Rex is over, even by local standards.",
+    ),
+    (Character.thorne, "Thorne is widowed, and will look devastating in black."),
+  )
+  var bible = Bible()
+  bible.record(Scene { event: :kiss, lead: lover, costar: :vivica })
+  bible.record(Scene { event: :poison, lead: :vivica })
+  told = narrate(bible, 1)
+  expect told == "Vivica says “Tomorrow I change my will,” sips the soup, and dies. {mourning}"
+  expect Character.all.filter(who => biography(bible, who).has(told))
+    == Character.all.filter(who => who == :vivica or who == :thorne or who == lover)
+}
+
+test "no way of naming who's left behind tells an event of its own" {
+  for script in widowings + heartbreaks {
+    expect script.contains("$survivor") and events_told_by(script).is_empty()
+  }
+}
+
 const whereabouts: List<(State, Text)> = [
   (:dead, "still dead"),
   (:missing, "still missing"),

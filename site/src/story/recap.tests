@@ -56,9 +56,12 @@ test "a reader of any recap can tell who did what, in order" (seed: u32) {
       match entry.beat {
         :scene(scene) => {
           expect events_told_by(text) == [scene.event] and text.starts_with(scene.lead.called)
-          expect Character.all.all(
-            who => text.contains(who.called) == (who == scene.lead or who == scene.costar)
-          )
+          for who in Character.all {
+            is_left_behind = scene.event is :poison | :clifftop | :funeral
+              and entry.before.any(fact => fact.is_about(scene.lead) and fact.is_about(who))
+            expect text.contains(who.called)
+              == (who == scene.lead or who == scene.costar or is_left_behind)
+          }
         }
         :cut(who) => expect text.starts_with(who.called) and events_told_by(text).is_empty()
         :recast(who, canceled) => expect text.starts_with(who.called)
