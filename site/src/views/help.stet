@@ -66,6 +66,12 @@ view Rules() {
       "that fact. End your writing with the lead dead, and the storyline is yours for keeps. "
       "Their card goes to the discards."
     </dd>
+    <dt>"Till death"</dt>
+    <dd>
+      "A death ends the lead’s marriage and romance, and whoever is left behind is free at once. "
+      "Undoing the death doesn’t restore the couple, though they may start again. Being missing, "
+      "in prison or in a coma ends nothing."
+    </dd>
     <dt>"Recasting"</dt>
     <dd>
       "A discarded character holds a grudge. Take any of them as your draw, and they return with "

@@ -7,6 +7,7 @@ test "the rules and the events can be read before a season" {
   tab = open_tab("/")
   tab.click("How to play")
   expect tab.is_visible("Recasting")
+  expect tab.has_text(css("dd"), "A death ends the lead’s marriage and romance")
   tab.click("The events")
   expect tab.texts(css("td")).join("|").contains("Stolen Kiss||Grudge|In love|1|4|Wedding")
 }

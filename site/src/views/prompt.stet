@@ -53,12 +53,11 @@ view DraftSummary(draft: Draft) {
         {if turn.can_air { stakes_of(draft) } else { "Pick one more event." }}
       </b>
     </span>
-    if not @outcome.is_empty() {
-      <span class="outcome">
-        "Leaves {@name}:"
-        <FactTags likeness={Likeness { ..game.bible.likeness(draft.lead), facts: @outcome }}/>
-      </span>
-    }
+    <span class="outcome">
+      "Leaves {@name}:"
+      if @outcome.is_empty() { " no facts at all" }
+      <FactTags likeness={Likeness { ..game.bible.likeness(draft.lead), facts: @outcome }}/>
+    </span>
   }
 }
 
