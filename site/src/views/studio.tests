@@ -1,5 +1,5 @@
-import test_tabs { css, open_tab, wait }
-import ../helpers { open_season, pass_first_turn }
+import test_tabs { BrowserTab, css, open_tab, wait }
+import ../helpers { click_each, open_season, pass_first_turn }
 
 with test_tabs
 
@@ -60,4 +60,22 @@ test "the table fits a phone, and the piles come into view for a draw" {
   expect not tab.overflows_horizontally(css("html"))
   (deck, desk) = (tab.bounding_box(css(".deck")), tab.bounding_box(css(".desk")))
   expect 0.0 <= deck.y and deck.y + deck.height <= desk.y
+}
+
+// A hand that's wider than the window scrolls sideways, so this only looks up and down.
+fn is_in_view(tab: BrowserTab, target: Str, window_height: Int) -> Bool {
+  tab.bounding_boxes(target).all(box => 0.0 <= box.y and box.y + box.height <= F64(window_height))
+}
+
+test "after you air a pitch on a phone, the prompt and your hand are in view" {
+  (width, height) = each((844, 390), (390, 800))
+  tab = open_season()
+  tab.resize(width, height)
+  click_each(tab, ["Draw from the deck", "Play Thorne Sterling"])
+  click_each(tab, ["Play Alien Abduction", "Play Dramatic Return", "Air it"])
+  wait(1s)
+  expect tab.texts(css(".prompt")) == ["Pick a card to discard."]
+  expect is_in_view(tab, css(".prompt, .hand li"), height)
+  expect is_in_view(tab, css(".caption"), height)
+  expect not tab.bounding_box(css(".caption")).overlaps(tab.bounding_box(css(".desk")))
 }
