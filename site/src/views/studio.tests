@@ -1,5 +1,5 @@
-import test_tabs { BrowserTab, css, open_tab, wait }
-import ../helpers { click_each, open_season, pass_first_turn }
+import test_tabs { BrowserTab, becomes_true, css, open_tab, wait }
+import ../helpers { click_each, open_season, open_tape, pass_first_turn, tape_through }
 
 with test_tabs
 
@@ -78,4 +78,30 @@ test "after you air a pitch on a phone, the prompt and your hand are in view" {
   expect is_in_view(tab, css(".prompt, .hand li"), height)
   expect is_in_view(tab, css(".caption"), height)
   expect not tab.bounding_box(css(".caption")).overlaps(tab.bounding_box(css(".desk")))
+}
+
+type Arrival = airing | skipping | reloading | turning_the_phone | ending_the_episode
+
+test "when only the desk can move the game on, it's in view, however you got there" {
+  set_time_limit(5m)
+  (width, height) = each((844, 390), (568, 320), (360, 640), (1280, 500))
+  arrival = each(Arrival.all)
+
+  // This is your fourth turn, with five storylines on the table, or else Marge's last move.
+  var tape = tape_through(1)
+  tape.episodes[0].truncate(if arrival == :ending_the_episode { 31 } else { 28 })
+  tab = open_tape(tape)
+  if arrival == :turning_the_phone { tab.resize(height, width) } else { tab.resize(width, height) }
+  match arrival {
+    :ending_the_episode => expect becomes_true(1m, () => tab.is_visible("Read the recap"))
+    :skipping => tab.click("Skip to discard")
+    else => click_each(tab, ["Extend Gale’s storyline", "Play Dramatic Return", "Air it"])
+  }
+
+  if arrival == :reloading { tab.reload() }
+  if arrival == :turning_the_phone { tab.resize(width, height) }
+  wait(1s)
+  is_over = arrival == :ending_the_episode
+  expect tab.has_text(css(".prompt"), if is_over { "That’s a wrap!" } else { "Pick a card to" })
+  expect is_in_view(tab, css(".prompt, .desk button"), height)
 }
