@@ -21,9 +21,14 @@
 .steps li[aria-current="true"] { color: var(--ink); background: var(--cream); font-weight: 700; }
 .prompt { flex: 1; font: 1.1rem/1.2 var(--font-heading); }
 
-/* In a very short window, a desk that stayed in view would hide the table. */
 @media (min-height: 560px) {
   .desk { position: sticky; bottom: 0; }
+}
+
+/* In a shorter window it hides much of the table, so it stays only while nothing else can move the
+   game on. In the very shortest it would hide all of it. */
+@media (min-height: 260px) {
+  .desk.needed { position: sticky; bottom: 0; }
 }
 
 @media (max-width: 800px) {

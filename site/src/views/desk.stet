@@ -12,7 +12,9 @@ const steps: List<(Step, Text)> = [
 ]
 
 pub view Desk(on.leave) {
-  <section class="desk" aria-label="Your desk" tabindex="-1">
+  live is_needed = turn.step == :discarding or game.current.step == :over
+
+  <section class="desk" class.needed={@is_needed} aria-label="Your desk" tabindex="-1">
     <div class="bar">
       <ol class="steps">
         for (step, label) in steps key step {

@@ -1,6 +1,8 @@
 // These go through the table as someone would who can see it, but has only a keyboard.
 import test_tabs { BrowserTab, css, wait }
-import ../helpers { open_season, open_tape, pass_first_turn, tape_of_whims, tape_through }
+import ../helpers {
+  click_each, open_season, open_tape, pass_first_turn, tape_of_whims, tape_through,
+}
 import ../rules/episode { Step }
 import ../story/narration { events_told_by }
 
@@ -75,6 +77,18 @@ test "whatever has the focus on the table is clear of the desk, and a scene stil
   tab = open_crowded_table()
   tab.resize(width, height)
   if each(false, true) { tab.click("Draw from the deck") }
+  expect_focus_clear_of_the_desk(tab)
+}
+
+test "the focus is clear of the desk while you discard on a phone on its side" {
+  set_time_limit(5m)
+  tab = open_crowded_table()
+  tab.resize(844, 390)
+  click_each(tab, ["Draw from the deck", "Skip to discard"])
+  expect_focus_clear_of_the_desk(tab)
+}
+
+fn expect_focus_clear_of_the_desk(tab: BrowserTab) {
   tab_round(tab, () => {
     if tab.count(css(".floor :focus")) == 0 { return }
     (focused, desk) = (tab.bounding_box(css(":focus")), tab.bounding_box(css(".desk")))

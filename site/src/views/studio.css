@@ -23,3 +23,7 @@
 @media (min-height: 560px) {
   .floor :global(:is(button, [tabindex])) { scroll-margin-block: 1rem 17rem; }
 }
+
+@media (260px <= height < 560px) {
+  .studio:has(:global(.desk.needed)) .floor :global(:is(button, [tabindex])) { scroll-margin-block: 0 14rem; }
+}
