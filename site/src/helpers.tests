@@ -33,8 +33,8 @@ pub fn click_each(tab: BrowserTab, labels: [Str]) {
 }
 
 // The rivals' strategy plays all three hands, to the end of this many episodes.
-pub fn tape_through(episode_count: Int) -> Tape {
-  var season = Season(seed), tape = Tape { seed }
+pub fn tape_through(episode_count: Int, deal: Int = seed) -> Tape {
+  var season = Season(deal), tape = Tape { seed: deal }
   for number in 0..episode_count {
     if number > 0 { season.start_next_episode() }
     var moves = List<Move>()
