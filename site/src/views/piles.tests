@@ -1,5 +1,5 @@
-import test_tabs { BrowserTab, css, role }
-import ../helpers { open_tape, tape_through }
+import test_tabs { BrowserTab, css, role, wait }
+import ../helpers { click_each, open_season, open_tape, tape_through }
 
 with test_tabs
 
@@ -32,4 +32,49 @@ test "five discarded characters can be seen and clicked on a laptop, and are cou
     tab.click("Never mind")
     expect tab.bounding_box(css(".deck")).y == top
   }
+}
+
+// Each of these has six or more in the discards. In the first three, one has eight facts, which is
+// the most that anyone can.
+const crowds: List<(Int, Int, Int)> = [(818, 3, 30), (1449, 3, 30), (2712, 2, 31), (2484, 1, 42)]
+
+test "any six discarded characters fit on a laptop, with all of their facts" {
+  set_time_limit(2m)
+  (deal, episode, moves) = each(crowds)
+  tab = open_at(deal, episode, moves)
+  tab.resize(1280, 800)
+  expect count_in_view(tab) >= 6
+
+  // There would still be room if all six were as tall as the tallest.
+  rows = tab.bounding_boxes(css(".outcast"))
+  gap = rows[1].y - rows[0].y - rows[0].height
+  room = tab.bounding_box(css(".desk")).y - rows[0].y
+  expect rows.all(row => 6.0 * row.height + 5.0 * gap <= room)
+
+  for position, row in rows {
+    tags = tab.bounding_boxes(css(".outcast:nth-child({position + 1}) .tag"))
+    expect tags.all(tag => row.y <= tag.y and tag.y + tag.height <= row.y + row.height)
+  }
+
+  expect not tab.overflows_horizontally(css(".outcast"))
+}
+
+test "at any size, the count of discarded characters is in view when it's time to draw" {
+  set_time_limit(2m)
+  (width, height) = each((1700, 900), (1366, 650), (844, 390), (360, 700))
+  tab = open_at(2484, 1, 42)
+  tab.resize(width, height)
+  tab.reload()
+  wait(1s)
+  expect tab.count(css(".outcast")) == 10
+  count = tab.bounding_box(css(".outcasts h2", text: "10 discarded characters"))
+  expect 0.0 <= count.y and count.y + count.height <= F64(height)
+  expect not count.overlaps(tab.bounding_box(css(".desk")))
+}
+
+test "the count follows the discards" {
+  tab = open_season()
+  expect tab.is_visible("1 discarded character")
+  click_each(tab, ["Recast Odile", "Odile is dead", "Recast and take"])
+  expect tab.is_visible("0 discarded characters")
 }
