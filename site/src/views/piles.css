@@ -44,3 +44,16 @@ button:enabled:hover { translate: 0 -3px; }
 }
 
 .outcast strong { font: 700 1rem/1.3 var(--font-heading); }
+
+/* Beside the table, six have to fit above the desk at 1280 by 800. So the facts run on from the
+   name, and even eight of them take three lines. */
+@media (min-width: 1051px) {
+  .piles { justify-content: space-between; }
+  .outcasts { flex-basis: 100%; }
+  .outcasts > div { gap: 5px; }
+  .outcast { --portrait: 2.4rem; gap: 0.35rem; padding: 2px 3px; }
+  .outcast > span { display: flex; flex-wrap: wrap; align-items: center; gap: 1px 2px; }
+  .outcast strong { margin-right: 2px; font-size: 0.95rem; line-height: 0.78rem; }
+  .outcast :global(.tags) { display: contents; }
+  .outcast :global(.tag) { padding-inline: 0.3em; font-size: 0.65rem; line-height: 0.78rem; }
+}

@@ -9,6 +9,7 @@ import ./recasting { RecastDialog }
 
 pub view Piles() {
   live can_draw = game.your_step == :drawing
+  live outcasts = game.current.discarded_characters
 
   <section class="piles" id="piles">
     <div>
@@ -39,11 +40,13 @@ pub view Piles() {
       }
     </div>
     <div class="outcasts">
-      <h2 class="kicker">"Discarded characters"</h2>
+      <h2 class="kicker">
+        {@outcasts.size.with_noun("discarded character", "discarded characters")}
+      </h2>
       <div>
-        for who in game.current.discarded_characters { <Outcast who={who}/> }
+        for who in @outcasts { <Outcast who={who}/> }
       </div>
-      if game.current.discarded_characters.is_empty() { <p>"Nobody is waiting by the phone."</p> }
+      if @outcasts.is_empty() { <p>"Nobody is waiting by the phone."</p> }
     </div>
     if turn.choices.recasting is some(who) { <RecastDialog who={who}/> }
   </section>

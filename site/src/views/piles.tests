@@ -1,4 +1,4 @@
-import test_tabs { BrowserTab, css, role, wait }
+import test_tabs { BrowserTab, becomes_true, css, role, wait }
 import ../helpers { click_each, open_season, open_tape, tape_through }
 
 with test_tabs
@@ -62,9 +62,11 @@ test "any six discarded characters fit on a laptop, with all of their facts" {
 test "at any size, the count of discarded characters is in view when it's time to draw" {
   set_time_limit(2m)
   (width, height) = each((1700, 900), (1366, 650), (844, 390), (360, 700))
-  tab = open_at(2484, 1, 42)
+  var tape = tape_through(1, deal: 2484)
+  tape.episodes[0].truncate(41)
+  tab = open_tape(tape)
   tab.resize(width, height)
-  tab.reload()
+  expect becomes_true(1m, () => tab.is_visible("Draw from the deck"))
   wait(1s)
   expect tab.count(css(".outcast")) == 10
   count = tab.bounding_box(css(".outcasts h2", text: "10 discarded characters"))

@@ -3,7 +3,7 @@
 .floor {
   display: grid;
   flex: 1;
-  grid-template-columns: clamp(18rem, 25vw, 26rem) minmax(0, 1fr) 14.5rem;
+  grid-template-columns: clamp(18rem, 25vw, 26rem) minmax(0, 1fr) clamp(14.5rem, 21.5vw, 17rem);
   align-content: start;
   align-items: start;
   gap: 1.25rem;
