@@ -80,6 +80,25 @@ test "after you air a pitch on a phone, the prompt and your hand are in view" {
   expect not tab.bounding_box(css(".caption")).overlaps(tab.bounding_box(css(".desk")))
 }
 
+test "a double click doesn't discard the card that comes under the pointer as the desk moves" {
+  tab = open_season()
+  tab.resize(844, 390)
+  tab.click("Draw from the deck")
+  label = each("Air it", "Skip to discard")
+  if label == "Air it" {
+    click_each(tab, ["Extend Rex’s storyline", "Play Alien Abduction"])
+  }
+
+  // Only the top of the desk is in view.
+  tab.scroll_by(label, 0.0, tab.bounding_box(label).y - 330.0)
+  wait(1s)
+  button = tab.bounding_box(label)
+  tab.double_click(label)
+  wait(1s)
+  expect tab.bounding_boxes(css(".hand li")).any(card => card.overlaps(button))
+  expect tab.is_visible("Pick a card to discard.")
+}
+
 type Arrival = airing | skipping | reloading | turning_the_phone | ending_the_episode
 
 test "when only the desk can move the game on, it's in view, however you got there" {
