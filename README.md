@@ -2,7 +2,7 @@
 
 A card game in a web page. You and two computer rivals, Marge and Sal, write three episodes of the same soap, and whoever earns the most ratings wins the Golden Soap Dish.
 
-In each turn you draw, may write, and discard. Lay down a character and two events to open a storyline, or add to a rival's to steal it. Take a character from the discards, and they return with a new face and one fact fewer. Each episode ends with a written recap that you can copy. "How to play" has the full rules and lists the events.
+In each turn you draw, may write, and discard. Lay down a character and two events to open a storyline, or add to a rival's to steal it. Take a character from the discards, and they get a new face and lose one fact. Each episode ends with a written recap that you can copy. "How to play" has the full rules and lists the events.
 
     stet run        # serves the page at http://127.0.0.1:8080
     stet test       # runs the tests, some of them in Chromium
@@ -27,7 +27,9 @@ Nothing restores the couple: not Back from the Dead, even in the same pitch, and
 - If an event needs a fact that isn't there, the refusal names that one, as in "Rex isn't in a coma".
 - With nobody to co-star, a refusal names the lead's own fact if one would rule the event out anyway.
 - An episode opens with someone on the table who isn't sidelined. If everyone is, it's someone who's at least alive.
-- The recap also tells who was written out or recast during play, in italics.
+- The recap also tells who was written out or recast during play, in italics. A recast that leaves someone dead, missing, in a coma or in prison says that they still are.
+- A recap's closing questions start from the newest facts. Any news of someone in one of those states raises the question of that state, and their couples aren't asked about.
+- In a window under 560 pixels high, the desk stays in view only while you discard and once the episode is over. Under 260 it would cover the whole table, so it never does.
 
 ## The rules that it keeps
 
@@ -35,10 +37,12 @@ These are proved of the rules, for every position and every move. The proofs are
 
 - **Continuity.** Every event on the table was allowed, when it was played, by the recorded facts of its lead and its co-star. Someone who's dead, missing, jailed or in a coma never co-stars, and leads only an event that ends that. Nobody is married twice at once, and an open storyline never has a dead lead.
 - **Moves.** A move is accepted exactly when the rules allow it. So a pitch is never refused if it's time to write, you hold its cards, it's the right length, its co-stars are available and continuity allows each scene. A refused move changes nothing.
-- **Facts.** A move changes only the facts on its cards, except that a recast cancels one, and whoever goes to the discards gains a grudge. Each entry of the history starts from what the one before it left, back to the backstory. The facts and the history carry over between episodes.
+- **Facts.** A move changes only the facts on its cards, except that a recast cancels one, a death ends the lead's couples, and whoever goes to the discards gains a grudge. Each entry of the history starts from what the one before it left, back to the backstory. The facts and the history carry over between episodes.
+- **Deaths.** Nobody who's dead is ever married or in love, even between the scenes of a pitch. Everyone else comes through a death with just the facts that they had, less any that they shared with the lead. So no other couple ends. That the telling names whoever is left behind is only tested.
 - **Refusals.** If a pitch is in turn, in your hand and the right length, and it first goes wrong by breaking continuity, the refusal gives a fact. That fact is on record and in the way, or else is needed and absent. A draft whose scenes are allowed so far offers exactly the next scenes that the rules would take, and each objection in it is made from such a fact. The words for that fact, and the sentence that joins several, are only tested. So is the refusal when there's nobody to co-star.
 - **Recasting.** It cancels exactly the one chosen fact about that character, and keeps every other fact and all of the history. Anyone in the discards can be recast as a draw, and no other move takes them from there. The new face is only tested.
 - **The recap.** It has one line for each event on the table and for each change of cast in the episode's history, in order, and that line is the narration of that entry. That the history has just the write-outs that happened is only tested. So are the narration's words and the text that's copied.
+- **The closing questions.** They're made from at most three facts that are on record, and repeat neither a person nor a kind of fact. If one is about someone who's dead, missing, in a coma or in prison, it's about that. If the newest fact is one person's, the first question is about them. Which others are picked, and the words, are only tested.
 - **Stealing.** Writing on a storyline gives it to the writer whose turn it is, and wraps it just if its lead is left dead. No other storyline changes hands, no other move changes an owner, and a wrapped storyline is never taken. Which cards count toward a storyline, and adding up the ratings, are only tested.
 - **Cards and turns.** No card is lost or copied, in the deal or afterward. A turn is a draw, at most one pitch and a discard, and then passes to the next writer. Until an episode is over, whoever's turn it is has a move.
 
@@ -48,11 +52,11 @@ The proofs take the table of events as given, apart from a few rows that continu
 
 The rest is only tested:
 
-- **Words.** All 22 phrases for facts are read back through refusals. Each script has to contain a phrase that gives its own event away, and none of another's.
+- **Words.** All 22 phrases for facts are read back through refusals. Each script has to contain a phrase that gives its own event away, and none of another's. Each way of telling a recast has to say where it leaves the character.
 - **Ratings and rivals.** In seasons of random moves, the ratings are compared with a plain scorekeeper, and a rival's move has to be accepted in every position.
-- **The page.** No claim covers what it shows, how clicks become a draft and a move, or how saved moves are handed to the rules. In ten positions, tests click through every pitch or every recasting, and compare those with what the rules take. In four seasons, they compare each recap, shown and copied, with the moves. Others play a whole season, and try double clicks, reloads, two tabs, full storage, a damaged save, a phone's screen and the Tab key. They count the organ's stings, but can't hear them.
+- **The page.** No claim covers what it shows, how clicks become a draft and a move, or how saved moves are handed to the rules. In ten positions, tests click through every pitch or every recasting, and compare those with what the rules take. In four seasons, they compare each recap, shown and copied, with the moves. Others play a whole season, and try double clicks, reloads, two tabs, full storage, a damaged save, a phone held either way, six discarded characters at 1280 by 800, and the Tab key. They count the organ's stings, but can't hear them.
 
-The season is saved in the browser as its seed and its moves, and is played through the rules again when it's loaded. If the rules refuse a save, as they may after a change to the cards or the deal, the page starts from the opening credits. A new season asks before it replaces any save, even one that's finished or can't be loaded.
+The season is saved in the browser as its seed and its moves, and is played through the rules again when it's loaded. If the rules refuse a save, as they may after a change to the rules, the cards or the deal, the page starts from the opening credits. A new season asks before it replaces any save, even one that's finished or can't be loaded.
 
 ## The code
 

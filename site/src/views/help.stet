@@ -74,8 +74,8 @@ view Rules() {
     </dd>
     <dt>"Recasting"</dt>
     <dd>
-      "A discarded character holds a grudge. Take any of them as your draw, and they return with "
-      "a new face and their whole history, less one fact of your choice."
+      "A discarded character holds a grudge. Take any of them as your draw, and they get "
+      "a new face and keep their whole history, less one fact of your choice."
     </dd>
     <dt>"The credits"</dt>
     <dd>
