@@ -1,6 +1,6 @@
 # Soap Opera Rummy
 
-A card game in a web page. You and two computer rivals, Marge and Sal, write three episodes of the same soap, and whoever earns the most ratings wins the Golden Soap Dish.
+A card game in a web page. Two to four writers, people or computer rivals, share one device and write a season of the same soap, and whoever earns the most ratings wins the Golden Soap Dish.
 
 In each turn you draw, may write, and discard. Lay down a character and two events to open a storyline, or add to a rival's to steal it. Take a character from the discards, and they get a new face and lose one fact. Each episode ends with a written recap that you can copy. "How to play" has the full rules and lists the events.
 
@@ -10,6 +10,28 @@ In each turn you draw, may write, and discard. Lay down a character and two even
     stet release    # writes the site to site/dist
 
 It's written in Stet, whose pages are experimental, and has only been tried in Chromium.
+
+## Seats
+
+Starting any season first shows two to four seats, in turn order. They begin as the saved season's, or else as You, Marge and Sal. Each holds a person or a rival, and at least one holds a person. Marge guards her storylines, Sal grabs the ratings in front of him, and Bev steals whenever she can.
+
+A person's name is trimmed, is 1 to 12 characters long, and is shown as typed. Ignoring case, no two seats share a name, and none has a cast member's. "You" is only for a lone person. Bad seats don't start a season, and the page says what's wrong. A save is replaced only after a yes, and backing out keeps it.
+
+Three writers play three episodes, and two or four play four. The first seat opens episode 1, and so on round the table. Everyone is dealt two characters and seven events, and has at most six turns an episode. The deal depends on the seed and the number of seats, and not on who's in them. Scores, storylines, reports, standings and the award use the seats' names, and each seat has its own color.
+
+## Passing the device
+
+A lone person's hand always shows. With two or more people:
+
+- Before each person's turn, the desk says "Pass to Ann", with a button, "I'm Ann". Until it's pressed, no hand shows and no move can be made. The table, television, discards, scores and hand sizes stay visible.
+- A hand is hidden again the moment its turn ends, even if the same person is next. No hand shows during a rival's turn, or once the episode is over. Fast-forward stops at the next person's button.
+- A hidden hand isn't on the page at all, and nor is any draft, hint or refusal made from it. So neither eyes, the Tab key nor a screen reader can find it.
+- A double click that ends a turn never presses the next person's button.
+- A reload or a newly opened tab hides the hand until the button is pressed, and the turn resumes from its last move.
+
+## Titles
+
+An episode is named after its highest-rated scene whose form of title, such as "So-and-so Only Lives Twice", no earlier episode of that season has. The earliest wins a tie. If there's none, it's named after its highest-rated scene, and with no scenes it's "Dead Air".
 
 ## Till death do us part
 
@@ -56,7 +78,7 @@ The rest is only tested:
 - **Ratings and rivals.** In seasons of random moves, the ratings are compared with a plain scorekeeper, and a rival's move has to be accepted in every position.
 - **The page.** No claim covers what it shows, how clicks become a draft and a move, or how saved moves are handed to the rules. In ten positions, tests click through every pitch or every recasting, and compare those with what the rules take. In four seasons, they compare each recap, shown and copied, with the moves. Others play a whole season, and try double clicks, reloads, two tabs, full storage, a damaged save, a phone held either way, six discarded characters at 1280 by 800, and the Tab key. They count the organ's stings, but can't hear them.
 
-The season is saved in the browser as its seed and its moves, and is played through the rules again when it's loaded. If the rules refuse a save, as they may after a change to the rules, the cards or the deal, the page starts from the opening credits. A new season asks before it replaces any save, even one that's finished or can't be loaded.
+The season is saved in the browser as its seed, its seats and its moves, and is played through the rules again when it's loaded. A save from before there were seats loads as You, Marge and Sal. If the rules refuse a save, as they do one with bad seats and may after a change to the rules, the cards or the deal, the page starts from the opening credits. A new season asks before it replaces any save, even one that's finished or can't be loaded.
 
 ## The code
 
