@@ -60,6 +60,8 @@ pub fn Season.is_over(self) -> Bool { @current.step == :over and @current.number
 
 pub fn Season.episodes(self) -> List<Episode> { @earlier + [@current] }
 
+pub fn Season.before(self, episode: Episode) -> [Episode] { @earlier[..episode.number - 1] }
+
 // The ratings from earlier episodes, which can't be stolen.
 pub fn Season.banked(self, writer: Writer) -> Int {
   @earlier.sum(episode => episode.ratings(writer))

@@ -1,7 +1,9 @@
 // The words around a recap: its title, the questions that it leaves open, and the season's award.
 import ../rules/board { Board }
 import ../rules/cast { Character }
+import ../rules/continuity { Scene }
 import ../rules/episode { Episode }
+import ../rules/events { Event }
 import ../rules/facts { Fact, is_sidelined, sideline_of }
 import ../rules/season { episode_count }
 import ../rules/writers { Writer }
@@ -10,25 +12,55 @@ import ./recap { write_recap }
 
 const most_cliffhangers = 3
 
-// An episode is named after its highest-rated scene.
-pub fn title_of(board: Board) -> Text {
-  scene = board.scenes().max_by(scene => scene.event.ratings) else return "Dead Air"
-  name = scene.lead.called
-  match scene.event {
-    :kiss | :wedding | :elopement => "To Have and to Hold {name}"
-    :jilted | :divorce => "{name}’s Heart, Contested"
-    :inheritance | :blackmail | :takeover => "The Price of {name}"
-    :dark_secret | :secret_baby | :flashback => "What {name} Knew"
-    :slap | :revenge => "Hell Hath No {name}"
-    :evil_twin | :unmasking | :framed => "One {name} Too Many"
-    :amnesia | :washed_ashore => "A Stranger Called {name}"
-    :staircase | :awakening => "While {name} Was Sleeping"
-    :disappearance | :abduction | :jailbreak => "Gone with the {name}"
-    :entrance => "Guess Who’s {name}"
-    :arrest | :witness => "The People v. {name}"
-    :poison | :clifftop | :funeral => "Requiem for {name}"
-    :resurrection => "{name} Only Lives Twice"
+// In a title's form, $lead stands for a name.
+table form_of(event: Event) -> Str {
+  :kiss or :wedding or :elopement            => "To Have and to Hold $lead"
+  :jilted or :divorce                        => "$lead’s Heart, Contested"
+  :inheritance or :blackmail or :takeover    => "The Price of $lead"
+  :dark_secret or :secret_baby or :flashback => "What $lead Knew"
+  :slap or :revenge                          => "Hell Hath No $lead"
+  :evil_twin or :unmasking or :framed        => "One $lead Too Many"
+  :amnesia or :washed_ashore                 => "A Stranger Called $lead"
+  :staircase or :awakening                   => "While $lead Was Sleeping"
+  :disappearance or :abduction or :jailbreak => "Gone with the $lead"
+  :entrance                                  => "Guess Who’s $lead"
+  :arrest or :witness                        => "The People v. $lead"
+  :poison or :clifftop or :funeral           => "Requiem for $lead"
+  :resurrection                              => "$lead Only Lives Twice"
+}
+
+// `earlier` has the season's episodes before this board's.
+pub fn title_of(board: Board, earlier: [Episode]) -> Text {
+  var used = List<Text>()
+  for episode in earlier {
+    if namesake(episode.board.scenes(), used) is some(scene) { used.push(form_of(scene.event)) }
   }
+
+  scene = namesake(board.scenes(), used) else return "Dead Air"
+  form_of(scene.event).replace("$lead", scene.lead.called)
+}
+
+// The scene that an episode is named after, once these forms of title have been used.
+fn namesake(scenes: [Scene], used: [Text]) -> Scene? {
+  claim (result is none) == scenes.is_empty()
+
+  // A form is repeated only if every scene would repeat one.
+  claim if result is some(named) and used.has(form_of(named.event)) {
+    every scene in scenes { used.has(form_of(scene.event)) }
+  }
+
+  // No scene that's as fresh is rated higher.
+  claim if result is some(named) {
+    scenes.has(named) and every scene in scenes {
+      if used.has(form_of(scene.event)) == used.has(form_of(named.event)) {
+        scene.event.ratings <= named.event.ratings
+      }
+    }
+  }
+
+  fresh = scenes.filter(scene => not used.has(form_of(scene.event)))
+  if fresh.max_by(scene => scene.event.ratings) is some(best) { return best }
+  scenes.max_by(scene => scene.event.ratings)
 }
 
 pub fn cliffhangers(board: Board) -> List<Text> {
@@ -102,8 +134,9 @@ pub fn sign_off(episode: Episode) -> Text {
 }
 
 // The whole recap, to paste somewhere else.
-pub fn plain_text(episode: Episode) -> Text {
-  var parts: List<Text> = ["As the Deck Turns, episode {episode.number}: {title_of(episode.board)}"]
+pub fn plain_text(episode: Episode, earlier: [Episode]) -> Text {
+  title = title_of(episode.board, earlier)
+  var parts: List<Text> = ["As the Deck Turns, episode {episode.number}: {title}"]
   for paragraph in write_recap(episode.board) {
     parts.push(paragraph.lines.map(line => "{line.lead_in} {line.text}").join(" "))
   }

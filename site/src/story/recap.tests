@@ -22,14 +22,14 @@ test "the recap follows the order of play, and not the order of the storylines" 
     "Meanwhile, Raven comes out of her coma just as a visitor is reaching for the plug. Minutes later, Raven inherits forty million dollars, narrowly beating the cat.",
     "Across town, Rex leans on the one balcony everyone was warned about, and lands in a coma.",
   ]
-  expect title_of(board) == "While Raven Was Sleeping"
+  expect title_of(board, []) == "While Raven Was Sleeping"
   expect cliffhangers(board)
     == ["Did Rex’s finger just move?", "Who is in Raven’s will?", "Why is Chase smiling like that?"]
 }
 
 test "an episode with no events still has a title" {
   board = Board(Bible(), :rex)
-  expect write_recap(board).is_empty() and title_of(board) == "Dead Air"
+  expect write_recap(board).is_empty() and title_of(board, []) == "Dead Air"
 }
 
 test "each recap of a season tells its own episode's events, and never in the same words" {
@@ -74,7 +74,7 @@ test "a reader of any recap can tell who did what, in order" (seed: u32) {
 test "the text to copy has each of the episode's events once, in order" (seed: u32) {
   season = positions_of(seed).last() else panic("no positions")
   for episode in season.episodes() {
-    text = plain_text(episode)
+    text = plain_text(episode, season.before(episode))
     var read_to = 0
     for card in episode.board.played {
       (before, some(after)) =

@@ -6,11 +6,11 @@ import ../rules/episode { Episode }
 import ../story/billing { cliffhangers, plain_text, sign_off, title_of }
 import ../story/recap { Paragraph, write_recap }
 
-pub view Digest(aired: Episode) {
+pub view Digest(aired: Episode, earlier: List<Episode>) {
   <article class="digest">
     <header>
       <p class="kicker">"Suds Weekly · As the Deck Turns · Episode {aired.number}"</p>
-      <h2>{title_of(aired.board)}</h2>
+      <h2>{title_of(aired.board, earlier)}</h2>
     </header>
     <div class="story">
       for position, paragraph in write_recap(aired.board) key position {
@@ -23,7 +23,7 @@ pub view Digest(aired: Episode) {
     <footer>
       <p class="cliffhangers">{cliffhangers(aired.board).join(" ")}</p>
       <p class="kicker">{sign_off(aired)}</p>
-      <button on.click={await copy_out(plain_text(aired))}>"Copy this recap"</button>
+      <button on.click={await copy_out(plain_text(aired, earlier))}>"Copy this recap"</button>
     </footer>
   </article>
 }

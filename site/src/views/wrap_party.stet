@@ -41,7 +41,9 @@ pub view WrapParty() {
         view label(number) { "Episode {number}" }
       </tabs.Tabs>
       <tabs.Panel id="recaps">
-        if @episodes.get(@reading - 1) is some(aired) { <Digest key={@reading} aired={aired}/> }
+        if @episodes.get(@reading - 1) is some(aired) {
+          <Digest key={@reading} aired={aired} earlier={@season.before(aired)}/>
+        }
       </tabs.Panel>
     </div>
   </main>

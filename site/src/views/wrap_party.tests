@@ -133,3 +133,18 @@ test "a paragraph's picture shows its character as the paragraph leaves them" {
   expect first.contains("Gale is taken up by a flying saucer")
   expect second.contains("Thorne vanishes into the fog")
 }
+
+test "a season with three resurrections is named after just one, shown or copied" {
+  tab = open_tape(tape_through(3, deal: 1001))
+  tab.click("Read the recap")
+  titles = ["Odile Only Lives Twice", "A Stranger Called Chase", "The People v. Thorne"]
+  for position, title in titles {
+    click_each(tab, ["Episode {position + 1}", "Copy this recap"])
+    expect tab.texts(css(".digest h2")) == [title]
+    expect (tab.copied() else "").starts_with(
+      "As the Deck Turns, episode {position + 1}: {title}\n"
+    )
+  }
+
+  expect tab.texts(css("td:first-child, td:last-child")).join(" ") == "Marge 57 Sal 53 You 48"
+}
