@@ -57,9 +57,10 @@ button.primary:hover:enabled { background: #ffe3a3; }
 button.large { height: auto; padding: 0.75rem 2rem; border-radius: 2rem; font-size: 1.1rem; }
 :focus-visible { outline: 2px solid #fff; outline-offset: 2px; }
 
-[data-writer="you"] { --writer: var(--gold); }
-[data-writer="marge"] { --writer: #ff9ec4; }
-[data-writer="sal"] { --writer: #8fd0ff; }
+[data-writer="0"] { --writer: var(--gold); }
+[data-writer="1"] { --writer: #ff9ec4; }
+[data-writer="2"] { --writer: #8fd0ff; }
+[data-writer="3"] { --writer: #b9e769; }
 
 @keyframes arrive { from { opacity: 0; translate: 0 0.75rem; } }
 

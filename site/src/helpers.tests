@@ -2,8 +2,8 @@ import json
 import random
 import test_tabs { BrowserTab, becomes_true, open_tab }
 import ./rules/episode { Move }
-import ./rules/rival
-import ./rules/season { Season, whim }
+import ./rules/season { Season, strategic_move, whim }
+import ./rules/seats { Seats }
 import ./state/tape { Tape }
 
 // With this seed, Rex is on the table and is rich, and Odile is in the discards and is dead. You
@@ -34,12 +34,12 @@ pub fn click_each(tab: BrowserTab, labels: [Str]) {
 
 // The rivals' strategy plays all three hands, to the end of this many episodes.
 pub fn tape_through(episode_count: Int, deal: Int = seed) -> Tape {
-  var season = Season(deal), tape = Tape { seed: deal }
+  var season = Season(deal, Seats.usual()), tape = Tape { seed: deal }
   for number in 0..episode_count {
     if number > 0 { season.start_next_episode() }
     var moves = List<Move>()
     while season.current.step != :over {
-      move = rival.choose_move(season.current)
+      move = strategic_move(season)
       season.play(move)
       moves.push(move)
     }
@@ -52,7 +52,9 @@ pub fn tape_through(episode_count: Int, deal: Int = seed) -> Tape {
 
 // A whole season of random moves.
 pub fn tape_of_whims(deal: Int) -> Tape {
-  var season = Season(deal), rng = random.new(deal), tape = Tape { seed: deal, episodes: [[]] }
+  var season = Season(deal, Seats.usual())
+  var rng = random.new(deal)
+  var tape = Tape { seed: deal, episodes: [[]] }
   while not season.is_over() {
     if season.current.step == :over {
       season.start_next_episode()

@@ -5,7 +5,7 @@ import ./cast { Character }
 import ./continuity { Conflict, Scene, after_scene, after_scenes, allows, explains }
 import ./events { Event }
 import ./facts { Fact, holds, is_on_record }
-import ./writers { Writer }
+import ./seats { Writer }
 
 pub const fewest_to_open = 2
 pub const most_in_a_turn = 2

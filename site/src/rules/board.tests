@@ -1,4 +1,5 @@
 import ./continuity { Conflict }
+import ./seats { marge, sal, you }
 
 fn solo(lead: Character, events: [Event]) -> Pitch {
   Pitch { lead, scenes: events.map(event => Scene { event, lead }) }
@@ -11,49 +12,49 @@ fn duet(event: Event, lead: Character, costar: Character) -> Pitch {
 test "a new storyline takes two events, and an extension one or two" {
   board = Board(Bible(), :rex)
   long = solo(:raven, [:awakening, :inheritance, :amnesia])
-  expect board.with_pitch(:you, solo(:raven, [:awakening])) fails BadPitch.too_short
-  expect board.with_pitch(:you, solo(:rex, [])) fails BadPitch.too_short
-  expect board.with_pitch(:you, long) fails BadPitch.too_long
-  expect board.with_pitch(:you, solo(:raven, [:awakening, :amnesia])).ratings(:you) == 5
-  expect board.with_pitch(:you, solo(:rex, [:amnesia])).ratings(:you) == 1
+  expect board.with_pitch(you, solo(:raven, [:awakening])) fails BadPitch.too_short
+  expect board.with_pitch(you, solo(:rex, [])) fails BadPitch.too_short
+  expect board.with_pitch(you, long) fails BadPitch.too_long
+  expect board.with_pitch(you, solo(:raven, [:awakening, :amnesia])).ratings(you) == 5
+  expect board.with_pitch(you, solo(:rex, [:amnesia])).ratings(you) == 1
 }
 
 test "the order of the events matters" {
   board = Board(Bible(), :rex)
-  expect board.with_pitch(:you, solo(:raven, [:amnesia, :awakening])) fails Conflict.contradicts(_)
+  expect board.with_pitch(you, solo(:raven, [:amnesia, :awakening])) fails Conflict.contradicts(_)
 }
 
 test "extending a rival's storyline steals all of its ratings, and no others" {
   board = Board(Bible(), :rex)
-    .with_pitch(:marge, solo(:rex, [:amnesia]))
-    .with_pitch(:marge, solo(:raven, [:awakening, :amnesia]))
-    .with_pitch(:you, solo(:raven, [:flashback]))
-  expect Writer.all.map(writer => board.ratings(writer)) == [8, 1, 0]
+    .with_pitch(marge, solo(:rex, [:amnesia]))
+    .with_pitch(marge, solo(:raven, [:awakening, :amnesia]))
+    .with_pitch(you, solo(:raven, [:flashback]))
+  expect [you, marge, sal].map(writer => board.ratings(writer)) == [8, 1, 0]
   expect (board.worth(0), board.worth(1)) == (1, 8)
 }
 
 test "a death wraps a storyline, and its lead's return starts another" {
-  wrapped = Board(Bible(), :rex).with_pitch(:sal, solo(:rex, [:poison]))
+  wrapped = Board(Bible(), :rex).with_pitch(sal, solo(:rex, [:poison]))
   expect wrapped.on_set().is_empty()
 
-  board = wrapped.with_pitch(:you, solo(:rex, [:resurrection, :amnesia]))
-  expect Writer.all.map(writer => board.ratings(writer)) == [7, 0, 3]
+  board = wrapped.with_pitch(you, solo(:rex, [:resurrection, :amnesia]))
+  expect [you, marge, sal].map(writer => board.ratings(writer)) == [7, 0, 3]
 }
 
 test "a death that's undone in the same turn wraps nothing" {
-  board = Board(Bible(), :rex).with_pitch(:sal, solo(:rex, [:poison, :resurrection]))
+  board = Board(Bible(), :rex).with_pitch(sal, solo(:rex, [:poison, :resurrection]))
   expect board.on_set() == [Character.rex]
 }
 
 test "a co-star has to be on the table, unless the scene is about their own relationship" {
   board = Board(Bible(), :vivica)
-  expect board.with_pitch(:you, duet(:kiss, :vivica, :rex)) fails BadPitch.costar_off_set
-  expect board.with_pitch(:you, duet(:divorce, :vivica, :thorne)).ratings(:you) == 3
+  expect board.with_pitch(you, duet(:kiss, :vivica, :rex)) fails BadPitch.costar_off_set
+  expect board.with_pitch(you, duet(:divorce, :vivica, :thorne)).ratings(you) == 3
 }
 
 test "a divorce from the wrong person is refused for the marriage that isn't on record" {
-  board = Board(Bible(), :vivica).with_pitch(:sal, solo(:rex, [:amnesia, :evil_twin]))
-  expect board.with_pitch(:you, duet(:divorce, :vivica, :rex)) fails Conflict.lacks(Fact {
+  board = Board(Bible(), :vivica).with_pitch(sal, solo(:rex, [:amnesia, :evil_twin]))
+  expect board.with_pitch(you, duet(:divorce, :vivica, :rex)) fails Conflict.lacks(Fact {
     who: :vivica,
     state: :married,
     partner: some(:rex),

@@ -4,7 +4,7 @@ import random { Rng }
 import ./cast { Character }
 import ./events { Event }
 import ./facts { Fact, holds, is_on_record, is_sidelined }
-import ./writers { Writer }
+import ./seats { WriterCount }
 
 const characters_in_hand = 2
 const events_in_hand = 7
@@ -67,11 +67,11 @@ proof fn box_is_complete(card: Card) {
   claim copies_in(character_cards, card) + copies_in(event_cards, card) == copies_in_the_box(card)
 }
 
-pub fn deal(known: [Fact], edit rng: Rng) -> Deal {
+pub fn deal(known: [Fact], writers: WriterCount, edit rng: Rng) -> Deal {
   claim not is_on_record(known, result.opener, :dead)
   claim every card: Card { result.copies_of(card) == copies_in_the_box(card) }
-  claim result.hands.size == 3 and every hand in result.hands { hand.size == 9 }
-  claim result.deck.size == 48
+  claim result.hands.size == writers and every hand in result.hands { hand.size == 9 }
+  claim result.deck.size == 75 - 9 * writers
 
   var characters: List<Character> = Character.all
   var events: List<Card> = event_cards
@@ -98,21 +98,25 @@ pub fn deal(known: [Fact], edit rng: Rng) -> Deal {
     box_is_complete(card)
   }
 
-  hands = deal_hands(edit leads, edit events)
+  hands = deal_hands(writers, edit leads, edit events)
   deck = shuffled_together(leads, events, edit rng)
   Deal { opener, outcast, hands, deck }
 }
 
-fn deal_hands(edit leads: List<Card>, edit events: List<Card>) -> List<List<Card>> {
-  claim result.size == 3 and every hand in result { hand.size == 9 }
-  claim leads.size + events.size == old leads.size + old events.size - 27
+fn deal_hands(
+  writers: WriterCount,
+  edit leads: List<Card>,
+  edit events: List<Card>,
+) -> List<List<Card>> {
+  claim result.size == writers and every hand in result { hand.size == 9 }
+  claim leads.size + events.size == old leads.size + old events.size - 9 * writers
   claim every card: Card {
     copies_in_hands(result, card) + copies_in(leads, card) + copies_in(events, card)
       == copies_in(old leads, card) + copies_in(old events, card)
   }
 
   var hands = List<List<Card>>()
-  for count, _ in Writer.all {
+  for count in 0..writers {
     invariant leads.size + events.size == old leads.size + old events.size - 9 * count
 
     hand = take_top(edit leads, characters_in_hand) + take_top(edit events, events_in_hand)

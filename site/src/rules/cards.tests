@@ -1,24 +1,24 @@
 import random
 import ./facts { backstory }
-import ./season { episode_count }
+import ./season { episodes_for }
 
 test "when everyone is sidelined, the opener is at least alive" (seed: u32, survivor: Character) {
   known =
     Character.all.map(who => Fact { who, state: if who == survivor { :jailed } else { :dead } })
   var rng = random.new(seed)
-  expect deal(known, edit rng).opener == survivor
+  expect deal(known, each(2, 3, 4), edit rng).opener == survivor
 }
 
 test "the opener is fit to co-star and the outcast is sidelined, if anyone is" (seed: u32) {
   var rng = random.new(seed)
-  dealt = deal(backstory, edit rng)
+  dealt = deal(backstory, each(2, 3, 4), edit rng)
   sidelined: List<Character> = [:gale, :odile, :raven]
   expect not sidelined.has(dealt.opener) and sidelined.has(dealt.outcast)
 }
 
 test "there are too few fatal cards to kill the whole cast before the last deal" {
   deaths_in_an_episode = Event.all.filter(event => event.gives == :dead).sum(event => event.copies)
-  most_dead =
-    backstory.count(fact => fact.state == :dead) + deaths_in_an_episode * (episode_count - 1)
+  most_dead = backstory.count(fact => fact.state == :dead)
+    + deaths_in_an_episode * (episodes_for(each(2, 3, 4)) - 1)
   expect most_dead < Character.all.size
 }

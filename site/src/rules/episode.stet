@@ -7,7 +7,7 @@ import ./cast { Character }
 import ./continuity { Conflict, after_scenes, others_are_left_alone }
 import ./events { Event }
 import ./facts { Fact, is_on_record }
-import ./writers { Writer }
+import ./seats { Writer, WriterCount, fewest_seats, first_writers, most_seats }
 
 // Each writer has one turn in an act.
 pub const acts = 6
@@ -37,12 +37,12 @@ pub type Episode {
   hands: List<List<Card>>,
 }
   claim @number >= 1
-    and @hands.size == Writer.all.size
-    and 0 <= @turns_taken < acts * Writer.all.size
+    and fewest_seats <= @hands.size <= most_seats
+    and 0 <= @turns_taken < acts * @hands.size
 
 pub fn Episode.new(number: Size, take bible: Bible, take deal: Deal) -> Episode {
-  require number >= 1, deal.hands.size == Writer.all.size
-  claim result.follows(bible)
+  require number >= 1, fewest_seats <= deal.hands.size <= most_seats
+  claim result.follows(bible) and result.writer_count() == deal.hands.size
   claim every card: Card { result.copies_of(card) == deal.copies_of(card) }
 
   bible.cut(deal.outcast)
@@ -66,14 +66,16 @@ pub spec fn Episode.follows(self, bible: Bible) -> Bool {
     and @board.bible.facts == after_cut(bible.facts, outcast)
 }
 
+pub fn Episode.writer_count(self) -> WriterCount { @hands.size }
+
 // Whose turn it is. Each episode is opened by the next writer round the table.
-pub fn Episode.writer(self) -> Writer { Writer.all[(@number - 1 + @turns_taken) % Writer.all.size] }
+pub fn Episode.writer(self) -> Writer { (@number - 1 + @turns_taken) % @hands.size }
 
-pub fn Episode.act(self) -> Int { @turns_taken / Writer.all.size + 1 }
+pub fn Episode.act(self) -> Int { @turns_taken / @hands.size + 1 }
 
-pub fn Episode.is_last_turn(self) -> Bool { @turns_taken == acts * Writer.all.size - 1 }
+pub fn Episode.is_last_turn(self) -> Bool { @turns_taken == acts * @hands.size - 1 }
 
-pub fn Episode.hand(self, writer: Writer) -> [Card] { @hands[Int(writer)] }
+pub fn Episode.hand(self, writer: Writer) -> [Card] { @hands[writer] }
 
 // The characters that a writer could pitch for, given the right events.
 pub fn Episode.leads_for(self, writer: Writer) -> List<Character> {
@@ -81,7 +83,7 @@ pub fn Episode.leads_for(self, writer: Writer) -> List<Character> {
 }
 
 pub fn Episode.went_out(self) -> Writer? {
-  Writer.all.first_where(writer => @hand(writer).is_empty())
+  first_writers(@writer_count()).first_where(writer => @hand(writer).is_empty())
 }
 
 pub fn Episode.ratings(self, writer: Writer) -> Int {
@@ -142,7 +144,7 @@ pub spec fn Episode.has_every_card(self) -> Bool {
 // Until the episode is over, everyone has a card to discard, and the deck has one for each draw
 // that's still to come.
 pub spec fn Episode.can_go_on(self) -> Bool {
-  draws_left = acts * 3 - @turns_taken - (if @step == :drawing { 0 } else { 1 })
+  draws_left = acts * @hands.size - @turns_taken - (if @step == :drawing { 0 } else { 1 })
   @step == :over or (@deck.size >= draws_left and every hand in @hands { hand.size > 0 })
 }
 
@@ -211,15 +213,16 @@ pub fn Episode.play(edit self, move: Move) {
 
   // A turn is a draw, at most one pitch, and a discard, after which it's the next writer's turn.
   // The episode ends when that writer's hand is empty, or with the last turn's discard.
-  spec seat = Int(old @writer())
+  spec seat = old @writer()
   claim if succeeds {
-    is_last_move = @hands[seat].is_empty() or (move is :discard(_) and old @turns_taken == 17)
+    is_last_move =
+      @hands[seat].is_empty() or (move is :discard(_) and old @turns_taken == 6 * @hands.size - 1)
     @step == if is_last_move { Step.over } else { step_after(move) }
   }
 
-  claim @number == old @number
+  claim @number == old @number and @hands.size == old @hands.size
   claim @turns_taken == old @turns_taken + (if succeeds and @step == :drawing { 1 } else { 0 })
-  claim if succeeds and @step == :drawing { Int(@writer()) == (seat + 1) % 3 }
+  claim if succeeds and @step == :drawing { @writer() == (seat + 1) % @hands.size }
   claim every other, hand in old @hands { other == seat or @hands[other] == hand }
 
   // Only the top card of a pile can be taken, and a discarded event goes on top.
@@ -290,7 +293,7 @@ fn Episode.pick_up(edit self, card: Card) {
     copies_in_hands(@hands, other) == copies_in_hands(old @hands, other) + copies_in([card], other)
   }
 
-  seat = Int(@writer())
+  seat = @writer()
   @hands[seat].push(card)
   @hands[seat].sort_by(held => held.rank())
   @step = :writing
@@ -338,7 +341,7 @@ fn Episode.air(edit self, pitch: Pitch) {
 
   @board = @board.with_pitch(writer, pitch)
   @step = if kept.is_empty() { :over } else { :discarding }
-  @hands[Int(writer)] = kept
+  @hands[writer] = kept
   if @board.open_storyline(pitch.lead) is none { @write_out(pitch.lead) }
 }
 
@@ -346,7 +349,7 @@ fn Episode.discard(edit self, card: Card) {
   claim every other: Card { @copies_of(other) == (old self).copies_of(other) }
 
   writer = @writer()
-  @hands[Int(writer)] = without(@hand(writer), [card])
+  @hands[writer] = without(@hand(writer), [card])
   match card {
     :character(who) => @write_out(who)
     :event(event) => @discarded_events.push(event)

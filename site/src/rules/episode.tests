@@ -1,5 +1,6 @@
 import random
 import ./continuity { Conflict, Scene }
+import ./seats { marge, you }
 
 const death = Fact { who: :odile, state: :dead }
 
@@ -23,9 +24,9 @@ test "a turn is one draw, at most one pitch, and one discard" {
   episode.play(airing(:rex, [:amnesia]))
   expect episode.play(airing(:rex, [:evil_twin])) fails BadMove.out_of_step
   episode.play(:discard(:event(:kiss)))
-  expect episode.writer() == :marge
+  expect episode.writer() == marge
   episode.play(:take_event)
-  expect episode.hand(:marge).has(:event(:kiss))
+  expect episode.hand(marge).has(:event(:kiss))
 }
 
 test "a pitch needs each of its cards, and a refused one spends none" {
@@ -34,7 +35,7 @@ test "a pitch needs each of its cards, and a refused one spends none" {
   expect episode.play(airing(:faith, [:amnesia, :flashback])) fails BadMove.no_such_card
   expect episode.play(airing(:rex, [:amnesia, :amnesia])) fails BadMove.no_such_card
   expect episode.play(airing(:rex, [:amnesia, :awakening])) fails Conflict.lacks(_)
-  expect episode.hand(:you).size == 3 and episode.board.played.is_empty()
+  expect episode.hand(you).size == 3 and episode.board.played.is_empty()
 }
 
 test "a lead who dies goes to the discards, where the next writer can recast them" {
@@ -45,9 +46,9 @@ test "a lead who dies goes to the discards, where the next writer can recast the
   expect episode.discarded_characters == [Character.odile, Character.rex]
   expect episode.play(:recast(:rex, death)) fails BadMove.no_such_fact
   episode.play(:recast(:rex, Fact { who: :rex, state: :dead }))
-  expect episode.hand(:marge)[0] == :character(:rex)
+  expect episode.hand(marge)[0] == :character(:rex)
   expect episode.board.bible.likeness(:rex).facts == [Fact { who: :rex, state: :grudge }]
-  expect episode.ratings(:you) == 3
+  expect episode.ratings(you) == 3
 }
 
 test "emptying your hand ends the episode and earns the bonus" {
@@ -55,11 +56,11 @@ test "emptying your hand ends the episode and earns the bonus" {
   episode.play(:draw)
   if each(true, false) {
     episode.play(airing(:rex, [:amnesia, :flashback]))
-    expect episode.ratings(:you) == 9
+    expect episode.ratings(you) == 9
   } else {
     episode.play(airing(:rex, [:amnesia]))
     episode.play(:discard(:event(:flashback)))
-    expect episode.ratings(:you) == 6
+    expect episode.ratings(you) == 6
   }
 
   expect episode.step == :over
@@ -77,7 +78,8 @@ test "otherwise it ends when everyone has had six turns" {
 
 test "the deck outlasts the longest episode" (seed: u32) {
   var rng = random.new(seed)
-  deal = cards.deal(facts.backstory, edit rng)
-  expect deal.hands.map(hand => hand.size) == [9, 9, 9]
-  expect deal.deck.size >= acts * Writer.all.size
+  writers = each(2, 3, 4)
+  deal = cards.deal(facts.backstory, writers, edit rng)
+  expect deal.hands.map(hand => hand.size) == List.filled(writers, 9)
+  expect deal.deck.size >= acts * writers
 }

@@ -6,17 +6,18 @@ import ./cast { Character }
 import ./episode { Episode, Move, going_out_bonus }
 import ./facts { Fact, facts_about, holds, is_sidelined }
 import ./ideas { Idea, ideas_for }
+import ./seats { Rival }
 
-// What a writer has to work with, or would have after a draw that they're considering.
-data Prospect { hand: List<Card>, facts: List<Fact> }
+// What a rival has to work with, or would have after a draw that they're considering.
+data Prospect { rival: Rival, hand: List<Card>, facts: List<Fact> }
 
 // A face-up card is taken only if it adds more appeal than this, which an unseen card might.
 const appeal_of_the_deck = 12
 
-pub fn choose_move(episode: Episode) -> Move {
+pub fn choose_move(episode: Episode, rival: Rival) -> Move {
   require episode.step != :over
 
-  now = Prospect { hand: episode.hand(episode.writer()), facts: episode.board.bible.facts }
+  now = Prospect { rival, hand: episode.hand(episode.writer()), facts: episode.board.bible.facts }
   if episode.step == :drawing { return choose_draw(episode, now) }
   if episode.step == :writing and best_pitch(episode, now) is some((pitch, _)) {
     return :air(pitch)
@@ -38,14 +39,17 @@ fn choose_draw(episode: Episode, now: Prospect) -> Move {
 fn face_up_draws(episode: Episode, now: Prospect) -> List<(Move, Prospect)> {
   var draws = List<(Move, Prospect)>()
   if episode.discarded_events.last() is some(event) {
-    draws.push((:take_event, Prospect { hand: now.hand + [Card.event(event)], facts: now.facts }))
+    draws.push((:take_event, Prospect { ..now, hand: now.hand + [Card.event(event)] }))
   }
 
   for who in episode.discarded_characters {
     for canceled in facts_about(now.facts, who) {
       kept = now.facts.filter(fact => fact != canceled)
       draws.push(
-        (:recast(who, canceled), Prospect { hand: now.hand + [Card.character(who)], facts: kept })
+        (
+          :recast(who, canceled),
+          Prospect { ..now, hand: now.hand + [Card.character(who)], facts: kept },
+        )
       )
     }
   }
@@ -80,12 +84,12 @@ fn appeal_of(episode: Episode, prospect: Prospect, idea: Idea) -> Int {
 
   spent = episode.cards_for(idea.pitch).size
   if prospect.hand.size - spent <= 1 { return (gain + going_out_bonus) * 10 }
-  gain * safety_of(episode, idea) + spent * 10
+  gain * safety_of(episode, prospect.rival, idea) + spent * 10
 }
 
 // The chance, in tenths, that nobody steals the storyline back. Sal never thinks that far ahead.
-fn safety_of(episode: Episode, idea: Idea) -> Int {
-  if episode.writer() == :sal { return 4 }
+fn safety_of(episode: Episode, rival: Rival, idea: Idea) -> Int {
+  if rival == :sal { return 4 }
   if episode.is_last_turn() or holds(idea.facts, idea.pitch.lead, :dead) { return 10 }
   if is_sidelined(idea.facts, idea.pitch.lead) { 7 } else { 3 }
 }

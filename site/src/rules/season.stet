@@ -3,37 +3,43 @@ import random
 import ./bible { Bible }
 import ./cards
 import ./episode { BadMove, Episode, Move }
-import ./writers { Writer }
+import ./seats { Seats, Writer, WriterCount }
 
-// There's an episode for each writer, so that everyone gets to go first and to go last.
-pub const episode_count = 3
+// Everyone gets to go first equally often.
+pub table episodes_for(writers: WriterCount) -> Int {
+  3    => 3
+  else => 4
+}
 
 pub type Season {
   pub readonly seed: Int,
+  pub readonly seats: Seats,
   pub readonly earlier: List<Episode>,
   pub readonly current: Episode,
 }
   claim @current.has_every_card()
   claim @current.can_go_on() and @current.discards_hold_grudges()
-  claim @current.number == @earlier.size + 1 and @current.number <= episode_count
+  claim @current.number == @earlier.size + 1 and @current.number <= episodes_for(@seats.count())
+  claim @current.writer_count() == @seats.count()
 
-pub fn Season.new(seed: Int) -> Season {
-  Season { seed, earlier: [], current: deal_episode(seed, 1, Bible()) }
+pub fn Season.new(seed: Int, seats: Seats) -> Season {
+  Season { seed, seats, earlier: [], current: deal_episode(seed, seats.count(), 1, Bible()) }
 }
 
-fn deal_episode(seed: Int, number: Int, take bible: Bible) -> Episode {
-  require 1 <= number <= episode_count
+// A deal depends on how many writers there are, and not on who they are.
+fn deal_episode(seed: Int, writers: WriterCount, number: Int, take bible: Bible) -> Episode {
+  require 1 <= number <= episodes_for(writers)
   claim result.has_every_card() and result.can_go_on() and result.discards_hold_grudges()
-  claim result.number == number and result.follows(bible)
+  claim result.number == number and result.writer_count() == writers and result.follows(bible)
 
   var rng = random.stream(seed, number)
-  deal = cards.deal(bible.facts, edit rng)
+  deal = cards.deal(bible.facts, writers, edit rng)
   Episode(number, bible, deal)
 }
 
 pub fn Season.play(edit self, move: Move) {
   claim succeeds == (old @current).permits(move)
-  claim @earlier == old @earlier
+  claim @earlier == old @earlier and @seats == old @seats
 
   @current.play(move)
 }
@@ -45,18 +51,24 @@ pub proof fn Season.is_never_stuck(self) {
 }
 
 pub fn Season.start_next_episode(edit self) {
-  claim succeeds == (old @current.step == :over and old @current.number < 3)
+  spec last = if old @seats.all.size == 3 { 3 } else { 4 }
+  claim succeeds == (old @current.step == :over and old @current.number < last)
+  claim @seats == old @seats
   claim if fails { identical(self, old self) }
   claim if succeeds {
     @earlier == old @earlier + [old @current] and @current.follows(old @current.board.bible)
   }
 
   if @current.step != :over or @is_over() { fail BadMove.out_of_step }
-  next = deal_episode(@seed, @current.number + 1, @current.board.bible)
+  next = deal_episode(@seed, @seats.count(), @current.number + 1, @current.board.bible)
   @earlier.push(replace(edit @current, next))
 }
 
-pub fn Season.is_over(self) -> Bool { @current.step == :over and @current.number == episode_count }
+pub fn Season.episode_count(self) -> Int { episodes_for(@seats.count()) }
+
+pub fn Season.is_over(self) -> Bool {
+  @current.step == :over and @current.number == @episode_count()
+}
 
 pub fn Season.episodes(self) -> List<Episode> { @earlier + [@current] }
 
@@ -70,5 +82,6 @@ pub fn Season.banked(self, writer: Writer) -> Int {
 pub fn Season.total(self, writer: Writer) -> Int { @banked(writer) + @current.ratings(writer) }
 
 pub fn Season.leaders(self) -> List<Writer> {
-  Writer.all.filter(writer => Writer.all.all(other => @total(other) <= @total(writer)))
+  writers = @seats.writers()
+  writers.filter(writer => writers.all(other => @total(other) <= @total(writer)))
 }

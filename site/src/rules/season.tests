@@ -6,17 +6,23 @@ import ./events { Event }
 import ./facts { facts_about }
 import ./ideas { ideas_for }
 import ./rival
+import ./seats { table_for }
 
-// The rivals' strategy plays all three hands.
-pub fn played_out(seed: Int) -> Season {
-  var season = Season(seed)
+// What a rival would do now. Marge plays for any person.
+pub fn strategic_move(season: Season) -> Move {
+  rival.choose_move(season.current, season.seats.rival_at(season.current.writer()) else :marge)
+}
+
+// The rivals' strategy plays every hand.
+pub fn played_out(seed: Int, writers: WriterCount = 3) -> Season {
+  var season = Season(seed, table_for(writers))
   while not season.is_over() { advance(edit season) }
   season
 }
 
 fn advance(edit season: Season) {
   if season.current.step == :over { return season.start_next_episode() }
-  season.play(rival.choose_move(season.current))
+  season.play(strategic_move(season))
 }
 
 // Any move that the rules allow, so that a season goes where the rivals' strategy never would. It
@@ -39,9 +45,11 @@ pub fn whim(episode: Episode, edit rng: Rng) -> Move {
   rng.choice(moves) else :discard(rng.choice(episode.hand(writer)) else panic("empty hand"))
 }
 
-// The season after each move of one that's played on whims, starting with its first deal.
+// The season after each move of one that's played on whims, starting with its first deal. The
+// seed also picks how many writers there are.
 pub fn positions_of(seed: Int) -> List<Season> {
-  var season = Season(seed), rng = random.new(seed), positions: List<Season> = [season]
+  var season = Season(seed, table_for(2 + seed % 3)), rng = random.new(seed)
+  var positions: List<Season> = [season]
   while not season.is_over() {
     if season.current.step == :over {
       season.start_next_episode()
@@ -60,12 +68,12 @@ fn every_card(episode: Episode) -> List<Card> {
   played = episode.discarded_events + episode.board.scenes().map(scene => scene.event)
   var all = characters.map(who => Card.character(who)) + played.map(event => Card.event(event))
   all.extend(episode.deck)
-  for writer in Writer.all { all.extend(episode.hand(writer)) }
+  for writer in 0..episode.writer_count() { all.extend(episode.hand(writer)) }
   all
 }
 
 test "no card is lost or copied, and every discarded character has a fact to cancel" {
-  var season = Season(each(0..12))
+  var season = Season(each(0..12), table_for(each(2, 3, 4)))
   while not season.is_over() {
     advance(edit season)
     all = every_card(season.current)
@@ -85,20 +93,48 @@ test "facts and history carry over from one episode to the next" {
   expect second.bible.history[count].before == first.bible.facts
 }
 
-test "an episode can't be skipped, and there's no fourth" {
-  var fresh = Season(1), finished = played_out(1)
+test "an episode can't be skipped, and none follows the finale" {
+  writers = each(2, 3, 4)
+  var fresh = Season(1, table_for(writers)), finished = played_out(1, writers: writers)
   expect fresh.start_next_episode() fails BadMove.out_of_step
   expect finished.start_next_episode() fails BadMove.out_of_step
+}
+
+test "the seats open in turn, and each has six turns in an episode that nobody ends" {
+  (writers, deck, openers): (Int, Int, List<Int>) =
+    each((2, 57, [0, 1, 0, 1]), (3, 48, [0, 1, 2]), (4, 39, [0, 1, 2, 3]))
+  var season = Season(3, table_for(writers))
+  for position, opener in openers {
+    if position > 0 { season.start_next_episode() }
+    expect season.current.deck.size == deck
+    for turn in 0..6 * writers {
+      writer = (opener + turn) % writers
+      expect season.current.writer() == writer and season.current.act() == turn / writers + 1
+      season.play(:draw)
+      season.play(:discard(season.current.hand(writer)[0]))
+    }
+
+    expect season.current.step == :over
+  }
+
+  expect season.is_over()
+}
+
+test "a deal doesn't depend on who sits where" (seed: u32) {
+  others = Seats([:rival(:bev), :person("Ann"), :person("Bob")])
+  expect Season(seed, others).current == Season(seed, Seats.usual()).current
 }
 
 // A storyline as a scorekeeper would note it down.
 data Tally { lead: Character, owner: Writer, stars: Int, is_open: Bool }
 
 test "the ratings agree with a scorekeeper's notes" (seed: u32) {
-  var season = Season(seed), rng = random.new(seed), totals = [0, 0, 0]
-  for number in 1..=3 {
+  writers = 2 + seed % 3
+  var season = Season(seed, table_for(writers)), rng = random.new(seed)
+  var totals = List.filled(writers, 0)
+  for number in 1..=(if writers == 3 { 3 } else { 4 }) {
     if number > 1 { season.start_next_episode() }
-    var tallies = List<Tally>(), held = [9, 9, 9], seat = number - 1
+    var tallies = List<Tally>(), held = List.filled(writers, 9), seat = (number - 1) % writers
     var opener: Character? = season.current.board.storylines[0].lead
     while season.current.step != :over {
       move = whim(season.current, edit rng)
@@ -117,20 +153,20 @@ test "the ratings agree with a scorekeeper's notes" (seed: u32) {
           }
 
           is_open = pitch.scenes.last()?.event.gives != :dead
-          tallies.push(Tally { lead: pitch.lead, owner: Writer.all[seat], stars, is_open })
+          tallies.push(Tally { lead: pitch.lead, owner: seat, stars, is_open })
         }
         :discard(_) => {
           held[seat] -= 1
-          seat = (seat + 1) % 3
+          seat = (seat + 1) % writers
         }
       }
 
-      for position, writer in Writer.all {
+      for writer in 0..writers {
         stars = tallies.filter(tally => tally.owner == writer).sum(tally => tally.stars)
-        bonus = if held[position] == 0 { 5 } else { 0 }
+        bonus = if held[writer] == 0 { 5 } else { 0 }
         expect season.current.ratings(writer) == stars + bonus
-        expect season.total(writer) == totals[position] + stars + bonus
-        if season.current.step == :over { totals[position] += stars + bonus }
+        expect season.total(writer) == totals[writer] + stars + bonus
+        if season.current.step == :over { totals[writer] += stars + bonus }
       }
 
       board = season.current.board
@@ -143,14 +179,14 @@ test "the ratings agree with a scorekeeper's notes" (seed: u32) {
     }
   }
 
-  expect season.leaders() == Writer.all.filter(writer => totals[Int(writer)] == totals.max())
+  expect season.leaders() == season.seats.writers().filter(writer => totals[writer] == totals.max())
 }
 
 test "a rival's move is accepted, however the season has gone" (seed: u32) {
   for season in positions_of(seed) {
     if season.current.step == :over { continue }
     var episode = copy season.current
-    expect episode.play(rival.choose_move(season.current)) succeeds
+    expect episode.play(strategic_move(season)) succeeds
   }
 }
 
@@ -158,8 +194,8 @@ test "a rival's move is accepted, however the season has gone" (seed: u32) {
 test "the history has each scene, write-out and recasting that was played, and no more" (
   seed: u32,
 ) {
-  var season = Season(seed), rng = random.new(seed)
-  for number in 1..=3 {
+  var season = Season(seed, table_for(2 + seed % 3)), rng = random.new(seed)
+  for number in 1..=season.episode_count() {
     if number > 1 { season.start_next_episode() }
     var beats = List<Beat>()
     while season.current.step != :over {

@@ -7,6 +7,14 @@ pub const fewest_seats = 2
 pub const most_seats = 4
 pub const longest_name = 12
 
+// A writer is known by their seat's place in the turn order.
+pub type Writer = Int where 0 <= it < most_seats
+pub type WriterCount = Int where fewest_seats <= it <= most_seats
+
+pub fn first_writers(count: WriterCount) -> List<Writer> {
+  List.filled_by(count, seat => Writer(seat))
+}
+
 pub table Rival | called: Str {
   marge         | "Marge"
   sal           | "Sal"
@@ -91,6 +99,22 @@ pub fn Seats.new(seats: [Seat]) -> Seats {
   }
 
   Seats { all: seats }
+}
+
+pub fn Seats.usual() -> Seats {
+  Seats(usual_seats) catch _ { panic("the usual seats are bad") }
+}
+
+pub fn Seats.count(self) -> WriterCount { @all.size }
+
+pub fn Seats.writers(self) -> List<Writer> { first_writers(@count()) }
+
+pub fn Seats.name_of(self, writer: Writer) -> Str { @all[writer].called() }
+
+// This is none if a person sits there.
+pub fn Seats.rival_at(self, writer: Writer) -> Rival? {
+  :rival(rival) = @all[writer] else return none
+  rival
 }
 
 fn check_name(name: Str, seat: Int) {

@@ -1,3 +1,11 @@
+// The writers in the usual seats.
+pub const you: Writer = 0
+pub const marge: Writer = 1
+pub const sal: Writer = 2
+
+// The usual seats, without Sal or with Bev.
+pub fn table_for(count: WriterCount) -> Seats { Seats((usual_seats + [Seat.rival(:bev)])[..count]) }
+
 pub fn people(names: [Str]) -> List<Seat> { names.map(name => Seat.person(name)) }
 
 test "there are two to four seats, and one at least holds a person" {

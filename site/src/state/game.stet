@@ -2,6 +2,7 @@
 import storage
 import ../rules/episode { Move }
 import ../rules/season { Season }
+import ../rules/seats { Seats }
 import ./tape { Playback, Tape }
 
 live saved = storage.slot("season", Tape {})
@@ -9,18 +10,21 @@ pub live recorded = @saved.value
 live loaded = @recorded.play_back()
 
 pub live has_season = @loaded is not none
-pub live playback = @loaded else Playback { season: Season(0) }
+pub live playback = @loaded else Playback { season: Season(0, Seats.usual()) }
+pub live seats = @playback.season.seats
 pub live current = @playback.season.current
 pub live bible = @current.board.bible
 
+// The rival whose turn it is, if it's a rival's.
+pub live rival = if @current.step == :over { none } else { @seats.rival_at(@current.writer()) }
+pub live is_rivals_turn = @rival is not none
+
 // This is none while it's a rival's turn, and once the episode is over.
-pub live your_step = if @current.writer() == :you and @current.step != :over {
+pub live your_step = if not @is_rivals_turn and @current.step != :over {
   some(@current.step)
 } else {
   none
 }
-
-pub live is_rivals_turn = @current.step != :over and @your_step is none
 
 // This is true even of a save that can't be loaded.
 pub live has_save = @saved.is_unreadable or not @recorded.episodes.is_empty()

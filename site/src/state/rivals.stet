@@ -1,4 +1,4 @@
-// Makes Marge's and Sal's moves, at a pace that can be followed.
+// Makes the rivals' moves, at a pace that can be followed.
 import ../rules/rival
 import ./broadcast
 import ./game
@@ -8,12 +8,12 @@ task take_turns {
   restart on game.recorded
 
   await sleep(600ms)
-  game.play(rival.choose_move(game.current))
+  if game.rival is some(who) { game.play(rival.choose_move(game.current, who)) }
 }
 
 pub fn fast_forward() {
-  while game.is_rivals_turn {
-    if not game.play(rival.choose_move(game.current)) { return }
+  while game.rival is some(who) {
+    if not game.play(rival.choose_move(game.current, who)) { return }
   }
 
   broadcast.catch_up()

@@ -4,7 +4,7 @@ import json { Json }
 import ../rules/cards { Card }
 import ../rules/episode { Move }
 import ../rules/season { Season }
-import ../rules/writers { Writer }
+import ../rules/seats { Seats, Writer }
 import ../story/news
 
 // There's a list of moves for each episode that has been dealt.
@@ -19,7 +19,7 @@ pub data Playback { season: Season, last_turns: Map<Writer, Text> = Map(), drawn
 // Returns none if the tape is blank, or has a move that the rules refuse.
 pub fn Tape.play_back(self) -> Playback? {
   if @episodes.is_empty() { return none }
-  var playback = Playback { season: Season(@seed) }
+  var playback = Playback { season: Season(@seed, Seats.usual()) }
   for number, moves in @episodes {
     if number > 0 {
       playback.season.start_next_episode() catch _ { return none }
@@ -36,7 +36,7 @@ pub fn Tape.play_back(self) -> Playback? {
 
 fn Playback.play(edit self, move: Move) {
   (writer, step) = (@season.current.writer(), @season.current.step)
-  report = news.report(@season.current, move)
+  report = news.report(@season.current, @season.seats, move)
   held: List<Card> = @season.current.hand(writer)
   @season.play(move)
   if step == :drawing {

@@ -1,5 +1,6 @@
 import ../rules/board { Pitch }
 import ../rules/continuity { Scene }
+import ../rules/seats { marge, you }
 
 const first_turn: List<Move> = [
   :draw,
@@ -10,8 +11,8 @@ const first_turn: List<Move> = [
 test "a saved tape plays back to the same position" {
   text = json.encode(Tape { seed: 3, episodes: [first_turn] })
   playback = json.decode<Tape>(text).play_back() else panic("refused")
-  expect playback.season.total(:you) == 2 and playback.season.current.writer() == :marge
-  expect playback.last_turns.get(:you)
+  expect playback.season.total(you) == 2 and playback.season.current.writer() == marge
+  expect playback.last_turns.get(you)
     == "Drew a card. Claimed Rex’s storyline. Discarded Flashback."
 }
 

@@ -5,8 +5,8 @@ import ../rules/continuity { Scene }
 import ../rules/episode { Episode }
 import ../rules/events { Event }
 import ../rules/facts { Fact, is_sidelined, sideline_of }
-import ../rules/season { episode_count }
-import ../rules/writers { Writer }
+import ../rules/season { episodes_for }
+import ../rules/seats { is_same_name }
 import ./phrases { listed }
 import ./recap { write_recap }
 
@@ -130,7 +130,8 @@ fn question_about(fact: Fact) -> Text {
 }
 
 pub fn sign_off(episode: Episode) -> Text {
-  if episode.number == episode_count { "Find out next season." } else { "Tune in tomorrow." }
+  is_finale = episode.number == episodes_for(episode.writer_count())
+  if is_finale { "Find out next season." } else { "Tune in tomorrow." }
 }
 
 // The whole recap, to paste somewhere else.
@@ -145,16 +146,16 @@ pub fn plain_text(episode: Episode, earlier: [Episode]) -> Text {
   parts.join("\n\n")
 }
 
-pub fn verdict(winners: [Writer]) -> Text {
+pub fn verdict(winners: [Text]) -> Text {
   verb = match winners {
-    [:you] => "win"
+    [name] if is_same_name(name, "You") => "win"
     [_] => "wins"
     else => "share"
   }
 
-  "{listed(winners.map(writer => "{writer.called}"), "and")} {verb} the Golden Soap Dish!"
+  "{listed(winners, "and")} {verb} the Golden Soap Dish!"
 }
 
-expect verdict([:you]) == "You win the Golden Soap Dish!"
-expect verdict([:sal]) == "Sal wins the Golden Soap Dish!"
-expect verdict([:you, :marge]) == "You and Marge share the Golden Soap Dish!"
+expect verdict(["You"]) == "You win the Golden Soap Dish!"
+expect verdict(["Sal"]) == "Sal wins the Golden Soap Dish!"
+expect verdict(["You", "Marge"]) == "You and Marge share the Golden Soap Dish!"

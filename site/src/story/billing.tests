@@ -2,6 +2,7 @@ import ../rules/bible { Bible }
 import ../rules/board { Pitch }
 import ../rules/facts { State }
 import ../rules/season { played_out, positions_of }
+import ../rules/seats { sal, you }
 
 fn questions_about(name: Str, board: Board) -> List<Text> {
   cliffhangers(board).filter(question => question.contains(name))
@@ -9,7 +10,7 @@ fn questions_about(name: Str, board: Board) -> List<Text> {
 
 test "someone who's poisoned and written out is only asked whether they're really dead" {
   poisoning = Pitch { lead: :rex, scenes: [Scene { event: :poison, lead: :rex }] }
-  var by_hand = Board(Bible(), :rex).with_pitch(:you, poisoning)
+  var by_hand = Board(Bible(), :rex).with_pitch(you, poisoning)
   by_hand.cut(:rex)
   board = if each(true, false) { by_hand } else { played_out(9).earlier[0].board }
   expect board.bible.facts.last() == Fact { who: :rex, state: :grudge }
@@ -23,8 +24,8 @@ fn after_the_wedding(event: Event) -> Board {
     Scene { event: :wedding, lead: :faith, costar: :rex },
   ]
   Board(Bible(), :rex)
-    .with_pitch(:you, Pitch { lead: :faith, scenes })
-    .with_pitch(:sal, Pitch { lead: :rex, scenes: [Scene { event, lead: :rex }] })
+    .with_pitch(you, Pitch { lead: :faith, scenes })
+    .with_pitch(sal, Pitch { lead: :rex, scenes: [Scene { event, lead: :rex }] })
 }
 
 test "a couple isn't asked about while one of them is gone" {

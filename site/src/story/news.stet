@@ -2,27 +2,28 @@
 import ../rules/board { Board }
 import ../rules/cast { Character }
 import ../rules/episode { Episode, Move, going_out_bonus }
-import ../rules/writers { Writer }
+import ../rules/seats { Seats, Writer }
 
 // `episode` is as it was before the move. A card from the deck is private, so it isn't named.
-pub fn report(episode: Episode, move: Move) -> Text {
+pub fn report(episode: Episode, seats: Seats, move: Move) -> Text {
   match move {
     :draw => "Drew a card."
     :take_event => "Took {episode.discarded_events.last()?.title else "nothing"}."
     :recast(who, _) => "Recast {who.called}."
-    :air(pitch) => report_pitch(episode.board, episode.writer(), pitch.lead)
+    :air(pitch) => report_pitch(episode.board, seats, episode.writer(), pitch.lead)
     :discard(card) => "Discarded {card.title()}."
   }
 }
 
-fn report_pitch(board: Board, writer: Writer, lead: Character) -> Text {
+fn report_pitch(board: Board, seats: Seats, writer: Writer, lead: Character) -> Text {
   storyline = board.open_storyline(lead) else return "Opened {lead.called}’s storyline."
   owner = board.storylines[storyline].owner else return "Claimed {lead.called}’s storyline."
   if owner == writer { return "Extended {lead.called}’s storyline." }
-  "Stole {lead.called} from {if owner == :you { "you" } else { owner.called }}!"
+  victim = seats.name_of(owner)
+  "Stole {lead.called} from {if victim == "You" { "you" } else { victim }}!"
 }
 
-pub fn ending(episode: Episode) -> Text {
+pub fn ending(episode: Episode, seats: Seats) -> Text {
   writer = episode.went_out() else return "The episode has run out of airtime."
-  "{writer.called} went out, for a bonus of {going_out_bonus} ★."
+  "{seats.name_of(writer)} went out, for a bonus of {going_out_bonus} ★."
 }

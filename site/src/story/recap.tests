@@ -5,6 +5,7 @@ import ../rules/season { played_out, positions_of }
 import ./billing { cliffhangers, plain_text, title_of }
 import ./narration { events_told_by }
 import ./phrases { statement }
+import ../rules/seats { marge, sal, you }
 
 fn solo(lead: Character, events: [Event]) -> Pitch {
   Pitch { lead, scenes: events.map(event => Scene { event, lead }) }
@@ -12,9 +13,9 @@ fn solo(lead: Character, events: [Event]) -> Pitch {
 
 test "the recap follows the order of play, and not the order of the storylines" {
   board = Board(Bible(), :rex)
-    .with_pitch(:you, solo(:rex, [:amnesia]))
-    .with_pitch(:marge, solo(:raven, [:awakening, :inheritance]))
-    .with_pitch(:sal, solo(:rex, [:staircase]))
+    .with_pitch(you, solo(:rex, [:amnesia]))
+    .with_pitch(marge, solo(:raven, [:awakening, :inheritance]))
+    .with_pitch(sal, solo(:rex, [:staircase]))
   told = write_recap(board)
     .map(paragraph => paragraph.lines.map(line => "{line.lead_in} {line.text}").join(" "))
   expect told == [

@@ -9,6 +9,7 @@ import ../rules/continuity { Scene }
 import ../rules/episode { Episode, Move, Step }
 import ../state/tape { Tape }
 import ../story/phrases { statement }
+import ../rules/seats { you }
 
 with test_tabs
 
@@ -19,7 +20,7 @@ fn stopped_at(seed: Int, step: Step) -> (Tape, Episode) {
   loop {
     _ = tape.episodes[2].pop() else panic("you never had a turn")
     episode = tape.play_back()?.season.current else panic("the tape was refused")
-    if episode.writer() == :you and episode.step == step and episode.act() <= 3 {
+    if episode.writer() == you and episode.step == step and episode.act() <= 3 {
       return (tape, episode)
     }
   }
@@ -53,7 +54,7 @@ fn summary_of(pitch: Pitch) -> Text {
 fn pitches_the_rules_take(episode: Episode) -> List<Text> {
   var taken = Set<Text>()
   for lead in Character.all {
-    scenes = imaginable_scenes(episode.hand(:you), lead)
+    scenes = imaginable_scenes(episode.hand(you), lead)
     for first in scenes {
       var runs: List<List<Scene>> = [[first]]
       for second in scenes { runs.push([first, second]) }
@@ -104,7 +105,7 @@ test "the page lets you air exactly the pitches that the rules take" {
     for label in ["Play {lead.full_name}", "Extend {lead.called}’s storyline"] {
       if not tab.is_visible(label) { continue }
       tab.click(label)
-      explore(tab, episode.hand(:you), [], edit offered)
+      explore(tab, episode.hand(you), [], edit offered)
       tab.click("Start over")
     }
   }

@@ -5,6 +5,7 @@ import ../helpers {
 }
 import ../rules/episode { Step }
 import ../story/narration { events_told_by }
+import ../rules/seats { you }
 
 with test_tabs
 
@@ -23,7 +24,7 @@ fn open_late(seed: Int, step: Step) -> BrowserTab {
   var tape = tape_of_whims(seed)
   loop {
     episode = tape.play_back()?.season.current else panic("the tape was refused")
-    if episode.step == step and (step == :over or episode.writer() == :you) {
+    if episode.step == step and (step == :over or episode.writer() == you) {
       return open_tape(tape)
     }
 

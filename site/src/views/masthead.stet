@@ -1,17 +1,18 @@
 // The bar along the top of a season.
 import icons { Icon }
 import ../rules/episode { acts }
-import ../rules/season { episode_count }
 import ../state/game
 import ../state/organ
 import ./help { HelpButton }
 import ./new_season { start_season }
 
 pub view Masthead() {
+  live episode_count = game.playback.season.episode_count()
+
   <header class="masthead">
     <h1 class="logo">"Soap Opera Rummy"</h1>
     <p class="clock">
-      "Episode {game.current.number} of {episode_count} · Act {game.current.act()} of {acts}"
+      "Episode {game.current.number} of {@episode_count} · Act {game.current.act()} of {acts}"
     </p>
     <div class="row">
       <button class="ghost small" aria-pressed={organ.is_on} on.click={organ.toggle()}>

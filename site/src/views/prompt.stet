@@ -31,8 +31,8 @@ fn instruction() -> Text {
       "Writer’s block! Nothing in your hand fits this turn."
     some(:writing) => "Pick a lead: a character in your hand, or a storyline on the table."
     some(:discarding) => "Pick a card to discard."
-    none if game.is_rivals_turn => "{game.current.writer().called} is writing…"
-    some(:over) | none => "That’s a wrap! {news.ending(game.current)}"
+    none if game.is_rivals_turn => "{game.seats.name_of(game.current.writer())} is writing…"
+    some(:over) | none => "That’s a wrap! {news.ending(game.current, game.seats)}"
   }
 }
 
@@ -71,8 +71,8 @@ fn stakes_of(draft: Draft) -> Text {
   earned = draft.picks.sum(pick => pick.scene.event.ratings)
   if board.open_storyline(draft.lead) is some(storyline)
       and board.storylines[storyline].owner is some(owner)
-      and owner != :you {
-    return "Earns {earned} ★ and steals {board.worth(storyline)} ★ from {owner.called}."
+      and owner != game.current.writer() {
+    return "Earns {earned} ★ and steals {board.worth(storyline)} ★ from {game.seats.name_of(owner)}."
   }
 
   "Earns {earned} ★."

@@ -1,15 +1,14 @@
 // Each writer's ratings, and what they last did.
-import ../rules/writers { Writer }
 import ../state/game
 
 pub view Scoreboard() {
   <ul class="scoreboard" aria-label="Ratings">
-    for writer in Writer.all {
+    for writer in game.seats.writers() {
       <li
-        data-writer={writer.name}
+        data-writer={writer}
         aria-current={game.current.step != :over and game.current.writer() == writer}
       >
-        <strong>{writer.called}</strong>
+        <strong>{game.seats.name_of(writer)}</strong>
         <small>
           {game.current.hand(writer).size.with_noun("card", "cards")}
           if game.current.number > 1 { " · {game.playback.season.banked(writer)} ★ banked" }

@@ -2,7 +2,7 @@
 import fields
 import extra/data_table
 import ../rules/season { Season }
-import ../rules/writers { Writer }
+import ../rules/seats { Writer }
 import ../state/game
 
 pub data Standing { writer: Text, first: Int?, second: Int?, third: Int?, total: Int }
@@ -17,7 +17,7 @@ const headings: List<(Text, Text)> = [
 fn standing_of(season: Season, writer: Writer) -> Standing {
   ratings = season.episodes().map(aired => aired.ratings(writer))
   Standing {
-    writer: writer.called,
+    writer: season.seats.name_of(writer),
     first: ratings.get(0),
     second: ratings.get(1),
     third: ratings.get(2),
@@ -26,8 +26,9 @@ fn standing_of(season: Season, writer: Writer) -> Standing {
 }
 
 pub view Standings() {
-  live rows =
-    Writer.all.map(writer => standing_of(game.playback.season, writer)).sorted_by(row => -row.total)
+  live rows = game.seats.writers()
+    .map(writer => standing_of(game.playback.season, writer))
+    .sorted_by(row => -row.total)
   live columns = headings.map(((field, label)) => data_table.column(field, label, sortable: false))
   live table = data_table.table(@rows, row => row.writer, @columns)
 

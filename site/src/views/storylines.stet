@@ -38,11 +38,7 @@ view StorylineRow(position: Int, storyline: Storyline) {
     game.bible.likeness(storyline.lead)
   }
 
-  <article
-    class="storyline"
-    data-writer={storyline.owner?.name}
-    class.wrapped={storyline.is_wrapped}
-  >
+  <article class="storyline" data-writer={storyline.owner} class.wrapped={storyline.is_wrapped}>
     if @can_extend {
       <button
         class="plain choose"
@@ -72,7 +68,9 @@ view StorylineRow(position: Int, storyline: Storyline) {
     </ol>
     <p class="worth" key={storyline.owner}>
       <b>"{game.current.board.worth(position)} ★"</b>
-      <span class="owner">{storyline.owner?.called else "Unclaimed"}</span>
+      <span class="owner">
+        {if storyline.owner is some(owner) { game.seats.name_of(owner) } else { "Unclaimed" }}
+      </span>
       if storyline.is_wrapped { <span>"for keeps"</span> }
     </p>
   </article>

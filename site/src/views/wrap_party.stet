@@ -1,6 +1,6 @@
 // The screen between episodes, and after the last one.
 import widgets/tabs
-import ../rules/writers { Writer }
+import ../rules/seats { Writer }
 import ../state/game
 import ../story/billing { verdict }
 import ./digest { Digest }
@@ -66,6 +66,6 @@ view Award(winners: List<Writer>) {
       <rect x="62" y="134" width="76" height="20" rx="3" fill="#150812" stroke="#d1923a"/>
       <rect x="84" y="140" width="32" height="8" fill="#f3cd7a"/>
     </svg>
-    <h2 class="logo">{verdict(winners)}</h2>
+    <h2 class="logo">{verdict(winners.map(writer => "{game.seats.name_of(writer)}"))}</h2>
   </div>
 }
