@@ -1,4 +1,4 @@
-// How Marge and Sal play. They see only their own hand and the cards that are face up, and their
+// How the rivals play. They see only their own hand and the cards that are face up, and their
 // moves are checked by the same rules as yours.
 import ./board { Board, Pitch }
 import ./cards { Card }
@@ -13,6 +13,9 @@ data Prospect { rival: Rival, hand: List<Card>, facts: List<Fact> }
 
 // A face-up card is taken only if it adds more appeal than this, which an unseen card might.
 const appeal_of_the_deck = 12
+
+// To Bev, any steal is worth more than any pitch that takes nothing from anyone.
+const appeal_of_spite = 1000
 
 pub fn choose_move(episode: Episode, rival: Rival) -> Move {
   require episode.step != :over
@@ -76,15 +79,16 @@ fn leads(board: Board, prospect: Prospect) -> List<Character> {
 // Roughly what a pitch will have gained by the end of the episode, in tenths of a rating.
 fn appeal_of(episode: Episode, prospect: Prospect, idea: Idea) -> Int {
   (board, lead) = (episode.board, idea.pitch.lead)
-  var gain = idea.pitch.scenes.sum(scene => scene.event.ratings)
+  var gain = idea.pitch.scenes.sum(scene => scene.event.ratings), spite = 0
   if board.open_storyline(lead) is some(storyline)
       and board.storylines[storyline].owner != episode.writer() {
     gain += board.worth(storyline)
+    if prospect.rival == :bev and board.worth(storyline) > 0 { spite = appeal_of_spite }
   }
 
   spent = episode.cards_for(idea.pitch).size
-  if prospect.hand.size - spent <= 1 { return (gain + going_out_bonus) * 10 }
-  gain * safety_of(episode, prospect.rival, idea) + spent * 10
+  if prospect.hand.size - spent <= 1 { return (gain + going_out_bonus) * 10 + spite }
+  gain * safety_of(episode, prospect.rival, idea) + spent * 10 + spite
 }
 
 // The chance, in tenths, that nobody steals the storyline back. Sal never thinks that far ahead.

@@ -1,5 +1,7 @@
 import ./bible { Bible }
 import ./cards { Deal }
+import ./continuity { Scene }
+import ./season { positions_of }
 
 fn dealt(hand: List<Card>) -> Episode {
   deck: List<Card> = [:event(:witness)]
@@ -20,4 +22,37 @@ test "Marge leaves a lead in a coma to guard the storyline, where Sal grabs the 
   episode.play(:draw)
   episode.play(choose_move(episode, rival))
   expect holds(episode.board.bible.facts, :rex, :coma) == (rival == :marge)
+}
+
+test "Bev steals a poor storyline, where Marge and Sal open a rich one" {
+  rival = each(Rival.all)
+  var episode = dealt([
+    :character(:gale), :event(:amnesia), :event(:evil_twin), :event(:entrance), :event(:staircase),
+    :event(:divorce), :event(:divorce),
+  ])
+  episode.play(:draw)
+  episode.play(:air(Pitch { lead: :rex, scenes: [Scene { event: :amnesia, lead: :rex }] }))
+  episode.play(:discard(:event(:divorce)))
+  episode.play(:take_event)
+  episode.play(choose_move(episode, rival))
+  expect episode.ratings(0) == if rival == :bev { 0 } else { 1 }
+}
+
+test "Bev steals whenever she can" (seed: u32) {
+  for season in positions_of(seed) {
+    (episode, board) = (season.current, season.current.board)
+    if episode.step != :writing { continue }
+    loot = board.storylines
+      .filter(
+        line => not line.is_wrapped and line.owner is some(owner) and owner != episode.writer()
+      )
+      .map(line => line.lead)
+      .filter(
+        lead => not ideas_for(board, board.bible.facts, episode.hand(episode.writer()), lead)
+          .is_empty()
+      )
+    if not loot.is_empty() {
+      expect choose_move(episode, :bev) is :air(pitch) and loot.has(pitch.lead)
+    }
+  }
 }

@@ -6,7 +6,7 @@ import ./events { Event }
 import ./facts { facts_about }
 import ./ideas { ideas_for }
 import ./rival
-import ./seats { table_for }
+import ./seats { Rival, table_for }
 
 // What a rival would do now. Marge plays for any person.
 pub fn strategic_move(season: Season) -> Move {
@@ -185,8 +185,10 @@ test "the ratings agree with a scorekeeper's notes" (seed: u32) {
 test "a rival's move is accepted, however the season has gone" (seed: u32) {
   for season in positions_of(seed) {
     if season.current.step == :over { continue }
-    var episode = copy season.current
-    expect episode.play(strategic_move(season)) succeeds
+    for who in Rival.all {
+      var episode = copy season.current
+      expect episode.play(rival.choose_move(season.current, who)) succeeds
+    }
   }
 }
 
