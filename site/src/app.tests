@@ -5,6 +5,7 @@ import ./rules/board { Pitch }
 import ./rules/continuity { Scene }
 import ./rules/episode { Move }
 import ./rules/facts { Fact }
+import ./rules/seats { people }
 import ./state/tape { Tape }
 
 with test_tabs
@@ -46,6 +47,34 @@ test "a save that the rules refuse is kept unless you agree to replace it" {
   expect tab.stored(:local, "season") == json.encode(tape)
   tab.click("Keep it")
   expect tab.stored(:local, "season") == json.encode(tape)
+}
+
+test "a save with bad seats is kept unless you agree to replace it" {
+  text = each(
+    json.encode(Tape { seed: 3, seats: people(["Ann", "ann"]), episodes: [[]] }),
+    json.encode(Tape { seed: 3, seats: people(["Ann", " Bob"]), episodes: [[:draw]] }),
+    `{"seed":3,"seats":[{"rival":"sal"},{"rival":"bev"}],"episodes":[[]]}`,
+    `{"seed":3,"seats":[{"person":"Ann"},{"rival":"hal"}],"episodes":[[]]}`,
+    `{"seed":3,"seats":[]}`,
+  )
+  tab = open_tab("/")
+  tab.store(:local, "season", text)
+  tab.reload()
+  click_each(tab, ["Start the season", "Keep it"])
+  expect tab.stored(:local, "season") == text
+}
+
+const save_without_seats = `{"seed":3,"episodes":[["draw",{"air":{"lead":"thorne","scenes":[{"event":"abduction","lead":"thorne"},{"event":"entrance","lead":"thorne"}]}}]]}`
+
+test "a save from before there were seats loads as You, Marge and Sal" {
+  tab = open_tab("/")
+  tab.store(:local, "season", save_without_seats)
+  tab.reload()
+  expect tab.texts(css(".scoreboard strong")) == ["You", "Marge", "Sal"]
+  expect tab.texts(css(".score")) == ["6 ★", "0 ★", "0 ★"]
+  expect tab.texts(css(".hand strong"))
+    == ["Vivica", "Stolen Kiss", "Elopement", "Evil Twin", "Evil Twin", "Flashback", "Arrested"]
+  expect tab.is_visible("Pick a card to discard.")
 }
 
 test "a save from before death ended a marriage loads, unless it relied on that marriage" {

@@ -3,7 +3,7 @@ import random
 import test_tabs { BrowserTab, becomes_true, open_tab }
 import ./rules/episode { Move }
 import ./rules/season { Season, strategic_move, whim }
-import ./rules/seats { Seats }
+import ./rules/seats { Seat, Seats, usual_seats }
 import ./state/tape { Tape }
 
 // With this seed, Rex is on the table and is rich, and Odile is in the discards and is dead. You
@@ -18,7 +18,9 @@ pub fn open_tape(tape: Tape) -> BrowserTab {
   tab
 }
 
-pub fn open_season() -> BrowserTab { open_tape(Tape { seed, episodes: [[]] }) }
+pub fn open_season(seats: List<Seat> = usual_seats) -> BrowserTab {
+  open_tape(Tape { seed, seats, episodes: [[]] })
+}
 
 // Marge then marries Faith to Rex and jails her, and Sal leaves Gale with a secret.
 pub fn pass_first_turn(tab: BrowserTab) {
@@ -32,9 +34,9 @@ pub fn click_each(tab: BrowserTab, labels: [Str]) {
   for label in labels { tab.click(label) }
 }
 
-// The rivals' strategy plays all three hands, to the end of this many episodes.
-pub fn tape_through(episode_count: Int, deal: Int = seed) -> Tape {
-  var season = Season(deal, Seats.usual()), tape = Tape { seed: deal }
+// The rivals' strategy plays every hand, to the end of this many episodes.
+pub fn tape_through(episode_count: Int, deal: Int = seed, seats: List<Seat> = usual_seats) -> Tape {
+  var season = Season(deal, Seats(seats)), tape = Tape { seed: deal, seats }
   for number in 0..episode_count {
     if number > 0 { season.start_next_episode() }
     var moves = List<Move>()
@@ -51,10 +53,10 @@ pub fn tape_through(episode_count: Int, deal: Int = seed) -> Tape {
 }
 
 // A whole season of random moves.
-pub fn tape_of_whims(deal: Int) -> Tape {
-  var season = Season(deal, Seats.usual())
+pub fn tape_of_whims(deal: Int, seats: List<Seat> = usual_seats) -> Tape {
+  var season = Season(deal, Seats(seats))
   var rng = random.new(deal)
-  var tape = Tape { seed: deal, episodes: [[]] }
+  var tape = Tape { seed: deal, seats, episodes: [[]] }
   while not season.is_over() {
     if season.current.step == :over {
       season.start_next_episode()

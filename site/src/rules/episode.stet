@@ -77,9 +77,9 @@ pub fn Episode.is_last_turn(self) -> Bool { @turns_taken == acts * @hands.size -
 
 pub fn Episode.hand(self, writer: Writer) -> [Card] { @hands[writer] }
 
-// The characters that a writer could pitch for, given the right events.
-pub fn Episode.leads_for(self, writer: Writer) -> List<Character> {
-  @board.on_set() + @hand(writer).filter_map(card => card.as_character())
+// The characters that a hand could pitch for, given the right events.
+pub fn Episode.leads_for(self, hand: [Card]) -> List<Character> {
+  @board.on_set() + hand.filter_map(card => card.as_character())
 }
 
 pub fn Episode.went_out(self) -> Writer? {

@@ -37,7 +37,7 @@ pub fn whim(episode: Episode, edit rng: Rng) -> Move {
       moves.push(:recast(who, rng.choice(facts_about(known, who)) else panic("nothing to cancel")))
     }
   } else if episode.step == :writing and rng.below(4) > 0 {
-    moves = episode.leads_for(writer)
+    moves = episode.leads_for(episode.hand(writer))
       .flat_map(lead => ideas_for(episode.board, known, episode.hand(writer), lead))
       .map(idea => Move.air(idea.pitch))
   }

@@ -111,6 +111,12 @@ pub fn Seats.writers(self) -> List<Writer> { first_writers(@count()) }
 
 pub fn Seats.name_of(self, writer: Writer) -> Str { @all[writer].called() }
 
+// This is none if there are two or more people.
+pub fn Seats.lone_person(self) -> Writer? {
+  if @all.count(seat => seat is :person(_)) > 1 { return none }
+  Writer(try @all.find_where(seat => seat is :person(_)))
+}
+
 // This is none if a person sits there.
 pub fn Seats.rival_at(self, writer: Writer) -> Rival? {
   :rival(rival) = @all[writer] else return none

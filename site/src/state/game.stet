@@ -1,8 +1,9 @@
 // The season that's being played, which is saved after every move.
 import storage
+import ../rules/cards { Card }
 import ../rules/episode { Move }
 import ../rules/season { Season }
-import ../rules/seats { Seats }
+import ../rules/seats { Seats, usual_seats }
 import ./tape { Playback, Tape }
 
 live saved = storage.slot("season", Tape {})
@@ -26,8 +27,12 @@ pub live your_step = if not @is_rivals_turn and @current.step != :over {
   none
 }
 
+// The only cards that the page may show, or make a hint from.
+pub live your_hand: List<Card> =
+  if @seats.lone_person() is some(you) { @current.hand(you) } else { [] }
+
 // This is true even of a save that can't be loaded.
-pub live has_save = @saved.is_unreadable or not @recorded.episodes.is_empty()
+pub live has_save = @saved.is_unreadable or not @recorded.episodes.is_empty() or @recorded.seats != usual_seats
 
 // Does nothing if there's a save, even one that another tab has only just made.
 pub fn start_first_season() {

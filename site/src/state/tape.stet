@@ -1,14 +1,15 @@
-// A season is saved as its seed and its moves. Loading plays those through the rules again, so no
-// saved text can put the game in a state that the rules forbid.
+// A season is saved as its seed, its seats and its moves. Loading plays those through the rules
+// again, so no saved text can put the game in a state that the rules forbid.
 import json { Json }
 import ../rules/cards { Card }
 import ../rules/episode { Move }
 import ../rules/season { Season }
-import ../rules/seats { Seats, Writer }
+import ../rules/seats { Seat, Seats, Writer, usual_seats }
 import ../story/news
 
-// There's a list of moves for each episode that has been dealt.
-pub data Tape { seed: Int = 0, episodes: List<List<Move>> = [] }
+// There's a list of moves for each episode that has been dealt. A save from before there were seats
+// has the usual ones.
+pub data Tape { seed: Int = 0, seats: List<Seat> = usual_seats, episodes: List<List<Move>> = [] }
 
 pub Tape is Json
 
@@ -16,10 +17,11 @@ pub Tape is Json
 // latest card to be drawn went in its writer's hand.
 pub data Playback { season: Season, last_turns: Map<Writer, Text> = Map(), drawn: Int? = none }
 
-// Returns none if the tape is blank, or has a move that the rules refuse.
+// Returns none if the tape is blank, or has seats or a move that the rules refuse.
 pub fn Tape.play_back(self) -> Playback? {
   if @episodes.is_empty() { return none }
-  var playback = Playback { season: Season(@seed, Seats.usual()) }
+  seats = Seats(@seats) catch _ { return none }
+  var playback = Playback { season: Season(@seed, seats) }
   for number, moves in @episodes {
     if number > 0 {
       playback.season.start_next_episode() catch _ { return none }

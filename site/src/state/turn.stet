@@ -28,8 +28,8 @@ pub live choices = if @chosen_for == game.recorded { @latest } else { Choices {}
 pub live step = if @choices.skips_writing { some(Step.discarding) } else { game.your_step }
 
 // The characters that your hand can make a whole pitch for.
-pub live playable_leads = game.current.leads_for(0).filter(
-  lead => not ideas_for(game.current.board, game.bible.facts, game.current.hand(0), lead).is_empty()
+pub live playable_leads = game.current.leads_for(game.your_hand).filter(
+  lead => not ideas_for(game.current.board, game.bible.facts, game.your_hand, lead).is_empty()
 )
 
 pub live can_air =
@@ -82,7 +82,7 @@ pub fn toggle_event(position: Int, event: Event) {
 }
 
 fn suggest_leads(event: Event) -> Text {
-  leads = game.current.leads_for(0)
+  leads = game.current.leads_for(game.your_hand)
     .filter(lead => Draft { lead }.refusal(game.current.board, event) is none)
   if leads.is_empty() {
     return "Pick a lead first. Nobody is ready for {event.title} yet."

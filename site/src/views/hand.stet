@@ -11,7 +11,7 @@ pub view Hand() {
     class.discarding={turn.step == :discarding}
     aria-label="Your hand"
   >
-    for position, card in game.current.hand(0) key position {
+    for position, card in game.your_hand key position {
       <li><HeldCard position={position} card={card}/></li>
     }
   </ul>

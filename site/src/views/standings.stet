@@ -5,14 +5,20 @@ import ../rules/season { Season }
 import ../rules/seats { Writer }
 import ../state/game
 
-pub data Standing { writer: Text, first: Int?, second: Int?, third: Int?, total: Int }
+pub data Standing { writer: Text, first: Int?, second: Int?, third: Int?, fourth: Int?, total: Int }
 
 pub Standing is fields.Fields
 
-const headings: List<(Text, Text)> = [
-  ("writer", "Writer"), ("first", "Ep 1"), ("second", "Ep 2"), ("third", "Ep 3"),
-  ("total", "Total"),
+const episode_headings: List<(Text, Text)> = [
+  ("first", "Ep 1"), ("second", "Ep 2"), ("third", "Ep 3"), ("fourth", "Ep 4"),
 ]
+
+fn headings_for(season: Season) -> List<(Text, Text)> {
+  var headings: List<(Text, Text)> = [("writer", "Writer")]
+  headings.extend(episode_headings[..season.episode_count()])
+  headings.push(("total", "Total"))
+  headings
+}
 
 fn standing_of(season: Season, writer: Writer) -> Standing {
   ratings = season.episodes().map(aired => aired.ratings(writer))
@@ -21,6 +27,7 @@ fn standing_of(season: Season, writer: Writer) -> Standing {
     first: ratings.get(0),
     second: ratings.get(1),
     third: ratings.get(2),
+    fourth: ratings.get(3),
     total: season.total(writer),
   }
 }
@@ -29,7 +36,8 @@ pub view Standings() {
   live rows = game.seats.writers()
     .map(writer => standing_of(game.playback.season, writer))
     .sorted_by(row => -row.total)
-  live columns = headings.map(((field, label)) => data_table.column(field, label, sortable: false))
+  live columns = headings_for(game.playback.season)
+    .map(((field, label)) => data_table.column(field, label, sortable: false))
   live table = data_table.table(@rows, row => row.writer, @columns)
 
   <data_table.Table table={@table} label="Season ratings" cards={false}/>

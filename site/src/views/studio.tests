@@ -21,6 +21,19 @@ test "after you draw and discard, the table shows what the rivals did" {
   expect tab.texts(css(".scoreboard small")) == ["9 cards", "6 cards", "6 cards"]
 }
 
+test "a lone person in any seat sees their own hand throughout, and goes by their name" {
+  tab = open_season(seats: [:rival(:bev), :person("Ann"), :rival(:sal)])
+  expect tab.is_visible("Bev is writing…")
+  expect tab.texts(css(".hand strong"))[..3] == ["Brick", "Faith", "Stolen Kiss"]
+  click_each(tab, ["Fast-forward", "Draw from the deck", "Extend Thorne’s storyline"])
+  tab.click("Play Surprise Witness")
+  expect tab.texts(css(".summary b")) == ["Earns 4 ★ and steals 4 ★ from Bev."]
+  tab.click("Air it")
+  expect tab.texts(css(".owner")) == ["Unclaimed", "Ann"]
+  click_each(tab, ["Discard Wedding", "Fast-forward"])
+  expect tab.has_text(css(".last-turn"), "Stole Thorne from Ann!")
+}
+
 test "the top discarded event can be drawn in place of the deck's card" {
   tab = open_season()
   pass_first_turn(tab)

@@ -1,5 +1,6 @@
 import test_tabs { BrowserTab, css, wait }
 import ../helpers { click_each, open_season, open_tape, tape_of_whims, tape_through }
+import ../rules/seats { table_for }
 import ../story/narration { events_told_by }
 
 with test_tabs
@@ -83,6 +84,7 @@ test "the finale adds up the season, and has every episode's recap" {
 fn follow_the_lights(tab: BrowserTab) {
   for label in [
     "Fast-forward", "Draw from the deck", "Read the recap", "Roll episode 2", "Roll episode 3",
+    "Roll episode 4",
   ] {
     if tab.is_visible(label) { return tab.click(label) }
   }
@@ -147,4 +149,28 @@ test "a season with three resurrections is named after just one, shown or copied
   }
 
   expect tab.texts(css("td:first-child, td:last-child")).join(" ") == "Marge 57 Sal 53 You 48"
+}
+
+test "four writers play four episodes, and Bev opens the last" {
+  seats = table_for(4).all
+  first = open_season(seats: seats)
+  expect first.is_visible("Episode 1 of 4 · Act 1 of 6") and first.is_visible("Draw from the deck")
+  expect first.texts(css(".deck small")) == ["39 cards"]
+  expect first.texts(css(".scoreboard small")) == ["9 cards", "9 cards", "9 cards", "9 cards"]
+  first.close()
+
+  tab = open_tape(tape_through(3, seats: seats))
+  tab.click("Read the recap")
+  expect tab.is_visible("Tune in tomorrow.") and tab.count(css(".award")) == 0
+  tab.click("Roll episode 4")
+  expect tab.is_visible("Bev is writing…") and tab.count(css(".hand li")) == 9
+}
+
+test "the standings of four writers have four episodes" {
+  tab = open_tape(tape_through(4, seats: table_for(4).all))
+  tab.click("Read the recap")
+  expect tab.texts(css("th")) == ["Writer", "Ep 1", "Ep 2", "Ep 3", "Ep 4", "Total"]
+  expect tab.texts(css("td")).join(" ")
+    == "Bev 37 0 41 14 92 You 10 19 11 39 79 Sal 13 34 15 13 75 Marge 0 9 0 7 16"
+  expect tab.is_visible("Find out next season.")
 }
