@@ -2,6 +2,7 @@
 import storage
 import ../rules/cards { Card }
 import ../rules/episode { Move }
+import ../rules/privacy { Turn }
 import ../rules/season { Season }
 import ../rules/seats { Seats, usual_seats }
 import ./tape { Playback, Tape }
@@ -20,16 +21,19 @@ pub live bible = @current.board.bible
 pub live rival = if @current.step == :over { none } else { @seats.rival_at(@current.writer()) }
 pub live is_rivals_turn = @rival is not none
 
-// This is none while it's a rival's turn, and once the episode is over.
-pub live your_step = if not @is_rivals_turn and @current.step != :over {
-  some(@current.step)
-} else {
-  none
-}
+// The last turn for which someone said that they had the device. It isn't saved or shared, so a
+// reload or another tab has to ask again.
+var claimed: Turn? = none
+
+pub live awaited = privacy.awaited(@playback.season, @claimed)
+
+// This is none during a rival's turn, while the device is being passed, and once the episode is over.
+pub live your_step = privacy.open_step(@playback.season, @claimed)
 
 // The only cards that the page may show, or make a hint from.
-pub live your_hand: List<Card> =
-  if @seats.lone_person() is some(you) { @current.hand(you) } else { [] }
+pub live your_hand: List<Card> = privacy.shown_hand(@playback.season, @claimed)
+
+pub fn take_device() { @claimed = privacy.turn_of(@playback.season) }
 
 // This is true even of a save that can't be loaded.
 pub live has_save = @saved.is_unreadable or not @recorded.episodes.is_empty() or @recorded.seats != usual_seats

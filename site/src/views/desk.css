@@ -21,6 +21,28 @@
 .steps li[aria-current="true"] { color: var(--ink); background: var(--cream); font-weight: 700; }
 .prompt { flex: 1; font: 1.1rem/1.2 var(--font-heading); }
 
+.face-down {
+  display: grid;
+  place-content: center;
+  justify-items: center;
+  gap: 0.5rem;
+  min-height: 11.75rem;
+  font: italic 1.1rem var(--font-heading);
+  color: var(--dim);
+}
+
+.face-down :global(svg) { font-size: 2rem; }
+
+@media (max-width: 700px), (max-height: 700px) {
+  .face-down { zoom: 0.86; }
+}
+
+/* A short window needs the room for the table. */
+@media (height < 560px) {
+  .face-down { grid-auto-flow: column; align-items: center; min-height: 0; padding-bottom: 0.5rem; }
+  .face-down :global(svg) { font-size: 1rem; }
+}
+
 @media (min-height: 560px) {
   .desk { position: sticky; bottom: 0; }
 }

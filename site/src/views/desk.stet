@@ -1,4 +1,5 @@
 // Your side of the table, which has your hand and says what to do next.
+import icons { Icon }
 import ../rules/episode { Step }
 import ../state/game
 import ../state/rivals
@@ -12,7 +13,7 @@ const steps: List<(Step, Text)> = [
 ]
 
 pub view Desk(on.leave) {
-  live is_needed = turn.step == :discarding or game.current.step == :over
+  live is_needed = turn.step == :discarding or game.awaited is not none or game.current.step == :over
 
   <section class="desk" class.needed={@is_needed} aria-label="Your desk" tabindex="-1">
     <div class="bar">
@@ -33,13 +34,30 @@ pub view Desk(on.leave) {
         }
       </div>
     </div>
-    <Hand/>
+    if game.your_step is not none or game.seats.lone_person() is not none { <Hand/> } else { <FaceDown/> }
     <CostarDialog/>
   </section>
 }
 
+// This keeps the hand's place, so that the desk holds still as the device is passed.
+view FaceDown() {
+  <p class="face-down">
+    <Icon name={icons.eye_off}/>
+    if game.awaited is some(writer) {
+      "{game.seats.name_of(writer)} holds {game.current.hand(writer).size.with_noun("card", "cards")}."
+    } else {
+      "Every hand is face down."
+    }
+  </p>
+}
+
 view Buttons() {
-  if turn.step == :drawing {
+  if game.awaited is some(writer) {
+    // The second half of a double click was meant for the last turn, however slowly it comes.
+    <button class="primary" key={writer} on.click={if event.click_count < 2 { game.take_device() }}>
+      "I'm {game.seats.name_of(writer)}"
+    </button>
+  } else if turn.step == :drawing {
     <button class="primary" on.click={game.play(:draw)}>"Draw from the deck"</button>
   } else if turn.choices.draft is not none {
     <button on.click={turn.start_over()}>"Start over"</button>

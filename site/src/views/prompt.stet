@@ -31,6 +31,7 @@ fn instruction() -> Text {
       "Writer’s block! Nothing in your hand fits this turn."
     some(:writing) => "Pick a lead: a character in your hand, or a storyline on the table."
     some(:discarding) => "Pick a card to discard."
+    none if game.awaited is some(writer) => "Pass to {game.seats.name_of(writer)}"
     none if game.is_rivals_turn => "{game.seats.name_of(game.current.writer())} is writing…"
     some(:over) | none => "That’s a wrap! {news.ending(game.current, game.seats)}"
   }

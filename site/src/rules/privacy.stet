@@ -1,0 +1,71 @@
+// Whose cards may show, when people share a device.
+import ./cards { Card }
+import ./episode { Move, Step }
+import ./season { Season }
+import ./seats { Seat, Writer }
+
+// One turn of one season. A person takes the device for just one of these.
+pub data Turn { seed: Int, seats: List<Seat>, episode: Int, turns_taken: Int }
+
+pub fn turn_of(season: Season) -> Turn {
+  Turn {
+    seed: season.seed,
+    seats: season.seats.all,
+    episode: season.current.number,
+    turns_taken: season.current.turns_taken,
+  }
+}
+
+spec fn has_company(season: Season) -> Bool {
+  season.seats.all.count(seat => seat is :person(_)) >= 2
+}
+
+spec fn is_persons_turn(season: Season) -> Bool {
+  season.current.step != :over and season.seats.all[season.current.writer()] is :person(_)
+}
+
+// The step that the person at the device may take. `claimed` is the last turn for which someone
+// said that they had the device.
+pub fn open_step(season: Season, claimed: Turn?) -> Step? {
+  claim (result is not none)
+    == (is_persons_turn(season) and (not has_company(season) or claimed == turn_of(season)))
+  claim if result is some(step) { step == season.current.step }
+
+  if person_to_move(season) is none or awaited(season, claimed) is not none { return none }
+  season.current.step
+}
+
+// The person whom the device has to be passed to.
+pub fn awaited(season: Season, claimed: Turn?) -> Writer? {
+  claim (result is not none)
+    == (is_persons_turn(season) and has_company(season) and claimed != turn_of(season))
+  claim if result is some(writer) { writer == season.current.writer() }
+
+  if season.seats.lone_person() is not none or claimed == turn_of(season) { return none }
+  person_to_move(season)
+}
+
+fn person_to_move(season: Season) -> Writer? {
+  writer = season.current.writer()
+  if season.current.step == :over or season.seats.rival_at(writer) is not none { return none }
+  writer
+}
+
+// The only cards in any hand that may show.
+pub fn shown_hand(season: Season, claimed: Turn?) -> [Card] {
+  claim if has_company(season) {
+    if is_persons_turn(season) and claimed == turn_of(season) {
+      result == season.current.hand(season.current.writer())
+    } else {
+      result.is_empty()
+    }
+  }
+
+  claim every writer, seat in season.seats.all {
+    if seat is :person(_) and not has_company(season) { result == season.current.hand(writer) }
+  }
+
+  if season.seats.lone_person() is some(writer) { return season.current.hand(writer) }
+  if open_step(season, claimed) is none { return [] }
+  season.current.hand(season.current.writer())
+}
