@@ -3,6 +3,7 @@ import widgets/toasts
 import ./state/game
 import ./state/speaker { Speaker, WebAudio }
 import ./views/masthead { Masthead }
+import ./views/new_season { NewSeason }
 import ./views/studio { Studio }
 import ./views/title { TitleScreen }
 import ./views/wrap_party { WrapParty }
@@ -10,7 +11,7 @@ import ./views/wrap_party { WrapParty }
 with Speaker = WebAudio {}
 
 // This throws away whatever is saved, so no screen may call it until you've agreed.
-claim before game.replace_season() { dialog.confirm returned true }
+claim before game.replace_season(_) { dialog.confirm returned true }
 
 // Notes that the browser held back would all sound at once later.
 claim before WebAudio.play(_) { WebAudio.is_allowed returned true }
@@ -23,6 +24,7 @@ view Page() {
     } else {
       <TitleScreen/>
     }
+    <NewSeason/>
     <dialog.ConfirmDialog/>
     <toasts.ToastList/>
   </div>

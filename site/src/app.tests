@@ -18,7 +18,7 @@ test "the opening credits introduce the cast" {
 
 test "a season deals nine cards, which are still there after a reload" {
   tab = open_tab("/")
-  tab.click("Start the season")
+  click_each(tab, ["Start the season", "Start writing"])
   hand = tab.texts(css(".hand strong"))
   tab.reload()
   expect hand.size == 9 and tab.texts(css(".hand strong")) == hand
@@ -35,7 +35,7 @@ test "a damaged save leads back to the opening credits" {
   tab = open_tab("/")
   tab.store(:local, "season", each("nonsense", `{"seed":3,"episodes":[["draw","draw"]]}`))
   tab.reload()
-  click_each(tab, ["Start the season", "Start a new one"])
+  click_each(tab, ["Start the season", "Start writing", "Start a new one"])
   expect tab.count(css(".hand li")) == 9
 }
 
@@ -43,7 +43,7 @@ test "a save that the rules refuse is kept unless you agree to replace it" {
   var tape = tape_through(2)
   tape.episodes[1].push(:draw)
   tab = open_tape(tape)
-  tab.click("Start the season")
+  click_each(tab, ["Start the season", "Start writing"])
   expect tab.stored(:local, "season") == json.encode(tape)
   tab.click("Keep it")
   expect tab.stored(:local, "season") == json.encode(tape)
@@ -60,7 +60,7 @@ test "a save with bad seats is kept unless you agree to replace it" {
   tab = open_tab("/")
   tab.store(:local, "season", text)
   tab.reload()
-  click_each(tab, ["Start the season", "Keep it"])
+  click_each(tab, ["Start the season", "Start writing", "Keep it"])
   expect tab.stored(:local, "season") == text
 }
 
@@ -92,14 +92,17 @@ test "a save from before death ended a marriage loads, unless it relied on that 
   tape = Tape { seed: 101, episodes: [moves] }
   tab = open_tape(tape)
   expect tab.is_visible("Marge is writing…") == is_loaded
-  if not is_loaded { click_each(tab, ["Start the season", "Keep it"]) }
+  if not is_loaded {
+    click_each(tab, ["Start the season", "Start writing", "Keep it"])
+  }
+
   expect tab.stored(:local, "season") == json.encode(tape)
 }
 
 test "a finished season's recaps are kept unless you agree to lose them" {
   tape = tape_through(3)
   tab = open_tape(tape)
-  click_each(tab, ["Read the recap", "Renew for another season"])
+  click_each(tab, ["Read the recap", "Renew for another season", "Start writing"])
   expect tab.stored(:local, "season") == json.encode(tape)
   tab.click("Keep reading")
   expect tab.is_visible("While Crystal Was Sleeping")
@@ -109,7 +112,7 @@ test "opening credits that haven't heard of another tab's season don't replace i
   tab = open_tab("/")
   theirs = json.encode(tape_through(1))
   tab.store(:local, "season", theirs, is_heard: false)
-  tab.click("Start the season")
+  click_each(tab, ["Start the season", "Start writing"])
   expect tab.stored(:local, "season") == theirs and tab.is_visible("Read the recap")
 }
 

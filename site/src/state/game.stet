@@ -4,7 +4,7 @@ import ../rules/cards { Card }
 import ../rules/episode { Move }
 import ../rules/privacy { Turn }
 import ../rules/season { Season }
-import ../rules/seats { Seats, usual_seats }
+import ../rules/seats { Seat, Seats, usual_seats }
 import ./tape { Playback, Tape }
 
 live saved = storage.slot("season", Tape {})
@@ -38,14 +38,17 @@ pub fn take_device() { @claimed = privacy.turn_of(@playback.season) }
 // This is true even of a save that can't be loaded.
 pub live has_save = @saved.is_unreadable or not @recorded.episodes.is_empty() or @recorded.seats != usual_seats
 
+// The seats that a new season starts from.
+pub fn last_seats() -> List<Seat> { (Seats(@recorded.seats) catch _ { Seats.usual() }).all }
+
 // Does nothing if there's a save, even one that another tab has only just made.
-pub fn start_first_season() {
-  if not @has_save { _ = save(new_tape()) }
+pub fn start_first_season(chosen: Seats) {
+  if not @has_save { _ = save(new_tape(chosen)) }
 }
 
-pub fn replace_season() { @saved.set(new_tape()) }
+pub fn replace_season(chosen: Seats) { @saved.set(new_tape(chosen)) }
 
-fn new_tape() -> Tape { Tape { seed: Random.below(1_000_000_000), episodes: [[]] } }
+fn new_tape(chosen: Seats) -> Tape { Tape { seed: Random.below(1_000_000_000), seats: chosen.all, episodes: [[]] } }
 
 // If another tab has moved first, this move was chosen for a position that has gone. It's then
 // dropped, and the result is false.

@@ -4,7 +4,7 @@ import ../rules/episode { acts }
 import ../state/game
 import ../state/organ
 import ./help { HelpButton }
-import ./new_season { start_season }
+import ./new_season { offer_seats }
 
 pub view Masthead() {
   live episode_count = game.playback.season.episode_count()
@@ -20,7 +20,7 @@ pub view Masthead() {
         "Organ"
       </button>
       <HelpButton class="ghost small"/>
-      <button class="ghost small" on.click={await start_season()}>"New season"</button>
+      <button class="ghost small" on.click={offer_seats()}>"New season"</button>
     </div>
   </header>
 }

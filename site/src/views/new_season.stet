@@ -1,6 +1,8 @@
-// Starts a season, and asks first if it would replace one that's saved.
+// Starts a season. It asks who's writing, and then whether to replace any that's saved.
 import widgets/dialog
+import ../rules/seats { Seats }
 import ../state/game
+import ./seating { SeatingDialog }
 
 data Warning { title: Str, detail: Str, decline: Str }
 
@@ -22,8 +24,21 @@ const unfinished = Warning {
   decline: "Keep playing",
 }
 
-pub fn start_season() {
-  if not game.has_save { return game.start_first_season() }
+var is_seating = false
+
+pub fn offer_seats() { @is_seating = true }
+
+pub view NewSeason() {
+  if @is_seating {
+    <SeatingDialog offered={game.last_seats()} on.start={start_season(value)} on.close={@is_seating = false}/>
+  }
+}
+
+action start_season(chosen: Seats) {
+  skip if running
+
+  @is_seating = false
+  if not game.has_save { return game.start_first_season(chosen) }
   warning = if not game.has_season {
     unloadable
   } else if game.playback.season.is_over() {
@@ -39,6 +54,6 @@ pub fn start_season() {
     decline: warning.decline,
     is_destructive: true,
   ) {
-    game.replace_season()
+    game.replace_season(chosen)
   }
 }

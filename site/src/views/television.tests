@@ -41,9 +41,9 @@ test "a reload shows the latest scene, and the rivals carry on" {
 
 test "a new season asks first, and then starts from the titles" {
   tab = after_airing_two_scenes()
-  click_each(tab, ["New season", "Keep playing"])
+  click_each(tab, ["New season", "Start writing", "Keep playing"])
   expect tab.count(css(".scene")) == 2
-  click_each(tab, ["New season", "Start a new one"])
+  click_each(tab, ["New season", "Start writing", "Start a new one"])
   expect tab.count(css(".scene")) == 0 and headline_on(tab) == "Episode 1."
 }
 

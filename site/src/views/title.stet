@@ -3,7 +3,7 @@ import ../art/portrait { Portrait }
 import ../rules/bible { Bible }
 import ../rules/cast { Character }
 import ./help { HelpButton }
-import ./new_season { start_season }
+import ./new_season { offer_seats }
 
 pub view TitleScreen() {
   live pilot = Bible()
@@ -16,7 +16,7 @@ pub view TitleScreen() {
       "Bring back the dead with a different face. Just don’t break continuity."
     </p>
     <div class="row">
-      <button class="primary large" on.click={await start_season()}>"Start the season"</button>
+      <button class="primary large" on.click={offer_seats()}>"Start the season"</button>
       <HelpButton class="large"/>
     </div>
     <ul aria-label="Starring">

@@ -4,7 +4,7 @@ import ../rules/seats { Writer }
 import ../state/game
 import ../story/billing { verdict }
 import ./digest { Digest }
-import ./new_season { start_season }
+import ./new_season { offer_seats }
 import ./standings { Standings }
 
 pub view WrapParty() {
@@ -18,9 +18,7 @@ pub view WrapParty() {
       <h2 class="kicker">"Season ratings"</h2>
       <Standings/>
       if @season.is_over() {
-        <button class="primary large" on.click={await start_season()}>
-          "Renew for another season"
-        </button>
+        <button class="primary large" on.click={offer_seats()}>"Renew for another season"</button>
       } else {
         <button class="primary large" on.click={game.start_next_episode()}>
           "Roll episode {game.current.number + 1}"

@@ -76,7 +76,7 @@ test "the finale adds up the season, and has every episode's recap" {
   expect tab.is_visible("While Crystal Was Sleeping")
   tab.click("Episode 1")
   expect tab.count(css(".told")) == 20
-  click_each(tab, ["Renew for another season", "Start a new one"])
+  click_each(tab, ["Renew for another season", "Start writing", "Start a new one"])
   expect tab.is_visible("Episode 1 of 3 · Act 1 of 6") and tab.is_visible("Draw from the deck")
 }
 
@@ -125,7 +125,7 @@ test "the second half of a double click can't skip the recap" {
   tab.reload()
   tab.resize(390, (808.0 + second.y - first.y).to_int_clamped(300, 1200))
   tab.double_click("Read the recap")
-  expect tab.is_visible(label) and not tab.is_visible("Start a new one")
+  expect tab.is_visible(label) and tab.count(css("dialog")) == 0
 }
 
 test "a paragraph's picture shows its character as the paragraph leaves them" {

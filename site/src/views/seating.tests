@@ -1,0 +1,108 @@
+import json
+import test_tabs { BrowserTab, css, open_tab }
+import ../helpers { click_each, open_season, open_tape, tape_through }
+import ../rules/seats { people, table_for }
+import ../state/tape { Tape }
+
+with test_tabs
+
+// Each seat as the dialog has it: a person's name, or a rival's in lower case.
+fn seats_shown(tab: BrowserTab) -> List<Text> {
+  List.filled_by(tab.count(css(".seating li")), position => {
+    sitter = tab.value("Seat {position + 1}")
+    if sitter == "person" { tab.value("Name in seat {position + 1}") } else { sitter }
+  })
+}
+
+fn fill_in(tab: BrowserTab, seats: [Seat]) {
+  while tab.count(css(".seating li")) > seats.size { tab.click("Remove seat 1") }
+  while tab.count(css(".seating li")) < seats.size { tab.click("Add a seat") }
+  for position, seat in seats {
+    tab.type("Seat {position + 1}", if seat is :person(_) { "A person" } else { seat.called() })
+    if seat is :person(name) { tab.type("Name in seat {position + 1}", name) }
+  }
+}
+
+test "the seats begin as You, Marge and Sal, and one more click starts that game" {
+  tab = open_tab("/")
+  tab.double_click("Start the season")
+  expect seats_shown(tab) == ["You", "marge", "sal"] and tab.stored(:local, "season") is none
+  tab.click("Start writing")
+  expect tab.texts(css(".scoreboard strong")) == ["You", "Marge", "Sal"]
+  expect tab.is_visible("Episode 1 of 3 · Act 1 of 6") and tab.is_visible("Draw from the deck")
+}
+
+test "seats can be added up to four, and removed down to two" {
+  tab = open_tab("/")
+  click_each(tab, ["Start the season", "Add a seat"])
+  expect seats_shown(tab) == ["You", "marge", "sal", "bev"] and tab.is_disabled("Add a seat")
+  click_each(tab, ["Remove seat 2", "Remove seat 2"])
+  expect seats_shown(tab) == ["You", "bev"] and tab.is_disabled("Remove seat 1")
+  tab.click("Start writing")
+  expect tab.texts(css(".scoreboard strong")) == ["You", "Bev"]
+}
+
+test "a renewal offers the saved seats, and backing out at any point keeps the save" {
+  tape = tape_through(4, seats: table_for(4).all)
+  tab = open_tape(tape)
+  click_each(tab, ["Read the recap", "Renew for another season"])
+  fill_in(tab, people(["Ann", "Bob"]))
+  match each(0..3) {
+    0 => tab.click("Never mind")
+    1 => tab.press("escape")
+    else => click_each(tab, ["Start writing", "Keep reading"])
+  }
+
+  expect tab.stored(:local, "season") == json.encode(tape) and tab.count(css("dialog")) == 0
+  expect tab.is_focused("Renew for another season")
+  tab.click("Renew for another season")
+  expect seats_shown(tab) == ["You", "marge", "sal", "bev"]
+}
+
+test "a save with bad seats offers the usual ones" {
+  tab = open_tape(Tape { seed: 3, seats: people(["Ann", "Rex"]), episodes: [[]] })
+  tab.click("Start the season")
+  expect seats_shown(tab) == ["You", "marge", "sal"]
+}
+
+const refusals: List<(List<Seat>, Text)> = [
+  (people(["Ann", " ann "]), "Two seats are called “Ann”. Each needs a name of its own."),
+  (people(["Ann", "   "]), "The person in seat 2 needs a name."),
+  (
+    people(["Ann", "Bartholomew X"]),
+    "“Bartholomew X” is too long. A name has at most 12 characters.",
+  ),
+  (people(["Ann", "rex"]), "“rex” is a cast member’s name. Pick another."),
+  ([:person("Sal"), :rival(:sal)], "Two seats are called “Sal”. Each needs a name of its own."),
+  (people(["You", "Ann"]), "“You” is only for a lone person. Give everyone a name."),
+  ([:rival(:marge), :rival(:sal)], "At least one seat has to hold a person."),
+]
+
+test "bad seats are refused with their reason, and leave the save alone" {
+  (seats, reason) = each(refusals)
+  tab = open_season()
+  saved = tab.stored(:local, "season")
+  tab.click("New season")
+  fill_in(tab, seats)
+  tab.click("Start writing")
+  expect tab.texts(css(".seating [role=alert]")) == [reason]
+    and not tab.is_visible("Start a new one")
+  expect tab.stored(:local, "season") == saved
+
+  fill_in(tab, people(["Di", "Ed"]))
+  expect tab.count(css(".seating [role=alert]")) == 0
+}
+
+test "names are trimmed, shown as typed, and saved with the season" {
+  (seats, names): (List<Seat>, List<Text>) = each(
+    ([:person("Sal"), :rival(:marge)], ["Sal", "Marge"]),
+    (people([" Zoë ", "<b>Jo</b>"]), ["Zoë", "<b>Jo</b>"]),
+  )
+  tab = open_season()
+  tab.click("New season")
+  fill_in(tab, seats)
+  click_each(tab, ["Start writing", "Start a new one"])
+  tab.reload()
+  expect tab.texts(css(".scoreboard strong")) == names
+  expect tab.is_visible(if names[0] == "Sal" { "Draw from the deck" } else { "I'm Zoë" })
+}
