@@ -62,6 +62,9 @@ button.large { height: auto; padding: 0.75rem 2rem; border-radius: 2rem; font-si
 [data-writer="2"] { --writer: #8fd0ff; }
 [data-writer="3"] { --writer: #b9e769; }
 
+/* A name is shown as it was typed, and breaks only if it has no line wide enough. */
+:is(.scoreboard, .owner, .writer, .prompt, button.pass, .face-down, .award) { white-space: pre-wrap; overflow-wrap: anywhere; }
+
 @keyframes arrive { from { opacity: 0; translate: 0 0.75rem; } }
 
 @media (prefers-reduced-motion: reduce) {

@@ -27,7 +27,8 @@ var claimed: Turn? = none
 
 pub live awaited = privacy.awaited(@playback.season, @claimed)
 
-// This is none during a rival's turn, while the device is being passed, and once the episode is over.
+// This is none during a rival's turn, while the device is being passed, and once the episode is
+// over.
 pub live your_step = privacy.open_step(@playback.season, @claimed)
 
 // The only cards that the page may show, or make a hint from.
@@ -36,10 +37,13 @@ pub live your_hand: List<Card> = privacy.shown_hand(@playback.season, @claimed)
 pub fn take_device() { @claimed = privacy.turn_of(@playback.season) }
 
 // This is true even of a save that can't be loaded.
-pub live has_save = @saved.is_unreadable or not @recorded.episodes.is_empty() or @recorded.seats != usual_seats
+pub live has_save =
+  @saved.is_unreadable or not @recorded.episodes.is_empty() or @recorded.seats != usual_seats
 
 // The seats that a new season starts from.
-pub fn last_seats() -> List<Seat> { (Seats(@recorded.seats) catch _ { Seats.usual() }).all }
+pub fn last_seats() -> List<Seat> {
+  (Seats(@recorded.seats) catch _ { Seats.usual() }).all
+}
 
 // Does nothing if there's a save, even one that another tab has only just made.
 pub fn start_first_season(chosen: Seats) {
@@ -48,7 +52,9 @@ pub fn start_first_season(chosen: Seats) {
 
 pub fn replace_season(chosen: Seats) { @saved.set(new_tape(chosen)) }
 
-fn new_tape(chosen: Seats) -> Tape { Tape { seed: Random.below(1_000_000_000), seats: chosen.all, episodes: [[]] } }
+fn new_tape(chosen: Seats) -> Tape {
+  Tape { seed: Random.below(1_000_000_000), seats: chosen.all, episodes: [[]] }
+}
 
 // If another tab has moved first, this move was chosen for a position that has gone. It's then
 // dropped, and the result is false.

@@ -20,6 +20,7 @@
 .steps li { padding: 0.15rem 0.6rem; border-radius: 1rem; font-size: 0.75rem; color: var(--dim); white-space: nowrap; }
 .steps li[aria-current="true"] { color: var(--ink); background: var(--cream); font-weight: 700; }
 .prompt { flex: 1; font: 1.1rem/1.2 var(--font-heading); }
+.pass { max-width: 60vw; height: auto; }
 
 .face-down {
   display: grid;

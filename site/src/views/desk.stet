@@ -13,7 +13,8 @@ const steps: List<(Step, Text)> = [
 ]
 
 pub view Desk(on.leave) {
-  live is_needed = turn.step == :discarding or game.awaited is not none or game.current.step == :over
+  live is_needed =
+    turn.step == :discarding or game.awaited is not none or game.current.step == :over
 
   <section class="desk" class.needed={@is_needed} aria-label="Your desk" tabindex="-1">
     <div class="bar">
@@ -34,7 +35,11 @@ pub view Desk(on.leave) {
         }
       </div>
     </div>
-    if game.your_step is not none or game.seats.lone_person() is not none { <Hand/> } else { <FaceDown/> }
+    if game.your_step is not none or game.seats.lone_person() is not none {
+      <Hand/>
+    } else {
+      <FaceDown/>
+    }
     <CostarDialog/>
   </section>
 }
@@ -54,7 +59,11 @@ view FaceDown() {
 view Buttons() {
   if game.awaited is some(writer) {
     // The second half of a double click was meant for the last turn, however slowly it comes.
-    <button class="primary" key={writer} on.click={if event.click_count < 2 { game.take_device() }}>
+    <button
+      class="primary pass"
+      key={writer}
+      on.click={if event.click_count < 2 { game.take_device() }}
+    >
       "I'm {game.seats.name_of(writer)}"
     </button>
   } else if turn.step == :drawing {

@@ -30,7 +30,11 @@ pub fn offer_seats() { @is_seating = true }
 
 pub view NewSeason() {
   if @is_seating {
-    <SeatingDialog offered={game.last_seats()} on.start={start_season(value)} on.close={@is_seating = false}/>
+    <SeatingDialog
+      offered={game.last_seats()}
+      on.start={start_season(value)}
+      on.close={@is_seating = false}
+    />
   }
 }
 

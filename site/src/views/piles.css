@@ -1,4 +1,4 @@
-.piles { display: flex; flex-wrap: wrap; gap: 0.75rem 0.5rem; }
+.piles { display: flex; flex-wrap: wrap; gap: 0.75rem 0.5rem; scroll-margin-top: 2px; }
 h2 { margin-bottom: 0.4rem; }
 
 .pile {

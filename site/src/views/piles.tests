@@ -1,5 +1,9 @@
 import test_tabs { BrowserTab, becomes_true, css, role, wait }
 import ../helpers { click_each, open_season, open_tape, tape_through }
+import ../rules/episode { Move }
+import ../rules/season { Season }
+import ../rules/seats { Seats, people }
+import ../state/tape { Tape }
 
 with test_tabs
 
@@ -57,6 +61,23 @@ test "any six discarded characters fit on a laptop, with all of their facts" {
   }
 
   expect not tab.overflows_horizontally(css(".outcast"))
+}
+
+test "six discarded characters fit on a laptop while four people pass it round" {
+  seats = people(["Bartholomew", "Maximilianus", "Wilhelmina M", "WWWWWWWWWWWW"])
+  var season = Season(3, Seats(seats)), moves = List<Move>()
+  while season.current.discarded_characters.size < 6 {
+    for move in [Move.draw, Move.discard(season.current.hand(season.current.writer())[0])] {
+      season.play(move)
+      moves.push(move)
+    }
+  }
+
+  tab = open_tape(Tape { seed: 3, seats, episodes: [moves] })
+  tab.resize(1280, 800)
+  expect count_in_view(tab) == 6
+  tab.click("I'm Maximilianus")
+  expect count_in_view(tab) == 6
 }
 
 test "at any size, the count of discarded characters is in view when it's time to draw" {

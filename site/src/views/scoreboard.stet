@@ -8,11 +8,13 @@ pub view Scoreboard() {
         data-writer={writer}
         aria-current={game.current.step != :over and game.current.writer() == writer}
       >
-        <strong>{game.seats.name_of(writer)}</strong>
-        <small>
-          {game.current.hand(writer).size.with_noun("card", "cards")}
-          if game.current.number > 1 { " · {game.playback.season.banked(writer)} ★ banked" }
-        </small>
+        <div class="who">
+          <strong>{game.seats.name_of(writer)}</strong>
+          <small>
+            {game.current.hand(writer).size.with_noun("card", "cards")}
+            if game.current.number > 1 { " · {game.playback.season.banked(writer)} ★ banked" }
+          </small>
+        </div>
         <b class="score">"{game.current.ratings(writer)} ★"</b>
         <p class="last-turn" aria-live="polite">{game.playback.last_turns.get(writer) else ""}</p>
       </li>

@@ -6,3 +6,8 @@ input, select { width: 100%; min-width: 0; }
 small { line-height: 1.2; color: var(--dim); }
 .problem { padding: 0.35rem 0.75rem; border-radius: 8px; overflow-wrap: anywhere; color: #fff; background: var(--bad); }
 .add { margin-inline-end: auto; }
+
+@media (max-width: 430px) {
+  .seating { --spacing: 3px; }
+  li { grid-template-columns: 1.6rem 5.75rem minmax(0, 1fr) auto; gap: 0.25rem; }
+}

@@ -39,9 +39,9 @@ fn explained(problem: BadSeats) -> Text {
 }
 
 table style_of(rival: Rival) -> Str {
-  :marge => "Guards her storylines."
-  :sal   => "Grabs the ratings."
-  :bev   => "Steals whenever she can."
+  :marge => "guards her storylines"
+  :sal   => "grabs the ratings"
+  :bev   => "steals whenever she can"
 }
 
 pub view SeatingDialog(offered: List<Seat>, on.start: Seats, on.close) {
@@ -108,11 +108,11 @@ view ChairRow(position: Int, edit chair: Chair, can_leave: Bool, on.leave) {
       value={@chair.rival?.name else "person"}
       on.change={@chair.rival = Rival.from_name(value)}
     >
-      <option value="person">"A person"</option>
+      <option value="person">"Person"</option>
       for rival in Rival.all { <option value={rival.name}>{rival.called}</option> }
     </select>
     if @chair.rival is some(rival) {
-      <small>"Computer rival. {style_of(rival)}"</small>
+      <small>"A rival who {style_of(rival)}."</small>
     } else {
       <input
         aria-label="Name in seat {position + 1}"

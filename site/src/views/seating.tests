@@ -18,7 +18,7 @@ fn fill_in(tab: BrowserTab, seats: [Seat]) {
   while tab.count(css(".seating li")) > seats.size { tab.click("Remove seat 1") }
   while tab.count(css(".seating li")) < seats.size { tab.click("Add a seat") }
   for position, seat in seats {
-    tab.type("Seat {position + 1}", if seat is :person(_) { "A person" } else { seat.called() })
+    tab.type("Seat {position + 1}", if seat is :person(_) { "Person" } else { seat.called() })
     if seat is :person(name) { tab.type("Name in seat {position + 1}", name) }
   }
 }

@@ -5,7 +5,15 @@ import ../rules/season { Season }
 import ../rules/seats { Writer }
 import ../state/game
 
-pub data Standing { writer: Text, first: Int?, second: Int?, third: Int?, fourth: Int?, total: Int }
+pub data Standing {
+  seat: Int,
+  writer: Text,
+  first: Int?,
+  second: Int?,
+  third: Int?,
+  fourth: Int?,
+  total: Int,
+}
 
 pub Standing is fields.Fields
 
@@ -23,6 +31,7 @@ fn headings_for(season: Season) -> List<(Text, Text)> {
 fn standing_of(season: Season, writer: Writer) -> Standing {
   ratings = season.episodes().map(aired => aired.ratings(writer))
   Standing {
+    seat: writer,
     writer: season.seats.name_of(writer),
     first: ratings.get(0),
     second: ratings.get(1),
@@ -40,5 +49,13 @@ pub view Standings() {
     .map(((field, label)) => data_table.column(field, label, sortable: false))
   live table = data_table.table(@rows, row => row.writer, @columns)
 
-  <data_table.Table table={@table} label="Season ratings" cards={false}/>
+  <data_table.Table table={@table} label="Season ratings" cards={false}>
+    view cell(row, field) {
+      if field == "writer" {
+        <span class="writer" data-writer={row.seat}>{row.writer}</span>
+      } else {
+        {@table.cell_text(row, field)}
+      }
+    }
+  </data_table.Table>
 }

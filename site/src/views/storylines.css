@@ -4,7 +4,7 @@
   --portrait: 4rem;
   position: relative;
   display: grid;
-  grid-template: auto 1fr / auto minmax(0, 1fr) 4.25rem;
+  grid-template: auto 1fr / auto minmax(0, 1fr) auto;
   gap: 0.25rem 0.65rem;
   padding: 0.4rem;
   border-radius: 12px;
@@ -45,6 +45,9 @@ h3 { font: 700 1.2rem/1.4 var(--font-heading); }
   display: grid;
   grid-area: 1 / 3 / 3;
   place-content: center;
+  min-width: 4.25rem;
+  max-width: 9.5rem;
+  padding-inline: 0.25rem;
   border-radius: 8px;
   font-size: 0.72rem;
   line-height: 1.2;

@@ -14,6 +14,12 @@
 
 .booth { display: grid; gap: 0.6rem; }
 
+/* The television makes room for a fourth seat. */
+@media (min-width: 1051px) and (max-height: 1079px) {
+  .booth:has(:global(.scoreboard li:nth-child(4))) :global(.screen) { --portrait: 26%; --emblem: 13%; aspect-ratio: 3.3; }
+  .booth:has(:global(.scoreboard li:nth-child(4))) :global(.caption) { min-height: 5.2rem; font-size: 0.88rem; }
+}
+
 @media (max-width: 1050px) {
   .floor { grid-template-columns: minmax(0, 1fr); gap: 0.75rem; padding-inline: 0.75rem; }
   .booth { grid-template-columns: repeat(auto-fit, minmax(17rem, 1fr)); align-items: start; }

@@ -1,0 +1,74 @@
+// These fit four of the widest names on a laptop, and on a phone held either way.
+import json
+import test_tabs { BoundingBox, BrowserTab, css, wait }
+import ../helpers { open_tape, tape_through }
+import ../rules/seats { people }
+
+with test_tabs
+
+const names = ["WWWWWWWWWWWW", "WWWWWWWWWWWM", "MWWWWWWWWWWW", "WWWWWMWWWWWW"]
+const windows: List<(Int, Int)> = [(1280, 800), (360, 640), (844, 390), (568, 320)]
+
+fn is_inside(box: BoundingBox, width: Int, height: F64) -> Bool {
+  0.0 <= box.x and box.x + box.width <= F64(width) and 0.0 <= box.y and box.y + box.height <= height
+}
+
+fn expect_no_overflow(tab: BrowserTab, selectors: [Str]) {
+  for selector in selectors {
+    expect tab.count(css(selector)) > 0 and not tab.overflows_horizontally(css(selector))
+  }
+}
+
+test "the table holds the names, and the next person's button is in view" {
+  set_time_limit(2m)
+  (width, height) = each(windows)
+  var tape = tape_through(4, seats: people(names))
+  tape.episodes[3].truncate(21)
+  tab = open_tape(tape)
+  tab.resize(width, height)
+  wait(1s)
+  expect tab.texts(css(".prompt")) == ["Pass to {names[2]}"]
+  expect_no_overflow(tab, ["html", ".scoreboard li", ".storyline", ".worth", ".bar", ".prompt"])
+  for box in tab.bounding_boxes(css(".prompt, .desk button")) {
+    expect is_inside(box, width, F64(height))
+  }
+}
+
+test "on a laptop, every score stays above the desk, whatever the television and the reports say" {
+  set_time_limit(3m)
+  writers = each(3, 4)
+  full = tape_through(3, deal: 1001, seats: people(names[..writers]))
+  tab = open_tape(full)
+  tab.resize(1280, 800)
+  var tape = copy full
+  while tape.episodes[2].pop() is not none {
+    tab.store(:local, "season", json.encode(tape))
+    desk = tab.bounding_box(css(".desk"))
+    expect is_inside(tab.bounding_box(css(".scoreboard")), 1280, desk.y)
+  }
+}
+
+test "the standings and the award hold the names" {
+  set_time_limit(2m)
+  (width, height) = each(windows)
+  tab = open_tape(tape_through(4, seats: people(names)))
+  tab.click("Read the recap")
+  tab.resize(width, height)
+  wait(1s)
+  expect_no_overflow(tab, ["html", ".award", "td", "[role=tablist]"])
+  aside = tab.bounding_box(css("aside"))
+  cells = tab.bounding_boxes(css("td"))
+  expect cells.size == 24 and cells.all(cell => cell.x + cell.width <= aside.x + aside.width + 1.0)
+}
+
+test "a seat keeps its color on the scoreboard, its storylines and the standings" {
+  tab = open_tape(tape_through(4, seats: people(names)))
+  expect tab.count(css(".storyline[data-writer]")) >= 2
+  for seat, name in names {
+    expect tab.texts(css(".scoreboard [data-writer='{seat}'] strong")) == [name]
+    expect tab.texts(css(".storyline[data-writer='{seat}'] .owner")).all(owner => owner == name)
+  }
+
+  tab.click("Read the recap")
+  for seat, name in names { expect tab.texts(css("td [data-writer='{seat}']")) == [name] }
+}

@@ -1,0 +1,1 @@
+.writer { font-size: 0.9rem; color: var(--writer); }
