@@ -5,9 +5,11 @@ import widgets/dialog
 import widgets/tabs
 import ../rules/episode { acts, going_out_bonus }
 import ../rules/events { Event }
+import ../rules/seats { longest_name }
 
 table Topic | label: Str {
   rules     | "The rules"
+  company   | "The writers"
   events    | "The events"
 }
 
@@ -35,6 +37,7 @@ view Help(on.close) {
     <tabs.Panel id="help">
       match @topic {
         :rules => <Rules/>
+        :company => <Company/>
         :events => <EventList/>
       }
     </tabs.Panel>
@@ -46,7 +49,13 @@ view Rules() {
   <dl>
     <dt>"The aim"</dt>
     <dd>
-      "You, Marge and Sal write the same soap. Earn the most ratings (★) over three episodes."
+      "Two to four writers, people or computer rivals, write the same soap on one device. "
+      "Earn the most ratings (★) over the season."
+    </dd>
+    <dt>"The season"</dt>
+    <dd>
+      "Three writers play three episodes, and two or four play four. The first seat opens episode 1, "
+      "and so on round the table. Everyone is dealt two characters and seven events."
     </dd>
     <dt>"A turn"</dt>
     <dd>"Draw a card, write one storyline if you like, and discard a card."</dd>
@@ -81,6 +90,44 @@ view Rules() {
     <dd>
       "An episode ends when someone goes out by emptying their hand, which earns {going_out_bonus} ★, "
       "or after {acts} turns each. Facts carry over to the next."
+    </dd>
+    <dt>"The title"</dt>
+    <dd>
+      "An episode is named after its highest-rated scene whose form of title is new to the season, "
+      "the earliest on a tie. If none is new, it’s named after its highest-rated scene."
+    </dd>
+  </dl>
+}
+
+view Company() {
+  <dl>
+    <dt>"Seats"</dt>
+    <dd>
+      "A season starts with two to four seats, in turn order, each with its own color. Each holds a "
+      "person or a rival, and at least one holds a person. Who sits where doesn’t change the deal."
+    </dd>
+    <dt>"Rivals"</dt>
+    <dd>"Marge guards her storylines, Sal grabs the ratings, and Bev steals whenever she can."</dd>
+    <dt>"Names"</dt>
+    <dd>
+      "A name has 1 to {longest_name} characters, less any spaces round it. Whatever its case, it "
+      "can’t be another seat’s or a cast member’s. “You” is only for a lone person."
+    </dd>
+    <dt>"Passing"</dt>
+    <dd>
+      "With two or more people, the desk says whom to pass the device to. No hand shows, and no move "
+      "can be made, until they press their button. Fast-forward stops there too."
+    </dd>
+    <dt>"Secrets"</dt>
+    <dd>
+      "Your hand is then hidden again as your turn ends, even if you’re next, but everyone can see "
+      "its size. A reload or a new tab hides it until you press again, and your turn resumes from "
+      "its last move. A lone person’s hand always shows."
+    </dd>
+    <dt>"Saving"</dt>
+    <dd>
+      "The season is saved with its seats, and the next one starts from those. An older save has "
+      "You, Marge and Sal. A new season asks before it replaces any save, even one that won’t load."
     </dd>
   </dl>
 }

@@ -8,6 +8,10 @@ test "the rules and the events can be read before a season" {
   tab.click("How to play")
   expect tab.is_visible("Recasting")
   expect tab.has_text(css("dd"), "A death ends the lead’s marriage and romance")
+  expect tab.has_text(css("dd"), "Three writers play three episodes, and two or four play four")
+  expect tab.has_text(css("dd"), "whose form of title is new to the season")
+  tab.click("The writers")
+  expect tab.texts(css("dt")) == ["Seats", "Rivals", "Names", "Passing", "Secrets", "Saving"]
   tab.click("The events")
   expect tab.texts(css("td")).join("|").contains("Stolen Kiss||Grudge|In love|1|4|Wedding")
 }
