@@ -51,7 +51,10 @@ Nothing restores the couple: not Back from the Dead, even in the same pitch, and
 - An episode opens with someone on the table who isn't sidelined. If everyone is, it's someone who's at least alive.
 - The recap also tells who was written out or recast during play, in italics. A recast that leaves someone dead, missing, in a coma or in prison says that they still are.
 - A recap's closing questions start from the newest facts. Any news of someone in one of those states raises the question of that state, and their couples aren't asked about.
-- In a window under 560 pixels high, the desk stays in view only while you discard and once the episode is over. Under 260 it would cover the whole table, so it never does.
+- A name's characters are counted as a reader would, so an accented letter or an emoji is one. A cast member's name is their short one or their full one, and "You" is matched in any case.
+- A card that's taken from the discards was face up, so reports and the television still name it. A card from the deck is never named.
+- A save that the rules refuse still offers its seats to the next season, if they're good ones.
+- In a window under 560 pixels high, the desk stays in view only while you discard, while the device is being passed, and once the episode is over. Under 260 it would cover the whole table, so it never does.
 
 ## The rules that it keeps
 
@@ -66,7 +69,10 @@ These are proved of the rules, for every position and every move. The proofs are
 - **The recap.** It has one line for each event on the table and for each change of cast in the episode's history, in order, and that line is the narration of that entry. That the history has just the write-outs that happened is only tested. So are the narration's words and the text that's copied.
 - **The closing questions.** They're made from at most three facts that are on record, and repeat neither a person nor a kind of fact. If one is about someone who's dead, missing, in a coma or in prison, it's about that. If the newest fact is one person's, the first question is about them. Which others are picked, and the words, are only tested.
 - **Stealing.** Writing on a storyline gives it to the writer whose turn it is, and wraps it just if its lead is left dead. No other storyline changes hands, no other move changes an owner, and a wrapped storyline is never taken. Which cards count toward a storyline, and adding up the ratings, are only tested.
-- **Cards and turns.** No card is lost or copied, in the deal or afterward. A turn is a draw, at most one pitch and a discard, and then passes to the next writer. Until an episode is over, whoever's turn it is has a move.
+- **Cards and turns.** No card is lost or copied, in the deal or afterward. A turn is a draw, at most one pitch and a discard, and then passes to the next writer. Until an episode is over, whoever's turn it is has a move. All of that holds for two, three or four writers.
+- **Seats.** Seats are accepted exactly when they follow the rules above, and a season never has any others. Case and characters are as Stet's Unicode library has them. A season has three episodes for three writers and otherwise four, and everyone opens equally many. Which reason a refusal gives, and trimming what's typed, are only tested.
+- **Hidden hands.** With two or more people, the rules hand the page no cards but those of the person whose turn it is, and those only once the button has been pressed for that very turn. Only then do they open a step to that person. A discard hides the hand. A lone person always gets their own. That the page draws and offers nothing else is only tested.
+- **Titles.** Given the forms that have been used, an episode's title repeats one only if all of its scenes would, and no scene that's as fresh is rated higher. Gathering those forms, ties and the words are only tested.
 
 Two things are proved of the page, by Stet's experimental model of one. The function that replaces a save is only called after you've said yes, and the organ plays only once the browser has allowed sound. That starting a first season never overwrites a save is only tested.
 
@@ -75,8 +81,8 @@ The proofs take the table of events as given, apart from a few rows that continu
 The rest is only tested:
 
 - **Words.** All 22 phrases for facts are read back through refusals. Each script has to contain a phrase that gives its own event away, and none of another's. Each way of telling a recast has to say where it leaves the character.
-- **Ratings and rivals.** In seasons of random moves, the ratings are compared with a plain scorekeeper, and a rival's move has to be accepted in every position.
-- **The page.** No claim covers what it shows, how clicks become a draft and a move, or how saved moves are handed to the rules. In ten positions, tests click through every pitch or every recasting, and compare those with what the rules take. In four seasons, they compare each recap, shown and copied, with the moves. Others play a whole season, and try double clicks, reloads, two tabs, full storage, a damaged save, a phone held either way, six discarded characters at 1280 by 800, and the Tab key. They count the organ's stings, but can't hear them.
+- **Ratings and rivals.** In seasons of random moves, the ratings are compared with a plain scorekeeper, and each rival's move has to be accepted in every position. Bev has to steal wherever she can.
+- **The page.** No claim covers what it shows, how clicks become a draft and a move, or how saved moves are handed to the rules. In ten positions, tests click through every pitch or every recasting, and compare those with what the rules take. In four seasons, they compare each recap, shown and copied, with the moves. Others play a whole season, and try double clicks, reloads, two tabs, full storage, a damaged save, a phone held either way, six discarded characters at 1280 by 800, four of the widest names, and the Tab key. With several people, they look for hidden cards after every move of two episodes, and compare the pages of deals that differ only in what's hidden. No real screen reader was tried. They count the organ's stings, but can't hear them.
 
 The season is saved in the browser as its seed, its seats and its moves, and is played through the rules again when it's loaded. A save from before there were seats loads as You, Marge and Sal. If the rules refuse a save, as they do one with bad seats and may after a change to the rules, the cards or the deal, the page starts from the opening credits. A new season asks before it replaces any save, even one that's finished or can't be loaded.
 
@@ -84,10 +90,10 @@ The season is saved in the browser as its seed, its seats and its moves, and is 
 
 | In site/src | What it has |
 |-|-|
-| rules/ | The cards, continuity, the table, turns and the rivals. Start with continuity.stet and bible.stet |
+| rules/ | The cards, continuity, the table, turns, seats, whose hand may show, and the rivals. Start with continuity.stet and bible.stet |
 | story/ | The scripts, the wording of refusals, and the recap |
 | state/ | The saved season, your unfinished turn, and the pacing of the television and the rivals |
 | art/ | The SVG portraits, and the events' emblems |
 | views/ | The screens, each with its styles beside it |
 
-The page uses Stet's look, icons, dialog, tabs, toasts, hover cards and data_table. It leaves out plain tooltips, because one goes away when Tab scrolls the page. It leaves out sortable, because a hand sorts itself and a turn's two events are ordered by clicking them. It leaves out shortcuts, because nearly every action picks a particular card, and each card is a button that the keyboard reaches.
+The page uses Stet's look, icons, dialog, tabs, toasts, hover cards and data_table. It leaves out plain tooltips, because one goes away when Tab scrolls the page. It leaves out sortable, because a hand sorts itself, a turn's two events are ordered by clicking them, and any seat can simply be given to anyone. It leaves out shortcuts, because nearly every action picks a particular card, and each card is a button that the keyboard reaches.

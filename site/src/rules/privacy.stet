@@ -69,3 +69,23 @@ pub fn shown_hand(season: Season, claimed: Turn?) -> [Card] {
   if open_step(season, claimed) is none { return [] }
   season.current.hand(season.current.writer())
 }
+
+// Taking the device is good for no other turn, even the same person's in the next episode.
+pub proof fn each_turn_is_asked_for(earlier: Season, later: Season) {
+  require has_company(later)
+  require earlier.current.number != later.current.number
+    or earlier.current.turns_taken != later.current.turns_taken
+  claim shown_hand(later, turn_of(earlier)).is_empty()
+    and open_step(later, turn_of(earlier)) is none
+}
+
+pub proof fn a_discard_hides_the_hand(season: Season, card: Card) {
+  require has_company(season), season.current.permits(:discard(card))
+  claim shown_hand(after(season, :discard(card)), turn_of(season)).is_empty()
+}
+
+spec fn after(season: Season, move: Move) -> Season {
+  var later = season
+  later.play(move) catch _ { return season }
+  later
+}

@@ -23,6 +23,8 @@ pub type Season {
   claim @current.writer_count() == @seats.count()
 
 pub fn Season.new(seed: Int, seats: Seats) -> Season {
+  claim result.seats == seats and result.current.number == 1 and result.current.turns_taken == 0
+
   Season { seed, seats, earlier: [], current: deal_episode(seed, seats.count(), 1, Bible()) }
 }
 
@@ -48,6 +50,23 @@ pub proof fn Season.is_never_stuck(self) {
   claim @current.step == :over or any move: Move { @current.permits(move) }
 
   @current.has_a_move()
+}
+
+// The first seat opens episode 1, and so on round the table.
+spec fn opener_of(number: Int, writers: Int) -> Int { (number - 1) % writers }
+
+pub proof fn Season.is_opened_fairly(self, writer: Writer) {
+  require writer < @seats.count()
+
+  claim if @current.turns_taken == 0 {
+    @current.writer() == opener_of(@current.number, @seats.count())
+  }
+
+  // Everyone opens the same share of the episodes.
+  claim range_list(1, @episode_count() + 1)
+        .count(number => opener_of(number, @seats.count()) == writer)
+      * @seats.count()
+    == @episode_count()
 }
 
 pub fn Season.start_next_episode(edit self) {
