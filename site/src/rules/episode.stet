@@ -301,6 +301,12 @@ fn Episode.pick_up(edit self, card: Card) {
 
 fn Episode.recast(edit self, who: Character, canceled: Fact) {
   claim every card: Card { @copies_of(card) == (old self).copies_of(card) }
+  claim if (old self).has_every_card() and (old self).discards_hold_grudges() {
+    @discards_hold_grudges()
+  }
+
+  // There's only one of this card, so nobody who's left in the discards loses a grudge.
+  prove if @has_every_card() { @copies_of(:character(who)) == 1 }
 
   position = @discarded_characters.find(who) else fail BadMove.no_such_card
   if not @board.recast(who, canceled) { fail BadMove.no_such_fact }
