@@ -71,7 +71,7 @@ These are proved of the rules, for every position and every move. The proofs are
 - **Stealing.** Writing on a storyline gives it to the writer whose turn it is, and wraps it just if its lead is left dead. No other storyline changes hands, no other move changes an owner, and a wrapped storyline is never taken. Which cards count toward a storyline, and adding up the ratings, are only tested.
 - **Cards and turns.** No card is lost or copied, in the deal or afterward. A turn is a draw, at most one pitch and a discard, and then passes to the next writer. Until an episode is over, whoever's turn it is has a move. All of that holds for two, three or four writers.
 - **Seats.** Seats are accepted exactly when they follow the rules above, and a season never has any others. Case and characters are as Stet's Unicode library has them. A season has three episodes for three writers and otherwise four, and everyone opens equally many. Which reason a refusal gives, and trimming what's typed, are only tested.
-- **Hidden hands.** With two or more people, the rules hand the page no cards but those of the person whose turn it is, and those only once the button has been pressed for that very turn. Only then do they open a step to that person. A discard hides the hand. A lone person always gets their own. That the page draws and offers nothing else is only tested.
+- **Hidden hands.** With two or more people, the only hand that the rules let show is that of the person whose turn it is, once the button has been pressed for that very turn. Only then do they say that the person may move. A discard hides the hand. A lone person's always shows. That the page obeys this, and gives no card away by other means, is only tested.
 - **Titles.** Given the forms that have been used, an episode's title repeats one only if all of its scenes would, and no scene that's as fresh is rated higher. Gathering those forms, ties and the words are only tested.
 
 Two things are proved of the page, by Stet's experimental model of one. The function that replaces a save is only called after you've said yes, and the organ plays only once the browser has allowed sound. That starting a first season never overwrites a save is only tested.
