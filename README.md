@@ -29,6 +29,16 @@ A lone person's hand always shows. With two or more people:
 - A double click that ends a turn never presses the next person's button.
 - A reload or a newly opened tab hides the hand until the button is pressed, and the turn resumes from its last move.
 
+## Who's who
+
+"Who's who", beside "How to play", lists all twelve characters, once each. It opens at any point of a season, whoever's turn it is, and on the recap. An entry has the current face, the full name, the role, every recorded fact and where the card is now. It also has the season's history, oldest first and in the lines that recasting shows, which is folded away until it's asked for. An empty one says "Nothing has happened to Lacey yet."
+
+- Those "In your hand" come first, then those "On the table", those "In the discards" and the rest. Each group is in the order of the opening credits. A wrapped storyline doesn't hold its lead's card.
+- The list gives no hidden card away. "Your hand" is only the one that may show, so with two or more people nobody is in it while the device is being passed, in a rival's turn or once the episode is over. The rest are all "In the deck or a hidden hand".
+- It always agrees with the recorded facts and history. A pitch that hasn't been aired counts for nothing. The game goes on behind the list, which keeps up with it.
+- Looking is never a move, and changes neither the save nor a half-written pitch. Escape or a button closes the list.
+- Its button takes no room from the table.
+
 ## Titles
 
 An episode is named after its highest-rated scene whose form of title, such as "So-and-so Only Lives Twice", no earlier episode of that season has. The earliest wins a tie. If there's none, it's named after its highest-rated scene, and with no scenes it's "Dead Air".
