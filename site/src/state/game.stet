@@ -5,6 +5,7 @@ import ../rules/episode { Move }
 import ../rules/privacy { Turn }
 import ../rules/season { Season }
 import ../rules/seats { Seat, Seats, usual_seats }
+import ../story/cast_list { Listing, cast_list }
 import ./tape { Playback, Tape }
 
 live saved = storage.slot("season", Tape {})
@@ -33,6 +34,8 @@ pub live your_step = privacy.open_step(@playback.season, @claimed)
 
 // The only cards that the page may show, or make a hint from.
 pub live your_hand: List<Card> = privacy.shown_hand(@playback.season, @claimed)
+
+pub fn whos_who() -> List<Listing> { cast_list(@playback.season, @claimed) }
 
 pub fn take_device() { @claimed = privacy.turn_of(@playback.season) }
 

@@ -95,7 +95,7 @@ test "Tab reaches no card while the device is being passed" {
     for stop in tab.texts(css("button:focus")) { stops.add(stop) }
   }
 
-  expect stops.keys().sorted() == ["How to play", "I'm Bob", "New season", "Organ"]
+  expect stops.keys().sorted() == ["How to play", "I'm Bob", "New season", "Organ", "Who's who"]
 }
 
 test "a double click on a discard doesn't press the button that comes under the pointer" {

@@ -5,6 +5,7 @@ import ../state/game
 import ../state/organ
 import ./help { HelpButton }
 import ./new_season { offer_seats }
+import ./whos_who { WhosWhoButton }
 
 pub view Masthead() {
   live episode_count = game.playback.season.episode_count()
@@ -20,6 +21,7 @@ pub view Masthead() {
         "Organ"
       </button>
       <HelpButton class="ghost small"/>
+      <WhosWhoButton class="ghost small"/>
       <button class="ghost small" on.click={offer_seats()}>"New season"</button>
     </div>
   </header>
