@@ -18,7 +18,7 @@ pub view Masthead() {
     <div class="row">
       <button class="ghost small" aria-pressed={organ.is_on} on.click={organ.toggle()}>
         <Icon name={if organ.is_on { icons.volume_2 } else { icons.volume_x }}/>
-        "Organ"
+        <span class="organ">"Organ"</span>
       </button>
       <HelpButton class="ghost small"/>
       <WhosWhoButton class="ghost small"/>
