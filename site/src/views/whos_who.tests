@@ -1,6 +1,8 @@
-import test_tabs { BrowserTab, becomes_true, css, role }
-import ../helpers { click_each, open_season, open_tape, tape_through }
+import json
+import test_tabs { BoundingBox, BrowserTab, becomes_true, css, role, wait }
+import ../helpers { click_each, open_season, open_tape, tape_of_whims, tape_through }
 import ../rules/cast { Character }
+import ../rules/seats { usual_seats }
 import ../state/tape { Tape }
 import ../story/narration { events_told_by }
 
@@ -122,4 +124,97 @@ test "the list is on the recap, and its histories outlast the episode" {
   dante = history_of(tab, :dante)
   expect dante.map(events_told_by) == [[:slap], [:clifftop], [:blackmail], [:wedding], [:divorce]]
   expect dante.all(line => line.contains("Dante") and not line.starts_with("Dante"))
+}
+
+test "the list is opened, read and closed by the keyboard" {
+  tab = open_season()
+  tab.resize(844, 390)
+  tab.focus("How to play")
+  tab.press("tab")
+  tab.press("enter")
+  expect tab.is_focused(css(".cast")) and not is_in_list(tab, entry(:raven, "h3"))
+  tab.press("end")
+  expect becomes_true(2s, () => is_in_list(tab, entry(:raven, "h3")))
+
+  tab.press("tab")
+  expect tab.is_focused("Odile’s history") and not tab.is_visible(entry(:odile, "li"))
+  tab.press("enter")
+  expect tab.is_visible(entry(:odile, "li")) and is_in_list(tab, "Odile’s history")
+  tab.press("shift+tab")
+  tab.press("shift+tab")
+  expect tab.is_focused("Close")
+  tab.press(each("enter", "escape"))
+  expect tab.count(css("dialog")) == 0 and tab.is_focused("Who's who")
+}
+
+test "a history stays unfolded and keeps the focus as its entry moves, up or down" {
+  who = each(Character.odile, :rex)
+  var tape = tape_through(1)
+  tape.episodes[0].truncate(6)
+  tab = open_tape(tape)
+  tab.resize(1280, 800)
+  tab.click("Who's who")
+  tab.press_in("{who.called}’s history", "enter")
+
+  var positions = Set<Int?>()
+  for later in [tape_through(1), tape_through(2), tape_through(3), tape] {
+    tab.store(:local, "season", json.encode(later))
+    positions.add(tab.texts(css(".member h3")).find("{who.full_name}"))
+    expect tab.count(css("details[open]")) == 1 and tab.count(entry(who, "details[open]")) == 1
+    expect tab.is_focused("{who.called}’s history") and is_in_list(tab, "{who.called}’s history")
+  }
+
+  expect positions.size > 1
+}
+
+test "a double click opens the list once, and one on Close makes no move behind it" {
+  (width, height) = each((1280, 800), (360, 640), (844, 390))
+  tab = open_season()
+  tab.resize(width, height)
+  saved = tab.stored(:local, "season")
+  tab.double_click("Who's who")
+  wait(1s)
+  expect tab.count(css(".member")) == 12
+  tab.double_click("Close")
+  wait(1s)
+  expect tab.count(css("dialog")) == 0 and tab.stored(:local, "season") == saved
+}
+
+fn holds(outer: BoundingBox, inner: BoundingBox) -> Bool {
+  outer.x <= inner.x
+    and inner.x + inner.width <= outer.x + outer.width
+    and outer.y <= inner.y
+    and inner.y + inner.height <= outer.y + outer.height
+}
+
+fn is_in_list(tab: BrowserTab, target: Str) -> Bool {
+  holds(tab.bounding_box(css(".cast")), tab.bounding_box(target))
+}
+
+test "on a laptop, all twelve can be seen at once" {
+  tab = open_tape(tape_through(3, deal: 1001))
+  tab.resize(1280, 800)
+  tab.click("Who's who")
+  wait(1s)
+  list = tab.bounding_box(css(".cast"))
+  expect tab.bounding_boxes(css(".member")).count(box => holds(list, box)) == 12
+}
+
+test "the longest season's histories fit a laptop and a phone held either way" {
+  set_time_limit(3m)
+  (width, height) = each((1280, 800), (320, 568), (844, 390), (568, 320))
+  tab = open_tape(tape_of_whims(1, seats: usual_seats + [:rival(:bev)]))
+  tab.resize(width, height)
+  tab.click("Who's who")
+  for who in Character.all { expect not history_of(tab, who).is_empty() }
+
+  window = BoundingBox { x: 0.0, y: 0.0, width: F64(width), height: F64(height) }
+  expect holds(window, tab.bounding_box(css(".cast"))) and holds(window, tab.bounding_box("Close"))
+  expect not tab.overflows_horizontally(css(".cast"))
+  for who in Character.all {
+    parts = tab.bounding_boxes(entry(who, ":is(.portrait, h3, .role, .place, .tag, summary, ol)"))
+    for position, part in parts {
+      expect not parts[..position].any(other => other.overlaps(part))
+    }
+  }
 }
