@@ -1,6 +1,6 @@
 // These look for any way that the page gives a hidden card away.
 import json
-import test_tabs { BrowserTab, css, wait }
+import test_tabs { BrowserTab, css, open_tab, wait }
 import ../helpers { click_each, open_season, open_tape, tape_of_whims, tape_through }
 import ../rules/cards { Card }
 import ../rules/cast { Character }
@@ -35,6 +35,36 @@ test "until the button is pressed, the page is the same whatever is in the hands
   expect pages.size >= 3 and pages.all(page => page == pages[0])
 }
 
+test "until the button is pressed, Who's who is the same whatever is in the hands and the deck" {
+  moves: List<Move> = each([], [:draw], [:recast(:odile, Fact { who: :odile, state: :dead })])
+  lists = lookalike_seeds().map(seed => {
+    tab = open_tape(Tape { seed, seats: company, episodes: [moves] })
+    tab.click("Who's who")
+    list = (tab.texts(css(".member")), tab.count(css(".member[data-place=unseen]")))
+    tab.close()
+    list
+  })
+
+  expect lists.size >= 3 and lists[0].0.size == 12 and lists.all(list => list == lists[0])
+}
+
+fn listed_hand(tab: BrowserTab) -> List<Text> {
+  names = tab.texts(css(".member h3"))
+  names[..tab.texts(css(".member .place")).count(place => place == "In your hand")]
+}
+
+test "an open Who's who forgets a hand as its turn ends, and doesn't show the next" {
+  tab = open_season(seats: people(["Ann", "Bob"]))
+  click_each(tab, ["I'm Ann", "Who's who"])
+  expect listed_hand(tab) == ["Vivica Sterling", "Thorne Sterling"]
+
+  other = open_tab("/")
+  click_each(other, ["I'm Ann", "Draw from the deck", "Skip to discard", "Discard Flashback"])
+  click_each(other, ["I'm Bob", "Who's who"])
+  expect listed_hand(other) == ["Dr. Brick Mercy", "Sister Faith"]
+  expect listed_hand(tab).is_empty() and tab.texts(css(".member h3")).size == 12
+}
+
 // The events that haven't been face up in this episode.
 fn unseen_events(moves: [Move]) -> List<Event> {
   Event.all.filter(event => not moves.any(move => match move {
@@ -48,6 +78,10 @@ fn expect_only(tab: BrowserTab, held: [Card], moves: [Move]) {
   expect tab.count(css(".desk .playing-card")) == held.size
   expect tab.texts(css(".hand strong"))
     == held.map(card => if card is :character(who) { "{who.called}" } else { card.title() })
+  tab.click("Who's who")
+  expect listed_hand(tab) == held.filter(card => card is :character(_)).map(card => card.title())
+  tab.click("Close")
+
   screen = tab.screen()
   for event in unseen_events(moves) {
     // Amnesia is also the name of a fact, which is public.

@@ -2,9 +2,10 @@ import json
 import test_tabs { BoundingBox, BrowserTab, becomes_true, css, role, wait }
 import ../helpers { click_each, open_season, open_tape, tape_of_whims, tape_through }
 import ../rules/cast { Character }
+import ../rules/facts { Fact, facts_about }
 import ../rules/seats { usual_seats }
 import ../state/tape { Tape }
-import ../story/narration { events_told_by }
+import ../story/narration { biography, events_told_by }
 
 with test_tabs
 
@@ -124,6 +125,32 @@ test "the list is on the recap, and its histories outlast the episode" {
   dante = history_of(tab, :dante)
   expect dante.map(events_told_by) == [[:slap], [:clifftop], [:blackmail], [:wedding], [:divorce]]
   expect dante.all(line => line.contains("Dante") and not line.starts_with("Dante"))
+}
+
+test "through a random season, the open list has the facts and histories that recasting would" {
+  set_time_limit(3m)
+  full = tape_of_whims(each(1, 2))
+  tab = open_tape(Tape { ..full, episodes: [[]] })
+  tab.click("Who's who")
+  for number, moves in full.episodes {
+    for count in 0..=moves.size by 3 {
+      tape = Tape { ..full, episodes: full.episodes[..number] + [moves[..count]] }
+      tab.store(:local, "season", json.encode(tape))
+      bible = tape.play_back()?.season.current.board.bible else panic("the tape was refused")
+      for who in Character.all {
+        expect facts_of(tab, who) == facts_about(bible.facts, who).map(fact => tag_for(fact, who))
+        expect history_of(tab, who) == biography(bible, who)
+      }
+    }
+  }
+}
+
+fn tag_for(fact: Fact, who: Character) -> Text {
+  match (fact.state, fact.other_than(who)) {
+    (:married, some(spouse)) => "Wed to {spouse.called}"
+    (:in_love, some(lover)) => "Loves {lover.called}"
+    else => fact.state.label
+  }
 }
 
 test "the list is opened, read and closed by the keyboard" {
