@@ -86,6 +86,11 @@ view Rules() {
       "A discarded character holds a grudge. Take any of them as your draw, and they get "
       "a new face and keep their whole history, less one fact of your choice."
     </dd>
+    <dt>"Who's who"</dt>
+    <dd>
+      "During a season, “Who's who” lists everyone’s facts and history, and where their card is, "
+      "unless it’s hidden. Look whenever you like. It isn’t a move, and the game goes on behind it."
+    </dd>
     <dt>"The credits"</dt>
     <dd>
       "An episode ends when someone goes out by emptying their hand, which earns {going_out_bonus} ★, "

@@ -10,6 +10,7 @@ test "the rules and the events can be read before a season" {
   expect tab.has_text(css("dd"), "A death ends the lead’s marriage and romance")
   expect tab.has_text(css("dd"), "Three writers play three episodes, and two or four play four")
   expect tab.has_text(css("dd"), "whose form of title is new to the season")
+  expect tab.has_text(css("dd"), "“Who's who” lists everyone’s facts and history")
   tab.click("The writers")
   expect tab.texts(css("dt")) == ["Seats", "Rivals", "Names", "Passing", "Secrets", "Saving"]
   tab.click("The events")
