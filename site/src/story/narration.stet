@@ -95,11 +95,32 @@ pub fn narrate(bible: Bible, position: Int) -> Text {
   }
 }
 
+spec fn has_part_in(entry: Entry, who: Character) -> Bool {
+  match entry.beat {
+    :scene(scene) => scene.lead == who
+      or scene.costar == who
+      or entry.left_behind(:married) == who
+      or entry.left_behind(:in_love) == who
+    :cut(subject) | :recast(subject, _) => subject == who
+  }
+}
+
+// The telling of each of the first `count` entries that this character has a part in.
+spec fn lines_about(who: Character, bible: Bible, count: Int) -> [Text] {
+  range_list(0, count)
+    .filter(position => has_part_in(bible.history[position], who))
+    .map(position => narrate(bible, position))
+}
+
 // Everything that has happened to a character, whoever played them: as lead, as co-star, or as the
 // one who's left behind.
 pub fn biography(bible: Bible, who: Character) -> List<Text> {
+  claim result == lines_about(who, bible, bible.history.size)
+
   var lines = List<Text>()
   for position, entry in bible.history {
+    invariant lines == lines_about(who, bible, position)
+
     is_bereaved = entry.left_behind(:married) == who or entry.left_behind(:in_love) == who
     if entry.subject() == who or entry.scene()?.costar == who or is_bereaved {
       lines.push(narrate(bible, position))
