@@ -31,13 +31,13 @@ A lone person's hand always shows. With two or more people:
 
 ## Who's who
 
-"Who's who", beside "How to play", lists all twelve characters, once each. It opens at any point of a season, whoever's turn it is, and on the recap. An entry has the current face, the full name, the role, every recorded fact and where the card is now. It also has the season's history, oldest first and in the lines that recasting shows, which is folded away until it's asked for. An empty one says "Nothing has happened to Lacey yet."
+"Who's who", beside "How to play", lists all twelve characters, once each. It opens at any point of a season, whoever's turn it is, and on the recap, though any other dialog has to be closed first. An entry has the current face, the full name, the role, every recorded fact and where the card is now. It also has the season's history, oldest first and in the lines that recasting shows, which is folded away until it's asked for. An empty one says "Nothing has happened to Lacey yet."
 
 - Those "In your hand" come first, then those "On the table", those "In the discards" and the rest. Each group is in the order of the opening credits. A wrapped storyline doesn't hold its lead's card.
 - The list gives no hidden card away. "Your hand" is only the one that may show, so with two or more people nobody is in it while the device is being passed, in a rival's turn or once the episode is over. The rest are all "In the deck or a hidden hand".
 - It always agrees with the recorded facts and history. A pitch that hasn't been aired counts for nothing. The game goes on behind the list, which keeps up with it.
 - Looking is never a move, and changes neither the save nor a half-written pitch. Escape or a button closes the list.
-- Its button takes no room from the table.
+- Its button takes no room from the table. Where four buttons would need another line, the organ's shows only its icon.
 
 ## Titles
 
@@ -83,6 +83,7 @@ These are proved of the rules, for every position and every move. The proofs are
 - **Seats.** Seats are accepted exactly when they follow the rules above, and a season never has any others. Case and characters are as Stet's Unicode library has them. A season has three episodes for three writers and otherwise four, and everyone opens equally many. Which reason a refusal gives, and trimming what's typed, are only tested.
 - **Hidden hands.** With two or more people, the only hand that the rules let show is that of the person whose turn it is, once the button has been pressed for that very turn. Only then do they say that the person may move. A discard hides the hand. A lone person's always shows. That the page obeys this, and gives no card away by other means, is only tested.
 - **Titles.** Given the forms that have been used, an episode's title repeats one only if all of its scenes would, and no scene that's as fresh is rated higher. Gathering those forms, ties and the words are only tested.
+- **Who's who.** The list has each character once, in the order above, with just their recorded facts. Someone is "In your hand" exactly when they're in the hand that may show, and "On the table" or "In the discards" exactly when their card is there. The list is the same however the other cards lie among the deck and the hidden hands. A history tells each entry in which they led, co-starred, were left behind, were written out or were recast, in order, and no other. Finding who's left behind, the words and the face are only tested. So are what the page draws of the list, and that looking changes nothing.
 
 Two things are proved of the page, by Stet's experimental model of one. The function that replaces a save is only called after you've said yes, and the organ plays only once the browser has allowed sound. That starting a first season never overwrites a save is only tested.
 
@@ -92,7 +93,7 @@ The rest is only tested:
 
 - **Words.** All 22 phrases for facts are read back through refusals. Each script has to contain a phrase that gives its own event away, and none of another's. Each way of telling a recast has to say where it leaves the character.
 - **Ratings and rivals.** In seasons of random moves, the ratings are compared with a plain scorekeeper, and each rival's move has to be accepted in every position. Bev has to steal wherever she can.
-- **The page.** No claim covers what it shows, how clicks become a draft and a move, or how saved moves are handed to the rules. In ten positions, tests click through every pitch or every recasting, and compare those with what the rules take. In four seasons, they compare each recap, shown and copied, with the moves. Others play a whole season, and try double clicks, reloads, two tabs, full storage, a damaged save, a phone held either way, six discarded characters at 1280 by 800, four of the widest names, and the Tab key. With several people, they look for hidden cards after every move of two episodes, and compare the pages of deals that differ only in what's hidden. No real screen reader was tried. They count the organ's stings, but can't hear them.
+- **The page.** No claim covers what it shows, how clicks become a draft and a move, or how saved moves are handed to the rules. In ten positions, tests click through every pitch or every recasting, and compare those with what the rules take. In four seasons, they compare each recap, shown and copied, with the moves. Others play a whole season, and try double clicks, reloads, two tabs, full storage, a damaged save, a phone held either way, six discarded characters at 1280 by 800, four of the widest names, and the Tab key. With several people, they look for hidden cards after every move of two episodes, and compare the pages of deals that differ only in what's hidden. They read Who's who back through two seasons, work it by keyboard, and fit it in four windows. No real screen reader was tried. They count the organ's stings, but can't hear them.
 
 The season is saved in the browser as its seed, its seats and its moves, and is played through the rules again when it's loaded. A save from before there were seats loads as You, Marge and Sal. If the rules refuse a save, as they do one with bad seats and may after a change to the rules, the cards or the deal, the page starts from the opening credits. A new season asks before it replaces any save, even one that's finished or can't be loaded.
 
@@ -101,9 +102,9 @@ The season is saved in the browser as its seed, its seats and its moves, and is 
 | In site/src | What it has |
 |-|-|
 | rules/ | The cards, continuity, the table, turns, seats, whose hand may show, and the rivals. Start with continuity.stet and bible.stet |
-| story/ | The scripts, the wording of refusals, and the recap |
+| story/ | The scripts, the wording of refusals, the recap, and the cast list |
 | state/ | The saved season, your unfinished turn, and the pacing of the television and the rivals |
 | art/ | The SVG portraits, and the events' emblems |
 | views/ | The screens, each with its styles beside it |
 
-The page uses Stet's look, icons, dialog, tabs, toasts, hover cards and data_table. It leaves out plain tooltips, because one goes away when Tab scrolls the page. It leaves out sortable, because a hand sorts itself, a turn's two events are ordered by clicking them, and any seat can simply be given to anyone. It leaves out shortcuts, because nearly every action picks a particular card, and each card is a button that the keyboard reaches.
+The page uses Stet's look, icons, dialog, tabs, toasts, hover cards and data_table. It leaves out plain tooltips, because one goes away when Tab scrolls the page. It leaves out sortable, because a hand sorts itself, a turn's two events are ordered by clicking them, and any seat can simply be given to anyone. It leaves out shortcuts, because nearly every action picks a particular card, and each card is a button that the keyboard reaches. Who's who is a plain list with the browser's own folds. It leaves out data_table, because its order is fixed and a history unfolds across the whole of an entry, and tree_view, because a history is prose with nothing to select.
