@@ -68,26 +68,34 @@ Nothing restores the couple: not Back from the Dead, even in the same pitch, and
 
 ## The rules that it keeps
 
-These are proved of the rules, for every position and every move. The proofs are about calls that return, so they don't rule out a panic.
+The rules below are proved for every position and every move, except where they say otherwise. The proofs share these limits:
 
-- **Continuity.** Every event on the table was allowed, when it was played, by the recorded facts of its lead and its co-star. Someone who's dead, missing, jailed or in a coma never co-stars, and leads only an event that ends that. Nobody is married twice at once, and an open storyline never has a dead lead.
-- **Moves.** A move is accepted exactly when the rules allow it. So a pitch is never refused if it's time to write, you hold its cards, it's the right length, its co-stars are available and continuity allows each scene. A refused move changes nothing.
-- **Facts.** A move changes only the facts on its cards, except that a recast cancels one, a death ends the lead's couples, and whoever goes to the discards gains a grudge. Each entry of the history starts from what the one before it left, back to the backstory. The facts and the history carry over between episodes.
-- **Deaths.** Nobody who's dead is ever married or in love, even between the scenes of a pitch. Everyone else comes through a death with just the facts that they had, less any that they shared with the lead. So no other couple ends. That the telling names whoever is left behind is only tested.
-- **Refusals.** If a pitch is in turn, in your hand and the right length, and it first goes wrong by breaking continuity, the refusal gives a fact. That fact is on record and in the way, or else is needed and absent. A draft whose scenes are allowed so far offers exactly the next scenes that the rules would take, and each objection in it is made from such a fact. The words for that fact, and the sentence that joins several, are only tested. So is the refusal when there's nobody to co-star.
+- They're about the game's rules, and not about its words or what the page draws. Those are only tested.
+- What a move does is proved within an episode. That the page and the season hand each move on to that episode is only tested.
+- They take each event card's terms as given. A test compares what each card needs and gives with a list that's written by hand.
+- They don't rule out a panic, which is the program stopping with an error. For instance, every deal checks that someone is alive to open the episode, and panics if not. A test counts that a season has too few fatal cards for that to happen.
+
+The rules are:
+
+- **Continuity.** Every event on the table was allowed, when it was played, by the recorded facts of its lead and its co-star. Someone who's dead, missing, in prison or in a coma never co-stars, and can only lead an event that ends that state. Nobody has two spouses at once, and an open storyline never has a dead lead.
+- **Moves.** A move is accepted exactly when the rules allow it, and a refused move changes nothing. So a pitch is never refused if it's time to write, you hold its cards, it's the right length, its co-stars are available and continuity allows each scene.
+- **Facts.** A move changes only the facts on its cards, except that a recast cancels one, a death ends the lead's couples, and whoever goes to the discards gains a grudge. The history accounts for every change of fact since the season began. The facts and the history carry over between episodes.
+- **Deaths.** Nobody who's dead is ever married or in love, even between the scenes of a pitch. A death changes nobody else's facts, except to end their marriage or romance with whoever died. Finding who's left behind, to name them in the story and in their history, is only tested.
+- **Refusals.** When continuity is the first thing wrong with a pitch, the refusal gives a fact that really is in the way, or really is needed and absent. As you build a pitch, the scenes that can come next are exactly those that the rules would take, and each objection comes from such a fact. Joining several objections into one refusal is only tested, and so is the refusal when there's nobody to co-star.
 - **Recasting.** It cancels exactly the one chosen fact about that character, and keeps every other fact and all of the history. Anyone in the discards can be recast as a draw, and no other move takes them from there. The new face is only tested.
-- **The recap.** It has one line for each event on the table and for each change of cast in the episode's history, in order, and that line is the narration of that entry. That the history has just the write-outs that happened is only tested. So are the narration's words and the text that's copied.
-- **The closing questions.** They're made from at most three facts that are on record, and repeat neither a person nor a kind of fact. If one is about someone who's dead, missing, in a coma or in prison, it's about that. If the newest fact is one person's, the first question is about them. Which others are picked, and the words, are only tested.
-- **Stealing.** Writing on a storyline gives it to the writer whose turn it is, and wraps it just if its lead is left dead. No other storyline changes hands, no other move changes an owner, and a wrapped storyline is never taken. Which cards count toward a storyline, and adding up the ratings, are only tested.
-- **Cards and turns.** No card is lost or copied, in the deal or afterward. A turn is a draw, at most one pitch and a discard, and then passes to the next writer. Until an episode is over, whoever's turn it is has a move. All of that holds for two, three or four writers.
-- **Seats.** Seats are accepted exactly when they follow the rules above, and a season never has any others. Case and characters are as Stet's Unicode library has them. A season has three episodes for three writers and otherwise four, and everyone opens equally many. Which reason a refusal gives, and trimming what's typed, are only tested.
-- **Hidden hands.** With two or more people, the only hand that the rules let show is that of the person whose turn it is, once the button has been pressed for that very turn. Only then do they say that the person may move. A discard hides the hand. A lone person's always shows. That the page obeys this, and gives no card away by other means, is only tested.
-- **Titles.** Given the forms that have been used, an episode's title repeats one only if all of its scenes would, and no scene that's as fresh is rated higher. Gathering those forms, ties and the words are only tested.
-- **Who's who.** The list has each character once, in the order above, with just their recorded facts. Someone is "In your hand" exactly when they're in the hand that may show, and "On the table" or "In the discards" exactly when their card is there. The list is the same however the other cards lie among the deck and the hidden hands. A history tells each entry in which they led, co-starred, were left behind, were written out or were recast, in order, and no other. Finding who's left behind, the words and the face are only tested. So are what the page draws of the list, and that looking changes nothing.
+- **The recap.** It tells every event on the table once, in the order of play, along with each write-out and recast that the history has from that episode's play. That the history records the right write-outs is only tested, and so is the text that's copied.
+- **The closing questions.** There are at most three, each about a recorded fact, and no person or kind of fact comes up twice. Someone who's dead, missing, in a coma or in prison is asked about only for that. If the newest fact is about one person, so is the first question. That they're given the episode's final facts, and which others they pick, are only tested.
+- **Stealing.** Writing on a storyline gives it to the writer whose turn it is, and nothing else changes an owner. It's wrapped exactly when its lead is left dead, and is then never taken. What a storyline is worth, the scores and who wins are only tested.
+- **Cards and turns.** No card is lost or copied, in the deal or afterward. A turn is a draw, at most one pitch and a discard, and then passes to the next writer. Until an episode is over, whoever's turn it is has a move.
+- **Seats.** Seats are accepted exactly when they follow the rules under "Seats". Three writers play three episodes, two or four play four, and everyone opens equally many. Telling whether two names are the same, whatever their case, is only tested. So are trimming what's typed, and which reason a refusal gives.
+- **Hidden hands.** With two or more people, a person's hand may show, and they may move, only in their own turn and after pressing their button for that turn. A discard hides the hand again. A lone person's always shows. That a reload or a new season asks for the button again is only tested, and so is that the page gives no card away by other means.
+- **Titles.** An episode is named after its highest-rated scene with an unused form of title, or its highest-rated scene if there's none. Finding which forms the earlier episodes used, and breaking ties, are only tested.
+- **Who's who.** The list has each character once, in the order above, with just their recorded facts. "In your hand", "On the table" and "In the discards" are always right, and the list is the same however the other cards lie among the deck and the hidden hands. A character's history has, in order, just the times that they led, co-starred, were left behind by a death, were written out or were recast. So a recast that ends a couple isn't in the partner's history. That looking changes nothing is only tested.
 
-Two things are proved of the page, by Stet's experimental model of one. The function that replaces a save is only called after you've said yes, and the organ plays only once the browser has allowed sound. That starting a first season never overwrites a save is only tested.
+Two things are proved of the page itself, by Stet's experimental model of one:
 
-The proofs take the table of events as given, apart from a few rows that continuity's claims name. A test compares what each card needs and gives with a list that's written by hand. One rule is checked on every deal: someone has to be alive to open the episode, or the deal panics. A test counts that a season has too few fatal cards for that to happen.
+- The step that replaces a save with a new season runs only after you've said yes. That starting a first season never overwrites a save is only tested.
+- The organ plays only after the page's check that sound is allowed has said yes. That the check reads the browser rightly is neither proved nor tested.
 
 The rest is only tested:
 
