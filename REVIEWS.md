@@ -33,3 +33,26 @@ Five slips were planted in a scratch copy, and every claim was still proved. The
 - A press of "I'm Ann" that still counts in a new season with the same seats.
 - Closing questions that are made from the backstory, and not from the latest facts.
 - An organ that takes sound to be allowed when the browser hasn't allowed it.
+
+## 2027-01-08, a second look, at 7f8123a
+
+**No bug was found.** The five questions above are still open.
+
+### What was tried
+
+This looked where the first review didn't. It too used the released page in Chromium, with emulated touch and no real phone or screen reader.
+
+- **How presses become moves.** Three whole seasons of four people, by taps at 360 by 640 and 740 by 360, and by clicks at 1024 by 600. Each of the 592 moves was saved as it was meant. For 156 pitches, the desk's "Earns", "steals" and "Leaves" matched what followed. For 51 recasts, the card in hand had the new face and the facts that the dialog had shown.
+- **Careless hands.** About 9,800 random clicks, taps, keys, rotations and reloads gave no error, lost no move and showed no hidden hand. Enter or Space held on eight buttons, two fingers on two cards, and a burst of clicks on a slowed processor made no extra move.
+- **The browser.** Storage that's blocked, and Fast-forward with storage full: the game goes on, and says that it isn't saved. Also the Back button after another tab has moved, a slow load, forced colors, and copying without the clipboard API.
+- **The organ and the television.** In a new tab, the organ was silent until a click, even after Escape, and then played. Over one round, the television told all eight scenes and write-outs once each, in order.
+- **Recaps.** All four of one season were copied and read. A season of nothing but 48 recasts and discards ends in "Dead Air" and a shared award.
+- **Who's who.** An unfolded history stayed open, and kept the focus, as the rivals reordered the list.
+- **Names.** Hebrew, `__proto__`, `$lead`, control characters, half an emoji, and removing a seat while typing in it.
+
+### For the owner to decide
+
+1. **A browser that's killed loses its latest moves, and the page can't say so.** Start a season, play four rounds in about a minute, and kill Chromium. It came back at move 8 of 29, in act 2. Quitting it normally lost nothing. README.md promises only that a reload resumes, and `stet doc PAGES.Saving` names this limit of browsers. Should a season outlast a crash?
+2. **README.md promises more of a discarded spouse than the game gives.** It says "A lover or a spouse who's in the discards may still co-star." With seed 3 and the seats You, Marge and Sal, draw, discard Vivica and fast-forward. Draw, and pick Thorne and Stolen Kiss. Rex, Faith and Gale are listed, but his wife isn't, and nothing says why. "How to play" has the game's narrower rule, that the event must need the lover or spouse, as Divorce does. Which is meant?
+3. **On a large phone held sideways, half of the final standings are out of sight.** Finish a season of four, and read the recap at 932 by 430. The award stays put as the recap scrolls, so third and fourth place and "Renew for another season" show only at the recap's very end, 1,750 pixels down in the season tried. Should that column scroll in a short window?
+4. **More odd names are accepted,** to go with question 5 above. "Z" with 80 accents is one character, and is drawn across the other seats' names. U+202E before "Ann" shows as "nnA", and a full-width "Ｒｅｘ" isn't taken for the cast member.
