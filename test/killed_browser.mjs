@@ -169,7 +169,38 @@ async function openOlderSave(browser, save) {
   return browser.open();
 }
 
+// Keeps the site's databases busy from another tab, as a slow disk would, until the result is called.
+async function holdDatabases(browser) {
+  const blank = await browser.open("/blank.html");
+  await blank.run(async () => {
+    for (const { name } of await indexedDB.databases()) {
+      const opened = await new Promise((resolve) => (indexedDB.open(name).onsuccess = resolve));
+      const stores = [...opened.target.result.objectStoreNames];
+      const store = opened.target.result.transaction(stores, "readwrite").objectStore(stores[0]);
+      const hold = () => window.isReleased || (store.count().onsuccess = hold);
+      hold();
+    }
+  });
+  return () => blank.run(() => (window.isReleased = true));
+}
+
 const annAndBob = { seed: 3, seats: [{ person: "Ann" }, { person: "Bob" }], episodes: [["draw"]] };
+
+const margeAndAnn = { seed: 3, seats: [{ rival: "marge" }, { person: "Ann" }], episodes: [[]] };
+const starting = ["Start the season", "Start writing"];
+const discarding = (card) => ["I'm ", "Skip to discard", `Discard ${card}`];
+const flashback = { discard: { event: "flashback" } };
+const wholeEpisode = ["draw", flashback, ...Array(11).fill(["take_event", flashback]).flat()];
+
+// Every kind of change to a save. Each has the save that it starts from, what's pressed, and what's
+// pressed at the older position after the crash. A rival plays from there unasked.
+const changes = {
+  "a first season": [null, starting, starting],
+  "a person's move": [annAndBob, discarding("Vivica"), discarding("Thorne")],
+  "a rival's turn and a draw": [margeAndAnn, ["Fast-forward", "Draw from the deck"], []],
+  "a new episode": [{ ...annAndBob, episodes: [wholeEpisode] }, ["Read the recap", "Roll"], []],
+  "a new season": [annAndBob, ["New season", "Start writing", "Start a new one"], discarding("Thorne")],
+};
 
 describe("a killed browser", { concurrency: true }, () => {
   scenario("keeps 35 seconds of play, and the rivals go on from there", async (browser) => {
@@ -206,4 +237,28 @@ describe("a killed browser", { concurrency: true }, () => {
     await reopened.shows(".prompt", ["Pass to Bob"]);
     assert.deepEqual(await reopened.texts(".hand, .desk .playing-card"), []);
   });
+
+  for (const [change, [older, presses, earlyPresses]] of Object.entries(changes)) {
+    scenario(`keeps ${change}, whatever is played before it comes back`, async (browser) => {
+      const tab = await (older ? openOlderSave(browser, older) : browser.open());
+      await tab.click(...presses);
+      await until("a save", async () => !isDeepStrictEqual((await saveIn(tab))?.episodes, older?.episodes));
+      const save = await crash(browser, tab);
+
+      const release = await holdDatabases(browser);
+      const reopened = await browser.open();
+      await until("the page", async () => (await reopened.texts("main")).length > 0);
+
+      // On a slow machine, the browser may have got some or all of the change to the disk by itself.
+      if (!isDeepStrictEqual(await saveIn(reopened), save)) {
+        for (const label of earlyPresses) await reopened.press(label).then(() => sleep(300));
+      }
+
+      await sleep(1000);
+      await release();
+      await expectBack(reopened, save);
+      await sleep(1000);
+      assert.deepEqual(await saveIn(reopened), save);
+    });
+  }
 });
