@@ -5,7 +5,7 @@ A card game in a web page. Two to four writers, people or computer rivals, share
 In each turn you draw, may write, and discard. Lay down a character and two events to open a storyline, or add to a rival's to steal it. Take a character from the discards, and they get a new face and lose one fact. Each episode ends with a written recap that you can copy. "How to play" has the full rules and lists the events.
 
     stet run        # serves the page at http://127.0.0.1:8080
-    stet test       # runs the tests, some of them in Chromium
+    stet test       # runs the tests, some of them in Chromium. --scripts adds test/
     stet prove      # proves the claims
     stet release    # writes the site to site/dist
 
@@ -28,6 +28,10 @@ A lone person's hand always shows. With two or more people:
 - A hidden hand isn't on the page at all, and nor is any draft, hint or refusal made from it. So neither eyes, the Tab key nor a screen reader can find it.
 - A double click that ends a turn never presses the next person's button.
 - A reload or a newly opened tab hides the hand until the button is pressed, and the turn resumes from its last move.
+
+## Saving
+
+Every move is saved as it's made. If the browser is killed, the season comes back at its last move, and only the last two seconds of play may be lost. It comes back a moment after the page opens, so an older position may show first, and anything that's played from there is dropped. As after a reload, a hidden hand stays hidden.
 
 ## Who's who
 
@@ -101,9 +105,9 @@ The rest is only tested:
 
 - **Words.** All 22 phrases for facts are read back through refusals. Each script has to contain a phrase that gives its own event away, and none of another's. Each way of telling a recast has to say where it leaves the character.
 - **Ratings and rivals.** In seasons of random moves, the ratings are compared with a plain scorekeeper, and each rival's move has to be accepted in every position. Bev has to steal wherever she can.
-- **The page.** No claim covers what it shows, how clicks become a draft and a move, or how saved moves are handed to the rules. In ten positions, tests click through every pitch or every recasting, and compare those with what the rules take. In four seasons, they compare each recap, shown and copied, with the moves. Others play a whole season, and try double clicks, reloads, two tabs, full storage, a damaged save, a phone held either way, six discarded characters at 1280 by 800, four of the widest names, and the Tab key. With several people, they look for hidden cards after every move of two episodes, and compare the pages of deals that differ only in what's hidden. They read Who's who back through two seasons, work it by keyboard, and fit it in four windows. No real screen reader was tried. They count the organ's stings, but can't hear them.
+- **The page.** No claim covers what it shows, how clicks become a draft and a move, or how saved moves are handed to the rules. In ten positions, tests click through every pitch or every recasting, and compare those with what the rules take. In four seasons, they compare each recap, shown and copied, with the moves. Others play a whole season, and try double clicks, reloads, two tabs, full storage, a damaged save, a phone held either way, six discarded characters at 1280 by 800, four of the widest names, and the Tab key. With several people, they look for hidden cards after every move of two episodes, and compare the pages of deals that differ only in what's hidden. They read Who's who back through two seasons, work it by keyboard, and fit it in four windows. A script kills a real Chromium two seconds after each kind of change to a save, plays from the older position while the disk is busy, and sees the season come back. No power cut or real screen reader was tried. They count the organ's stings, but can't hear them.
 
-The season is saved in the browser as its seed, its seats and its moves, and is played through the rules again when it's loaded. A save from before there were seats loads as You, Marge and Sal. If the rules refuse a save, as they do one with bad seats and may after a change to the rules, the cards or the deal, the page starts from the opening credits. A new season asks before it replaces any save, even one that's finished or can't be loaded.
+The season is saved in the browser as its seed, its seats and its moves, and is played through the rules again when it's loaded. A save from before seasons outlasted a crash is read from its old place until the next move, and one from before there were seats loads as You, Marge and Sal. If the rules refuse a save, as they do one with bad seats and may after a change to the rules, the cards or the deal, the page starts from the opening credits. A new season asks before it replaces any save, even one that's finished or can't be loaded.
 
 ## The code
 

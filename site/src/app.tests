@@ -1,6 +1,6 @@
 import json
-import test_tabs { css, open_tab }
-import ./helpers { click_each, open_season, open_tape, tape_through }
+import test_tabs { BrowserTab, TabStorageArea, css, open_tab }
+import ./helpers { click_each, open_season, open_tape, pass_first_turn, tape_through }
 import ./rules/board { Pitch }
 import ./rules/continuity { Scene }
 import ./rules/episode { Move }
@@ -33,7 +33,8 @@ test "a card shows its facts, or its ratings and its terms" {
 
 test "a damaged save leads back to the opening credits" {
   tab = open_tab("/")
-  tab.store(:local, "season", each("nonsense", `{"seed":3,"episodes":[["draw","draw"]]}`))
+  area = each(TabStorageArea.unsent, :local)
+  tab.store(area, "season", each("nonsense", `{"seed":3,"episodes":[["draw","draw"]]}`))
   tab.reload()
   click_each(tab, ["Start the season", "Start writing", "Start a new one"])
   expect tab.count(css(".hand li")) == 9
@@ -44,9 +45,9 @@ test "a save that the rules refuse is kept unless you agree to replace it" {
   tape.episodes[1].push(:draw)
   tab = open_tape(tape)
   click_each(tab, ["Start the season", "Start writing"])
-  expect tab.stored(:local, "season") == json.encode(tape)
+  expect tab.stored(:unsent, "season") == json.encode(tape)
   tab.click("Keep it")
-  expect tab.stored(:local, "season") == json.encode(tape)
+  expect tab.stored(:unsent, "season") == json.encode(tape)
 }
 
 test "a save with bad seats is kept unless you agree to replace it" {
@@ -58,10 +59,10 @@ test "a save with bad seats is kept unless you agree to replace it" {
     `{"seed":3,"seats":[]}`,
   )
   tab = open_tab("/")
-  tab.store(:local, "season", text)
+  tab.store(:unsent, "season", text)
   tab.reload()
   click_each(tab, ["Start the season", "Start writing", "Keep it"])
-  expect tab.stored(:local, "season") == text
+  expect tab.stored(:unsent, "season") == text
 }
 
 const save_without_seats = `{"seed":3,"episodes":[["draw",{"air":{"lead":"thorne","scenes":[{"event":"abduction","lead":"thorne"},{"event":"entrance","lead":"thorne"}]}}]]}`
@@ -75,6 +76,51 @@ test "a save from before there were seats loads as You, Marge and Sal" {
   expect tab.texts(css(".hand strong"))
     == ["Vivica", "Stolen Kiss", "Elopement", "Evil Twin", "Evil Twin", "Flashback", "Arrested"]
   expect tab.is_visible("Pick a card to discard.")
+}
+
+// Saves were once kept in an area that a crash could undo.
+fn open_older_save(tape: Tape) -> BrowserTab {
+  tab = open_tab("/")
+  tab.store(:local, "season", json.encode(tape))
+  tab.reload()
+  tab
+}
+
+test "an older save loads whole, and is kept whole as the game goes on" {
+  tape = tape_through(2)
+  tab = open_older_save(tape)
+  click_each(tab, ["Read the recap", "Roll episode 3"])
+  tab.reload()
+  expect tab.is_visible("Episode 3 of 3 · Act 1 of 6")
+  expect tab.stored(:unsent, "season")
+    == json.encode(Tape { ..tape, episodes: tape.episodes + [List<Move>()] })
+}
+
+test "an older save never comes back once there's a newer one, even if that's damaged" {
+  tab = open_older_save(tape_through(3))
+  click_each(tab, ["New season", "Start writing", "Start a new one"])
+  tab.reload()
+  expect tab.is_visible("Episode 1 of 3 · Act 1 of 6")
+  tab.store(:unsent, "season", "nonsense")
+  tab.reload()
+  expect tab.is_visible("Start the season")
+}
+
+test "a move from an older save doesn't overwrite later ones that the tab hasn't heard of" {
+  tab = open_older_save(Tape { seed: 3, episodes: [[]] })
+  later = json.encode(tape_through(1))
+  tab.store(:unsent, "season", later, is_heard: false)
+  tab.click("Draw from the deck")
+  expect tab.stored(:unsent, "season") == later and tab.is_visible("Read the recap")
+}
+
+test "an older save can be played, and isn't lost, when storage is full" {
+  tab = open_older_save(Tape { seed: 3, episodes: [[]] })
+  tab.set_storage_full(true)
+  pass_first_turn(tab)
+  expect tab.texts(css(".score")) == ["0 ★", "5 ★", "7 ★"]
+  tab.reload()
+  expect tab.is_visible("Draw from the deck")
 }
 
 test "a save from before death ended a marriage loads, unless it relied on that marriage" {
@@ -96,14 +142,14 @@ test "a save from before death ended a marriage loads, unless it relied on that 
     click_each(tab, ["Start the season", "Start writing", "Keep it"])
   }
 
-  expect tab.stored(:local, "season") == json.encode(tape)
+  expect tab.stored(:unsent, "season") == json.encode(tape)
 }
 
 test "a finished season's recaps are kept unless you agree to lose them" {
   tape = tape_through(3)
   tab = open_tape(tape)
   click_each(tab, ["Read the recap", "Renew for another season", "Start writing"])
-  expect tab.stored(:local, "season") == json.encode(tape)
+  expect tab.stored(:unsent, "season") == json.encode(tape)
   tab.click("Keep reading")
   expect tab.is_visible("While Crystal Was Sleeping")
 }
@@ -111,9 +157,9 @@ test "a finished season's recaps are kept unless you agree to lose them" {
 test "opening credits that haven't heard of another tab's season don't replace it" {
   tab = open_tab("/")
   theirs = json.encode(tape_through(1))
-  tab.store(:local, "season", theirs, is_heard: false)
+  tab.store(:unsent, "season", theirs, is_heard: false)
   click_each(tab, ["Start the season", "Start writing"])
-  expect tab.stored(:local, "season") == theirs and tab.is_visible("Read the recap")
+  expect tab.stored(:unsent, "season") == theirs and tab.is_visible("Read the recap")
 }
 
 test "random clicks, keys and reloads never break the page or lose the season" {

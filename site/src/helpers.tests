@@ -13,7 +13,7 @@ const seed = 3
 
 pub fn open_tape(tape: Tape) -> BrowserTab {
   tab = open_tab("/")
-  tab.store(:local, "season", json.encode(tape))
+  tab.store(:unsent, "season", json.encode(tape))
   tab.reload()
   tab
 }

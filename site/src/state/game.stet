@@ -8,8 +8,15 @@ import ../rules/seats { Seat, Seats, usual_seats }
 import ../story/cast_list { Listing, cast_list }
 import ./tape { Playback, Tape }
 
-live saved = storage.slot("season", Tape {})
-pub live recorded = @saved.value
+// Only this area outlasts a killed browser. What a crash took comes back a moment after the page
+// opens, in place of anything that has been played meanwhile.
+live saved = storage.slot("season", Tape {}, area: :unsent)
+
+// Earlier versions saved here. It's never written, and counts only until something else is saved.
+live older = storage.slot("season", Tape {})
+live is_older = @saved.found is none and not @saved.is_unreadable
+
+pub live recorded = if @is_older { @older.value } else { @saved.value }
 live loaded = @recorded.play_back()
 
 pub live has_season = @loaded is not none
@@ -40,8 +47,10 @@ pub fn whos_who() -> List<Listing> { cast_list(@playback.season, @claimed) }
 pub fn take_device() { @claimed = privacy.turn_of(@playback.season) }
 
 // This is true even of a save that can't be loaded.
-pub live has_save =
-  @saved.is_unreadable or not @recorded.episodes.is_empty() or @recorded.seats != usual_seats
+pub live has_save = @saved.is_unreadable
+  or @older.is_unreadable
+  or not @recorded.episodes.is_empty()
+  or @recorded.seats != usual_seats
 
 // The seats that a new season starts from.
 pub fn last_seats() -> List<Seat> {
@@ -77,7 +86,7 @@ pub fn start_next_episode() {
 }
 
 fn save(next: Tape) -> Bool {
-  seen = @recorded
+  seen = @saved.value
   @saved.change(it => {
     if it != seen { return false }
     it = copy next

@@ -126,9 +126,9 @@ test "the page offers exactly the recastings that the rules take, and makes the 
       expect tab.texts(css("fieldset label")) == taken.map(other => statement(other, who))
       tab.click(statement(fact, who))
       tab.click("Recast and take")
-      saved = json.decode<Tape>(tab.stored(:local, "season") else "")
+      saved = json.decode<Tape>(tab.stored(:unsent, "season") else "")
       expect saved.episodes[2] == tape.episodes[2] + [Move.recast(who, fact)]
-      tab.store(:local, "season", json.encode(tape))
+      tab.store(:unsent, "season", json.encode(tape))
       tab.reload()
     }
   }

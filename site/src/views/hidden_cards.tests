@@ -100,7 +100,7 @@ test "at each move of a random episode, a hand shows only between its button and
   for count in 0..=moves.size {
     if count > 0 { season.play(moves[count - 1]) }
     tape = Tape { seed, seats: company, episodes: [moves[..count]] }
-    tab.store(:local, "season", json.encode(tape))
+    tab.store(:unsent, "season", json.encode(tape))
     (episode, seat) = (season.current, company[season.current.writer()])
     var held = List<Card>()
     if episode.step != :over and seat is :person(name) {

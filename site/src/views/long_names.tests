@@ -42,7 +42,7 @@ test "on a laptop, every score stays above the desk, whatever the television and
   tab.resize(1280, 800)
   var tape = copy full
   while tape.episodes[2].pop() is not none {
-    tab.store(:local, "season", json.encode(tape))
+    tab.store(:unsent, "season", json.encode(tape))
     desk = tab.bounding_box(css(".desk"))
     expect is_inside(tab.bounding_box(css(".scoreboard")), 1280, desk.y)
   }

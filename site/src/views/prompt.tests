@@ -16,7 +16,7 @@ fn drafting(seed: Int, lead: Character) -> BrowserTab {
 }
 
 fn saved_board(tab: BrowserTab) -> Board {
-  tape = json.decode<Tape>(tab.stored(:local, "season") else "")
+  tape = json.decode<Tape>(tab.stored(:unsent, "season") else "")
   tape.play_back()?.season.current.board else panic("the save was refused")
 }
 

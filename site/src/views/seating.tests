@@ -26,7 +26,7 @@ fn fill_in(tab: BrowserTab, seats: [Seat]) {
 test "the seats begin as You, Marge and Sal, and one more click starts that game" {
   tab = open_tab("/")
   tab.double_click("Start the season")
-  expect seats_shown(tab) == ["You", "marge", "sal"] and tab.stored(:local, "season") is none
+  expect seats_shown(tab) == ["You", "marge", "sal"] and tab.stored(:unsent, "season") is none
   tab.click("Start writing")
   expect tab.texts(css(".scoreboard strong")) == ["You", "Marge", "Sal"]
   expect tab.is_visible("Episode 1 of 3 · Act 1 of 6") and tab.is_visible("Draw from the deck")
@@ -53,7 +53,7 @@ test "a renewal offers the saved seats, and backing out at any point keeps the s
     else => click_each(tab, ["Start writing", "Keep reading"])
   }
 
-  expect tab.stored(:local, "season") == json.encode(tape) and tab.count(css("dialog")) == 0
+  expect tab.stored(:unsent, "season") == json.encode(tape) and tab.count(css("dialog")) == 0
   expect tab.is_focused("Renew for another season")
   tab.click("Renew for another season")
   expect seats_shown(tab) == ["You", "marge", "sal", "bev"]
@@ -81,13 +81,13 @@ const refusals: List<(List<Seat>, Text)> = [
 test "bad seats are refused with their reason, and leave the save alone" {
   (seats, reason) = each(refusals)
   tab = open_season()
-  saved = tab.stored(:local, "season")
+  saved = tab.stored(:unsent, "season")
   tab.click("New season")
   fill_in(tab, seats)
   tab.click("Start writing")
   expect tab.texts(css(".seating [role=alert]")) == [reason]
     and not tab.is_visible("Start a new one")
-  expect tab.stored(:local, "season") == saved
+  expect tab.stored(:unsent, "season") == saved
 
   fill_in(tab, people(["Di", "Ed"]))
   expect tab.count(css(".seating [role=alert]")) == 0

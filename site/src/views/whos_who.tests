@@ -84,14 +84,14 @@ test "someone who's recast has their card's new face, and all of their history" 
 test "a half-written pitch isn't in the list, and looking changes neither it nor the save" {
   tab = open_season()
   click_each(tab, ["Draw from the deck", "Play Thorne Sterling", "Play Alien Abduction"])
-  saved = tab.stored(:local, "season")
+  saved = tab.stored(:unsent, "season")
   tab.click("Who's who")
   expect tab.texts(entry(:thorne, ":is(.place, .tag, .uneventful)"))
     == [in_hand, "Wed to Vivica", "Secret", "Nothing has happened to Thorne yet."]
   expect history_of(tab, :odile).size == 1 and tab.is_visible(role(:dialog, "Who's who"))
 
   if each(true, false) { tab.press("escape") } else { tab.click("Close") }
-  expect tab.count(css("dialog")) == 0 and tab.stored(:local, "season") == saved
+  expect tab.count(css("dialog")) == 0 and tab.stored(:unsent, "season") == saved
   expect tab.texts(css(".hand [aria-pressed=true] strong")) == ["Thorne", "Alien Abduction"]
   click_each(tab, ["Play Dramatic Return", "Air it"])
   expect tab.texts(css(".score")) == ["6 ★", "0 ★", "0 ★"]
@@ -135,7 +135,7 @@ test "through a random season, the open list has the facts and histories that re
   for number, moves in full.episodes {
     for count in 0..=moves.size by 3 {
       tape = Tape { ..full, episodes: full.episodes[..number] + [moves[..count]] }
-      tab.store(:local, "season", json.encode(tape))
+      tab.store(:unsent, "season", json.encode(tape))
       bible = tape.play_back()?.season.current.board.bible else panic("the tape was refused")
       for who in Character.all {
         expect facts_of(tab, who) == facts_about(bible.facts, who).map(fact => tag_for(fact, who))
@@ -185,7 +185,7 @@ test "a history stays unfolded and keeps the focus as its entry moves, up or dow
 
   var positions = Set<Int?>()
   for later in [tape_through(1), tape_through(2), tape_through(3), tape] {
-    tab.store(:local, "season", json.encode(later))
+    tab.store(:unsent, "season", json.encode(later))
     positions.add(tab.texts(css(".member h3")).find("{who.full_name}"))
     expect tab.count(css("details[open]")) == 1 and tab.count(entry(who, "details[open]")) == 1
     expect tab.is_focused("{who.called}’s history") and is_in_list(tab, "{who.called}’s history")
@@ -198,13 +198,13 @@ test "a double click opens the list once, and one on Close makes no move behind 
   (width, height) = each((1280, 800), (360, 640), (844, 390))
   tab = open_season()
   tab.resize(width, height)
-  saved = tab.stored(:local, "season")
+  saved = tab.stored(:unsent, "season")
   tab.double_click("Who's who")
   wait(1s)
   expect tab.count(css(".member")) == 12
   tab.double_click("Close")
   wait(1s)
-  expect tab.count(css("dialog")) == 0 and tab.stored(:local, "season") == saved
+  expect tab.count(css("dialog")) == 0 and tab.stored(:unsent, "season") == saved
 }
 
 fn holds(outer: BoundingBox, inner: BoundingBox) -> Bool {
