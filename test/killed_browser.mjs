@@ -238,6 +238,22 @@ describe("a killed browser", { concurrency: true }, () => {
     assert.deepEqual(await reopened.texts(".hand, .desk .playing-card"), []);
   });
 
+  scenario("comes back to the latest scene, and doesn't air the others again", async (browser) => {
+    const tab = await openOlderSave(browser, annAndBob);
+    await tab.click(...discarding("Vivica"));
+    for (const who of ["Dr. Brick", "Thorne", "Sister Faith"]) {
+      await tab.click("I'm ", "Draw from the deck", "Skip to discard", `Discard ${who}`);
+    }
+
+    await crash(browser, tab);
+    const reopened = await browser.open();
+    await until("the latest scene", async () => {
+      const caption = (await reopened.texts(".caption")).join();
+      assert.doesNotMatch(caption, /Thorne/);
+      return caption.includes("Faith");
+    });
+  });
+
   for (const [change, [older, presses, earlyPresses]] of Object.entries(changes)) {
     scenario(`keeps ${change}, whatever is played before it comes back`, async (browser) => {
       const tab = await (older ? openOlderSave(browser, older) : browser.open());

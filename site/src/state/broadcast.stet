@@ -35,6 +35,12 @@ task rewind {
   catch_up()
 }
 
+// The scenes that come back after a crash are old ones too.
+task skip_recovered {
+  await game.recover()
+  catch_up()
+}
+
 pub fn catch_up() {
   @reached = game.bible.history.size
   show_next.stop()

@@ -19,6 +19,12 @@ live is_older = @saved.found is none and not @saved.is_unreadable
 pub live recorded = if @is_older { @older.value } else { @saved.value }
 live loaded = @recorded.play_back()
 
+// Waits until whatever a crash took has come back. Storage answers no call for a file before then.
+pub fn recover() {
+  _ = await Storage.get_file("season")
+  @saved.read_again()
+}
+
 pub live has_season = @loaded is not none
 pub live playback = @loaded else Playback { season: Season(0, Seats.usual()) }
 pub live seats = @playback.season.seats
