@@ -1,6 +1,6 @@
 // The storylines that are on the table in one episode.
 import json { Json }
-import ./bible { Bible, Entry, after_cut, is_coherent, is_recasting, stays_coherent }
+import ./bible { Bible, Entry, Likeness, after_cut, is_coherent, is_recasting, stays_coherent }
 import ./cast { Character }
 import ./continuity { Conflict, Scene, after_scene, after_scenes, allows, explains }
 import ./events { Event }
@@ -80,6 +80,25 @@ pub fn Board.on_set(self) -> List<Character> {
 
 pub fn Board.cards_in(self, storyline: Int) -> List<Played> {
   @played.filter(card => card.storyline == storyline)
+}
+
+// How a storyline shows its lead. One that's wrapped keeps the face that it ended with, even if
+// they've been recast since.
+pub fn Board.likeness_in(self, storyline: Int) -> Likeness {
+  spec shown = @storylines[storyline]
+  claim result.who == shown.lead
+
+  // No storyline says anything that isn't so now.
+  claim every fact in result.facts { @bible.facts.has(fact) and fact.is_about(shown.lead) }
+
+  // An open one has all of its lead's facts, and a wrapped one has none.
+  claim result.facts
+    == @bible.facts.filter(fact => fact.is_about(shown.lead) and not shown.is_wrapped)
+
+  lead = @storylines[storyline].lead
+  if not @storylines[storyline].is_wrapped { return @bible.likeness(lead) }
+  death = @cards_in(storyline).last() else panic("only a scene can wrap a storyline")
+  @bible.likeness_after(lead, death.entry + 1)
 }
 
 pub fn Board.worth(self, storyline: Int) -> Int {

@@ -30,13 +30,7 @@ view Reminders() {
 view StorylineRow(position: Int, storyline: Storyline) {
   live cards = game.current.board.cards_in(position)
   live can_extend = turn.step == :writing and not storyline.is_wrapped
-
-  // A wrapped storyline keeps the face that it ended with, even if its lead has been recast since.
-  live likeness = if storyline.is_wrapped and @cards.last() is some(last) {
-    game.bible.likeness_after(storyline.lead, last.entry + 1)
-  } else {
-    game.bible.likeness(storyline.lead)
-  }
+  live likeness = game.current.board.likeness_in(position)
 
   <article class="storyline" data-writer={storyline.owner} class.wrapped={storyline.is_wrapped}>
     if @can_extend {
