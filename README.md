@@ -53,6 +53,8 @@ An event that leaves its lead dead also ends the lead's marriage and romance, fo
 
 Nothing restores the couple: not Back from the Dead, even in the same pitch, and not a recast that cancels the death. They may start again. Being missing, in a coma or in prison ends nothing.
 
+A storyline that a death has wrapped shows no facts, in words or in its portrait, since its lead may come back. It says "Died in this storyline", and keeps the face that it ended with, its scenes, its ratings and "for keeps".
+
 ## Where the spec was open
 
 - A steal takes all of a storyline's ratings, so scores swing widely. Leaving the lead missing, jailed or in a coma makes a steal harder. Leaving them dead wraps the storyline, which rules one out.
@@ -90,6 +92,7 @@ The rules are:
 - **The recap.** It tells every event on the table once, in the order of play, along with each write-out and recast that the history has from that episode's play. That the history records the right write-outs is only tested, and so is the text that's copied.
 - **The closing questions.** There are at most three, each about a recorded fact, and no person or kind of fact comes up twice. Someone who's dead, missing, in a coma or in prison is asked about only for that. If the newest fact is about one person, so is the first question. That they're given the episode's final facts, and which others they pick, are only tested.
 - **Stealing.** Writing on a storyline gives it to the writer whose turn it is, and nothing else changes an owner. It's wrapped exactly when its lead is left dead, and is then never taken. What a storyline is worth, the scores and who wins are only tested.
+- **Storylines.** An open one has just its lead's facts as they are now, and a wrapped one has none. That a wrapped one keeps its face is only tested.
 - **Cards and turns.** No card is lost or copied, in the deal or afterward. A turn is a draw, at most one pitch and a discard, and then passes to the next writer. Until an episode is over, whoever's turn it is has a move.
 - **Seats.** Seats are accepted exactly when they follow the rules under "Seats". Three writers play three episodes, two or four play four, and everyone opens equally many. Telling whether two names are the same, whatever their case, is only tested. So are trimming what's typed, and which reason a refusal gives.
 - **Hidden hands.** With two or more people, a person's hand may show, and they may move, only in their own turn and after pressing their button for that turn. A discard hides the hand again. A lone person's always shows. That a reload or a new season asks for the button again is only tested, and so is that the page gives no card away by other means.

@@ -98,7 +98,7 @@ pub fn Board.likeness_in(self, storyline: Int) -> Likeness {
   lead = @storylines[storyline].lead
   if not @storylines[storyline].is_wrapped { return @bible.likeness(lead) }
   death = @cards_in(storyline).last() else panic("only a scene can wrap a storyline")
-  @bible.likeness_after(lead, death.entry + 1)
+  Likeness { ..@bible.likeness_after(lead, death.entry + 1), facts: [] }
 }
 
 pub fn Board.worth(self, storyline: Int) -> Int {

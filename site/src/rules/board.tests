@@ -41,6 +41,16 @@ test "a death wraps a storyline, and its lead's return starts another" {
   expect [you, marge, sal].map(writer => board.ratings(writer)) == [7, 0, 3]
 }
 
+test "each wrapped storyline keeps its own face, however often its lead is recast" {
+  death = Fact { who: :rex, state: :dead }
+  var board = Board(Bible(), :rex).with_pitch(sal, solo(:rex, [:poison]))
+  expect board.recast(:rex, death)
+  board = board.with_pitch(you, solo(:rex, [:inheritance, :poison]))
+  expect board.recast(:rex, death)
+  board = board.with_pitch(you, solo(:rex, [:inheritance, :amnesia]))
+  expect List.filled_by(3, storyline => board.likeness_in(storyline).actor) == [0, 1, 2]
+}
+
 test "a death that's undone in the same turn wraps nothing" {
   board = Board(Bible(), :rex).with_pitch(sal, solo(:rex, [:poison, :resurrection]))
   expect board.on_set() == [Character.rex]

@@ -67,7 +67,7 @@ h3 { font: 700 1.2rem/1.4 var(--font-heading); }
 .choose.inviting { box-shadow: var(--invitation); }
 .choose[aria-pressed="true"] { box-shadow: 0 0 0 3px var(--gold); }
 
-.idle { font: italic 0.95rem var(--font-heading); color: var(--dim); }
+.idle, .fate { font: italic 0.95rem var(--font-heading); color: var(--dim); }
 
 .reminders {
   display: grid;

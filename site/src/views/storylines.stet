@@ -45,7 +45,11 @@ view StorylineRow(position: Int, storyline: Storyline) {
     <Portrait likeness={@likeness}/>
     <div class="lead">
       <h3>{storyline.lead.called}</h3>
-      <FactTags likeness={@likeness}/>
+      if storyline.is_wrapped {
+        <p class="fate">"Died in this storyline"</p>
+      } else {
+        <FactTags likeness={@likeness}/>
+      }
     </div>
     <ol class="scenes">
       if @cards.is_empty() {
