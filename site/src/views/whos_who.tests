@@ -1,9 +1,9 @@
 import json
-import test_tabs { BoundingBox, BrowserTab, becomes_true, css, role, wait }
+import test_tabs { BoundingBox, BrowserTab, becomes_true, css, open_tab, role, wait }
 import ../helpers { click_each, open_season, open_tape, tape_of_whims, tape_through }
 import ../rules/cast { Character }
 import ../rules/facts { Fact, facts_about }
-import ../rules/seats { usual_seats }
+import ../rules/seats { people, usual_seats }
 import ../state/tape { Tape }
 import ../story/narration { biography, events_told_by }
 
@@ -79,6 +79,60 @@ test "someone who's recast has their card's new face, and all of their history" 
     "Odile is written out and, though dead, is furious.",
     "Odile returns with an entirely different face. It is never again mentioned that Odile is dead.",
   ]
+}
+
+// Ann discards Vivica, and Bob recasts her.
+fn after_recasting_vivica(canceled: Str) -> BrowserTab {
+  tab = open_season(seats: people(["Ann", "Bob"]))
+  click_each(tab, ["I'm Ann", "Draw from the deck", "Skip to discard", "Discard Vivica Sterling"])
+  click_each(tab, ["I'm Bob", "Recast Vivica", canceled, "Recast and take", "Who's who"])
+  tab
+}
+
+test "a recast that ends a marriage is in both histories, and the spouse keeps their face" {
+  credits = open_tab("/")
+  first_hair = credits.attribute(css("li:nth-child(2) .hair"), "d")
+  credits.close()
+
+  tab = after_recasting_vivica("Vivica is married to Thorne")
+  recast = "Vivica returns with an entirely different face. It is never again mentioned that Vivica is married to Thorne."
+  expect history_of(tab, :vivica) == ["Vivica is written out, and takes it personally.", recast]
+  expect history_of(tab, :thorne) == [recast] and facts_of(tab, :thorne) == ["Secret"]
+  expect tab.attribute(entry(:thorne, ".hair"), "d") == first_hair
+
+  click_each(tab, ["Close", "Skip to discard", "Discard Sister Faith", "I'm Ann"])
+  click_each(tab, ["Draw from the deck", "Skip to discard", "Discard Thorne Sterling"])
+  click_each(tab, ["I'm Bob", "Recast Thorne"])
+  [first, second] = tab.texts(css(".biography li")) else panic("Thorne's history has two lines")
+  expect first == recast and second.starts_with("Thorne")
+}
+
+test "a recast that leaves a marriage alone isn't in the spouse's history" {
+  tab = after_recasting_vivica("Vivica is rich")
+  expect tab.texts(entry(:thorne, ":is(.tag, .uneventful)"))
+    == ["Wed to Vivica", "Secret", "Nothing has happened to Thorne yet."]
+}
+
+test "a recast that ends a romance is in the lover's history, and is in the recap once" {
+  tab = open_tape(Tape { seed: 101, seats: people(["Ann", "Bob", "Cy"]), episodes: [[]] })
+  click_each(tab, ["I'm Ann", "Draw from the deck", "Skip to discard", "Discard Sister Faith"])
+  click_each(tab, ["I'm Bob", "Draw from the deck", "Skip to discard", "Discard Dante Nocturne"])
+  click_each(tab, ["I'm Cy", "Recast Dante", "Dante is in love with Crystal", "Recast and take"])
+  tab.click("Who's who")
+  recast = "Dante returns with an entirely different face. It is never again mentioned that Dante is in love with Crystal."
+  expect facts_of(tab, :crystal).is_empty() and history_of(tab, :crystal) == [recast]
+
+  tab.click("Close")
+  for turn in 2..18 {
+    if turn > 2 {
+      click_each(tab, ["I'm {["Ann", "Bob", "Cy"][turn % 3]}", "Draw from the deck"])
+    }
+
+    click_each(tab, ["Skip to discard", css(".discarding li:last-child button")])
+  }
+
+  tab.click("Read the recap")
+  expect tab.texts(css(".backstage")).filter(line => line.contains("Crystal")) == [recast]
 }
 
 test "a half-written pitch isn't in the list, and looking changes neither it nor the save" {
