@@ -27,6 +27,11 @@ pub fn Entry.left_behind(self, bond: State) -> Character? {
   ended.other_than(scene.lead)
 }
 
+pub proof fn Entry.finds_the_survivor(self, scene: Scene, ended: Fact) {
+  require is_coherent(@before), @beat == :scene(scene), @before.has(ended), scene.parts(ended)
+  claim @left_behind(ended.state) == ended.other_than(scene.lead)
+}
+
 // What's true once someone has been cut from the show.
 pub spec fn after_cut(facts: [Fact], who: Character) -> [Fact] {
   if is_on_record(facts, who, :grudge) { facts } else { facts + [Fact { who, state: :grudge }] }
@@ -42,7 +47,7 @@ spec fn left_by(entry: Entry) -> [Fact] {
 }
 
 // The facts that stand once the first `count` entries have happened.
-spec fn facts_after(history: [Entry], count: Int) -> [Fact] {
+pub spec fn facts_after(history: [Entry], count: Int) -> [Fact] {
   if count == 0 { backstory } else { left_by(history[count - 1]) }
 }
 
@@ -92,6 +97,7 @@ pub type Bible { pub readonly facts: List<Fact>, pub readonly history: List<Entr
   claim every position, entry in @history { entry.before == facts_after(@history, position) }
   claim @facts == facts_after(@history, @history.size)
   claim is_coherent(@facts)
+  claim every entry in @history { is_coherent(entry.before) }
   // Nobody who's dead is married or in love, even between the scenes of one pitch.
   claim every who: Character {
     if is_on_record(@facts, who, :dead) { is_single(@facts, who) }

@@ -1,5 +1,5 @@
 // Tells one entry of the bible in a few sentences.
-import ../rules/bible { Bible, Entry }
+import ../rules/bible { Bible, Entry, facts_after, is_coherent }
 import ../rules/cast { Character }
 import ../rules/continuity { Scene }
 import ../rules/facts { Fact, State, holds, is_sidelined, sideline_of }
@@ -102,6 +102,22 @@ spec fn has_part_in(entry: Entry, who: Character) -> Bool {
       or entry.left_behind(:married) == who
       or entry.left_behind(:in_love) == who
     :cut(subject) | :recast(subject, _) => subject == who
+  }
+}
+
+// Whatever gives a character a fact, or takes one away, is an entry that they have a part in. So
+// it's in their biography, once.
+pub proof fn no_change_goes_untold(bible: Bible, position: Int, who: Character, fact: Fact) {
+  require 0 <= position < bible.history.size, fact.who == who or fact.partner == who
+  require facts_after(bible.history, position).has(fact)
+    != facts_after(bible.history, position + 1).has(fact)
+  claim has_part_in(bible.history[position], who)
+
+  entry = bible.history[position]
+  prove entry.before == facts_after(bible.history, position) and is_coherent(entry.before)
+  if entry.beat is :recast(_, canceled) { prove fact == canceled }
+  if entry.beat is :scene(scene) and entry.before.has(fact) and scene.parts(fact) {
+    entry.finds_the_survivor(scene, fact)
   }
 }
 
