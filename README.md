@@ -60,7 +60,7 @@ A storyline that a death has wrapped shows no facts, in words or in its portrait
 - A steal takes all of a storyline's ratings, so scores swing widely. Leaving the lead missing, jailed or in a coma makes a steal harder. Leaving them dead wraps the storyline, which rules one out.
 - Whoever reaches the discards holds a grudge, so a recasting always has a fact to cancel. A recast may cancel any one fact, awkward or not, and that character may be discarded in the same turn.
 - A lover or a spouse who's in the discards may still co-star.
-- A marriage or a romance is one fact that two people share, so canceling it frees both.
+- A marriage or a romance is one fact that two people share, so canceling it frees both. That recast is in both histories, in the same words, and the partner keeps their face. The television and the recap tell it once.
 - Any discarded character can be taken, but only the top discarded event.
 - If an event needs a fact that isn't there, the refusal names that one, as in "Rex isn't in a coma".
 - With nobody to co-star, a refusal names the lead's own fact if one would rule the event out anyway.
@@ -86,7 +86,7 @@ The rules are:
 - **Continuity.** Every event on the table was allowed, when it was played, by the recorded facts of its lead and its co-star. Someone who's dead, missing, in prison or in a coma never co-stars, and can only lead an event that ends that state. Nobody has two spouses at once, and an open storyline never has a dead lead.
 - **Moves.** A move is accepted exactly when the rules allow it, and a refused move changes nothing. So a pitch is never refused if it's time to write, you hold its cards, it's the right length, its co-stars are available and continuity allows each scene.
 - **Facts.** A move changes only the facts on its cards, except that a recast cancels one, a death ends the lead's couples, and whoever goes to the discards gains a grudge. The history accounts for every change of fact since the season began. The facts and the history carry over between episodes.
-- **Deaths.** Nobody who's dead is ever married or in love, even between the scenes of a pitch. A death changes nobody else's facts, except to end their marriage or romance with whoever died. Finding who's left behind, to name them in the story and in their history, is only tested.
+- **Deaths.** Nobody who's dead is ever married or in love, even between the scenes of a pitch. A death changes nobody else's facts, except to end their marriage or romance with whoever died. Whoever is left behind has the death in their history. That its telling names them, and that no bystander is taken for them, are only tested.
 - **Refusals.** When continuity is the first thing wrong with a pitch, the refusal gives a fact that really is in the way, or really is needed and absent. As you build a pitch, the scenes that can come next are exactly those that the rules would take, and each objection comes from such a fact. Joining several objections into one refusal is only tested, and so is the refusal when there's nobody to co-star.
 - **Recasting.** It cancels exactly the one chosen fact about that character, and keeps every other fact and all of the history. Anyone in the discards can be recast as a draw, and no other move takes them from there. The new face is only tested.
 - **The recap.** It tells every event on the table once, in the order of play, along with each write-out and recast that the history has from that episode's play. That the history records the right write-outs is only tested, and so is the text that's copied.
@@ -97,7 +97,7 @@ The rules are:
 - **Seats.** Seats are accepted exactly when they follow the rules under "Seats". Three writers play three episodes, two or four play four, and everyone opens equally many. Telling whether two names are the same, whatever their case, is only tested. So are trimming what's typed, and which reason a refusal gives.
 - **Hidden hands.** With two or more people, a person's hand may show, and they may move, only in their own turn and after pressing their button for that turn. A discard hides the hand again. A lone person's always shows. That a reload or a new season asks for the button again is only tested, and so is that the page gives no card away by other means.
 - **Titles.** An episode is named after its highest-rated scene with an unused form of title, or its highest-rated scene if there's none. Finding which forms the earlier episodes used, and breaking ties, are only tested.
-- **Who's who.** The list has each character once, in the order above, with just their recorded facts. "In your hand", "On the table" and "In the discards" are always right, and the list is the same however the other cards lie among the deck and the hidden hands. A character's history has, in order, just the times that they led, co-starred, were left behind by a death, were written out or were recast. So a recast that ends a couple isn't in the partner's history. That looking changes nothing is only tested.
+- **Who's who.** The list has each character once, in the order above, with just their recorded facts. "In your hand", "On the table" and "In the discards" are always right, and the list is the same however the other cards lie among the deck and the hidden hands. A character's history has, in order, just the times that they led, co-starred, were left behind by a death, were written out, were recast, or lost a marriage or a romance to their partner's recast. Whatever gives them a fact or takes one away is there, once. That looking changes nothing is only tested.
 
 Two things are proved of the page itself, by Stet's experimental model of one:
 

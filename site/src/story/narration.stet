@@ -101,7 +101,8 @@ spec fn has_part_in(entry: Entry, who: Character) -> Bool {
       or scene.costar == who
       or entry.left_behind(:married) == who
       or entry.left_behind(:in_love) == who
-    :cut(subject) | :recast(subject, _) => subject == who
+    :cut(subject) => subject == who
+    :recast(subject, canceled) => subject == who or canceled.who == who or canceled.partner == who
   }
 }
 
@@ -129,7 +130,7 @@ spec fn lines_about(who: Character, bible: Bible, count: Int) -> [Text] {
 }
 
 // Everything that has happened to a character, whoever played them: as lead, as co-star, or as the
-// one who's left behind.
+// one whom a death or a recast leaves single.
 pub fn biography(bible: Bible, who: Character) -> List<Text> {
   claim result == lines_about(who, bible, bible.history.size)
 
@@ -138,7 +139,8 @@ pub fn biography(bible: Bible, who: Character) -> List<Text> {
     invariant lines == lines_about(who, bible, position)
 
     is_bereaved = entry.left_behind(:married) == who or entry.left_behind(:in_love) == who
-    if entry.subject() == who or entry.scene()?.costar == who or is_bereaved {
+    is_parted = entry.beat is :recast(_, canceled) and canceled.is_about(who)
+    if entry.subject() == who or entry.scene()?.costar == who or is_bereaved or is_parted {
       lines.push(narrate(bible, position))
     }
   }
