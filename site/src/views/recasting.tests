@@ -47,7 +47,7 @@ test "the television shows both actors, and a wrapped storyline keeps the old on
   old_hair = tab.attribute(css(".screen > :first-child .hair"), "d")
   expect tab.attribute(css(".screen > :last-child .hair"), "d") != old_hair
   expect tab.attribute(css(".wrapped .hair"), "d") == old_hair
-  expect tab.texts(css(".wrapped .tag")).has("Dead")
+  expect tab.texts(css(".wrapped .lead > *")) == ["Crystal", "Died in this storyline"]
   expect tab.has_text(css(".caption"), "It is never again mentioned that Crystal is dead.")
 }
 
