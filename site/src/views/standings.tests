@@ -1,0 +1,61 @@
+// These scroll a recap, and watch the column beside it.
+import test_tabs { BoundingBox, BrowserTab, css, wait }
+import ../helpers { open_tape, tape_through }
+import ../rules/seats { table_for }
+import ../state/tape { Tape }
+
+with test_tabs
+
+const parts = css("aside :is(.award, tbody tr, button.primary)")
+
+fn open_recap(tape: Tape, width: Int, height: Int) -> BrowserTab {
+  tab = open_tape(tape)
+  tab.resize(width, height)
+  tab.click("Read the recap")
+  wait(1s)
+  expect tab.bounding_box(css(".masthead")).y == 0.0
+  tab
+}
+
+fn scroll(tab: BrowserTab, distance: F64) {
+  tab.scroll_by(css(".page"), 0.0, distance)
+  wait(300ms)
+}
+
+fn is_in_view(box: BoundingBox, height: Int) -> Bool {
+  0.0 <= box.y and box.y + box.height <= F64(height)
+}
+
+// The award, each place and the button are each wholly in view at some point of this scroll.
+fn expect_all_seen(tab: BrowserTab, height: Int, distance: F64) {
+  var seen = tab.bounding_boxes(parts).map(box => is_in_view(box, height))
+  for _ in 0..20 {
+    if not seen.has(false) { break }
+    scroll(tab, distance / 20.0)
+    for position, box in tab.bounding_boxes(parts) {
+      if is_in_view(box, height) { seen[position] = true }
+    }
+  }
+
+  expect -tab.bounding_box(css(".masthead")).y <= distance + 1.0 and not seen.has(false)
+}
+
+test "on a large phone held sideways, a short scroll shows every place and the button" {
+  set_time_limit(2m)
+  (width, height) = each((932, 430), (1024, 500))
+  tab = open_recap(tape_through(4, seats: table_for(4).all), width, height)
+  expect tab.count(parts) == 6 and tab.is_visible("Renew for another season")
+  expect_all_seen(tab, height, 600.0)
+}
+
+test "on a laptop, the award, the standings and the button stay in view to the recap's end" {
+  set_time_limit(2m)
+  tab = open_recap(tape_through(4, seats: table_for(4).all), 1280, 800)
+  for _ in 0..4 {
+    scroll(tab, 300.0)
+    expect tab.bounding_box(css(".award")).y == 16.0
+    expect tab.bounding_boxes(parts).all(box => is_in_view(box, 800))
+  }
+
+  expect is_in_view(tab.bounding_box("Copy this recap"), 800)
+}
