@@ -1,7 +1,8 @@
 // These scroll a recap, and watch the column beside it.
+import random
 import test_tabs { BoundingBox, BrowserTab, css, wait }
 import ../helpers { open_tape, tape_through }
-import ../rules/seats { table_for }
+import ../rules/seats { people, table_for }
 import ../state/tape { Tape }
 
 with test_tabs
@@ -13,6 +14,7 @@ fn open_recap(tape: Tape, width: Int, height: Int) -> BrowserTab {
   tab.resize(width, height)
   tab.click("Read the recap")
   wait(1s)
+  scroll(tab, -5000.0)
   expect tab.bounding_box(css(".masthead")).y == 0.0
   tab
 }
@@ -31,13 +33,13 @@ fn expect_all_seen(tab: BrowserTab, height: Int, distance: F64) {
   var seen = tab.bounding_boxes(parts).map(box => is_in_view(box, height))
   for _ in 0..20 {
     if not seen.has(false) { break }
-    scroll(tab, distance / 20.0)
+    scroll(tab, (distance / 20.0).floor())
     for position, box in tab.bounding_boxes(parts) {
       if is_in_view(box, height) { seen[position] = true }
     }
   }
 
-  expect -tab.bounding_box(css(".masthead")).y <= distance + 1.0 and not seen.has(false)
+  expect -tab.bounding_box(css(".masthead")).y <= distance and not seen.has(false)
 }
 
 test "on a large phone held sideways, a short scroll shows every place and the button" {
@@ -58,4 +60,38 @@ test "on a laptop, the award, the standings and the button stay in view to the r
   }
 
   expect is_in_view(tab.bounding_box("Copy this recap"), 800)
+}
+
+const widest_names = ["WWWWWWWWWWWW", "WWWWWWWWWWWM", "MWWWWWWWWWWW", "WWWWWMWWWWWW"]
+
+fn column_height(tab: BrowserTab) -> F64 {
+  [first, .., last] = tab.bounding_boxes(css("aside > *")) else panic("the column is empty")
+  last.y + last.height - first.y
+}
+
+test "in any window, scrolling by the column's height shows all of it, or else it stays put" {
+  set_time_limit(5m)
+  (is_finale, spare) = (each(true, false), each(-250, -100, -10, 35, 200))
+  var rng = random.new(spare + (if is_finale { 1 } else { 0 }) + 250)
+  writers = 2 + rng.below(3)
+  seats = if rng.below(2) == 0 { table_for(writers).all } else { people(widest_names[..writers]) }
+  episodes = if not is_finale { 1 + rng.below(2) } else if writers == 3 { 3 } else { 4 }
+  tape = tape_through(episodes, seats: seats)
+  for width in [360 + rng.below(541), 901 + rng.below(799)] {
+    tab = open_recap(tape, width, 800)
+    column = column_height(tab)
+    height = (column.to_int_clamped(0, 2000) + spare).clamp(280, 2000)
+    tab.resize(width, height)
+    wait(1s)
+    expect_all_seen(tab, height, column)
+    if width > 900 and spare > 32 {
+      scroll(tab, 100.0)
+      before = tab.bounding_boxes(parts)
+      scroll(tab, 5000.0)
+      expect tab.bounding_boxes(parts).all(box => is_in_view(box, height))
+      if spare > 48 { expect tab.bounding_boxes(parts) == before }
+    }
+
+    tab.close()
+  }
 }
