@@ -70,6 +70,7 @@ A storyline that a death has wrapped shows no facts, in words or in its portrait
 - A name's characters are counted as a reader would, so an accented letter or an emoji is one. A cast member's name is their short one or their full one, and "You" is matched in any case.
 - A card that's taken from the discards was face up, so reports and the television still name it. A card from the deck is never named.
 - A save that the rules refuse still offers its seats to the next season, if they're good ones.
+- The award, the standings and their button stay put beside a recap if they all fit in the window. Otherwise they scroll with it until the last of them shows, so scrolling by their height brings each into view. In a narrow window they're above the recap.
 - In a window under 560 pixels high, the desk stays in view only while you discard, while the device is being passed, and once the episode is over. Under 260 it would cover the whole table, so it never does.
 
 ## The rules that it keeps
@@ -108,7 +109,7 @@ The rest is only tested:
 
 - **Words.** All 22 phrases for facts are read back through refusals. Each script has to contain a phrase that gives its own event away, and none of another's. Each way of telling a recast has to say where it leaves the character.
 - **Ratings and rivals.** In seasons of random moves, the ratings are compared with a plain scorekeeper, and each rival's move has to be accepted in every position. Bev has to steal wherever she can.
-- **The page.** No claim covers what it shows, how clicks become a draft and a move, or how saved moves are handed to the rules. In ten positions, tests click through every pitch or every recasting, and compare those with what the rules take. In four seasons, they compare each recap, shown and copied, with the moves. Others play a whole season, and try double clicks, reloads, two tabs, full storage, a damaged save, a phone held either way, six discarded characters at 1280 by 800, four of the widest names, and the Tab key. With several people, they look for hidden cards after every move of two episodes, and compare the pages of deals that differ only in what's hidden. They read Who's who back through two seasons, work it by keyboard, and fit it in four windows. A script kills a real Chromium two seconds after each kind of change to a save, plays from the older position while the disk is busy, and sees the season come back. No power cut or real screen reader was tried. They count the organ's stings, but can't hear them.
+- **The page.** No claim covers what it shows, how clicks become a draft and a move, or how saved moves are handed to the rules. In ten positions, tests click through every pitch or every recasting, and compare those with what the rules take. In four seasons, they compare each recap, shown and copied, with the moves. Others play a whole season, and try double clicks, reloads, two tabs, full storage, a damaged save, a phone held either way, six discarded characters at 1280 by 800, four of the widest names, the standings in windows shorter and taller than they are, and the Tab key. With several people, they look for hidden cards after every move of two episodes, and compare the pages of deals that differ only in what's hidden. They read Who's who back through two seasons, work it by keyboard, and fit it in four windows. A script kills a real Chromium two seconds after each kind of change to a save, plays from the older position while the disk is busy, and sees the season come back. No power cut or real screen reader was tried. They count the organ's stings, but can't hear them.
 
 The season is saved in the browser as its seed, its seats and its moves, and is played through the rules again when it's loaded. A save from before seasons outlasted a crash is read from its old place until the next move, and one from before there were seats loads as You, Marge and Sal. If the rules refuse a save, as they do one with bad seats and may after a change to the rules, the cards or the deal, the page starts from the opening credits. A new season asks before it replaces any save, even one that's finished or can't be loaded.
 

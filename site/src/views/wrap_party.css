@@ -9,7 +9,7 @@
   scroll-margin-top: 6rem;
 }
 
-aside { position: sticky; top: 1rem; display: grid; grid-template-columns: minmax(0, 1fr); gap: 0.75rem; }
+aside { display: grid; grid-template-columns: minmax(0, 1fr); align-content: start; gap: 0.75rem; }
 aside :global(:is(table, thead, tr, th, td)) { border-color: #fff3; background: none; font-size: 1rem; }
 aside :global(:is(th, td)) { padding-inline: 0.2rem; }
 aside :global(th) { font-size: 0.8rem; }
@@ -23,5 +23,17 @@ aside :global(td:last-child) { font-weight: 700; color: var(--gold); }
 
 @media (max-width: 900px) {
   .wrap-party { grid-template-columns: minmax(0, 1fr); padding-inline: 0.75rem; }
-  aside { position: static; }
+}
+
+/* The column sticks by its foot, so one that's taller than the window scrolls until that shows.
+   A shorter one is stretched to the window's height, which holds it at the top. */
+@media (width > 900px) {
+  aside {
+    position: sticky;
+    bottom: 0;
+    align-self: end;
+    min-height: min(100% + 2rem, 100dvh - 1rem);
+    margin-bottom: -2rem;
+    padding-bottom: 1rem;
+  }
 }
