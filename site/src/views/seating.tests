@@ -76,6 +76,20 @@ const refusals: List<(List<Seat>, Text)> = [
   ([:person("Sal"), :rival(:sal)], "Two seats are called “Sal”. Each needs a name of its own."),
   (people(["You", "Ann"]), "“You” is only for a lone person. Give everyone a name."),
   ([:rival(:marge), :rival(:sal)], "At least one seat has to hold a person."),
+  (people(["\u{200b}", "Bob"]), "The person in seat 1 needs a name."),
+  (people(["\u{3164}", "Bob"]), "The person in seat 1 needs a name."),
+  (people(["Bob", "\u{200b} \u{200b}"]), "The person in seat 2 needs a name."),
+  (people(["Ann", "Ann\u{200b}"]), "Two seats are called “Ann”. Each needs a name of its own."),
+  (people(["R\u{200b}ex", "Bob"]), "“R\u{200b}ex” is a cast member’s name. Pick another."),
+  (people(["You\u{200b}", "Bob"]), "“You” is only for a lone person. Give everyone a name."),
+  (
+    people(["\u{202e}Ann", "Bob"]),
+    "The name in seat 1 has a hidden control for the direction of text. Type it afresh.",
+  ),
+  (
+    people(["Bob", "Z" + "\u{301}".repeat(5)]),
+    "The name in seat 2 has more than 4 accents in a row.",
+  ),
 ]
 
 test "bad seats are refused with their reason, and leave the save alone" {
@@ -105,4 +119,17 @@ test "names are trimmed, shown as typed, and saved with the season" {
   tab.reload()
   expect tab.texts(css(".scoreboard strong")) == names
   expect tab.is_visible(if names[0] == "Sal" { "Draw from the deck" } else { "I'm Zoë" })
+}
+
+const family = "👩\u{200d}👩\u{200d}👧"
+
+test "a name in any script starts a season, and is shown as typed" {
+  name: Text =
+    each("Nguyễn", "प्रिया", "שרה", "❤\u{fe0f}", family, "Z" + "\u{301}".repeat(4), "Ｒｅｘ")
+  tab = open_tab("/")
+  tab.click("Start the season")
+  fill_in(tab, people([name, "Bob"]))
+  tab.click("Start writing")
+  expect tab.texts(css(".scoreboard strong")) == [name, "Bob"]
+  expect tab.texts(css(".prompt")) == ["Pass to {name}"]
 }
