@@ -17,6 +17,8 @@ Starting any season first shows two to four seats, in turn order. They begin as 
 
 A person's name is trimmed, is 1 to 12 characters long, and is shown as typed. Ignoring case, no two seats share a name, and none has a cast member's. "You" is only for a lone person. Bad seats don't start a season, and the page says what's wrong. A save is replaced only after a yes, and backing out keeps it.
 
+Characters that Unicode calls ignorable by default, such as a zero-width space, count for nothing in judging whether a name is blank, or the same as another seat's, a cast member's or "You". A name is refused if it has a control for the direction of text, or more than four accents in a row. Other look-alikes are allowed, such as a full-width "Ｒｅｘ", or "IŞIK" beside "Işık". A saved season isn't held to this paragraph, so it keeps its names to the end.
+
 Three writers play three episodes, and two or four play four. The first seat opens episode 1, and so on round the table. Everyone is dealt two characters and seven events, and has at most six turns an episode. The deal depends on the seed and the number of seats, and not on who's in them. Scores, storylines, reports, standings and the award use the seats' names, and each seat has its own color.
 
 ## Passing the device
@@ -68,6 +70,7 @@ A storyline that a death has wrapped shows no facts, in words or in its portrait
 - The recap also tells who was written out or recast during play, in italics. A recast that leaves someone dead, missing, in a coma or in prison says that they still are.
 - A recap's closing questions start from the newest facts. Any news of someone in one of those states raises the question of that state, and their couples aren't asked about.
 - A name's characters are counted as a reader would, so an accented letter or an emoji is one. A cast member's name is their short one or their full one, and "You" is matched in any case.
+- An accent is any mark that takes no room of its own, even one that's typed as part of its letter, and an ignorable character doesn't break a row of them. A vowel sign that takes room isn't one, since ordinary Burmese has five marks in a row.
 - A card that's taken from the discards was face up, so reports and the television still name it. A card from the deck is never named.
 - A save that the rules refuse still offers its seats to the next season, if they're good ones.
 - The award, the standings and their button stay put beside a recap if they all fit in the window. Otherwise they scroll with it until the last of them shows, so scrolling by their height brings each into view. In a narrow window they're above the recap.
@@ -95,7 +98,7 @@ The rules are:
 - **Stealing.** Writing on a storyline gives it to the writer whose turn it is, and nothing else changes an owner. It's wrapped exactly when its lead is left dead, and is then never taken. What a storyline is worth, the scores and who wins are only tested.
 - **Storylines.** An open one has just its lead's facts as they are now, and a wrapped one has none. That a wrapped one keeps its face is only tested.
 - **Cards and turns.** No card is lost or copied, in the deal or afterward. A turn is a draw, at most one pitch and a discard, and then passes to the next writer. Until an episode is over, whoever's turn it is has a move.
-- **Seats.** Seats are accepted exactly when they follow the rules under "Seats". Three writers play three episodes, two or four play four, and everyone opens equally many. Telling whether two names are the same, whatever their case, is only tested. So are trimming what's typed, and which reason a refusal gives.
+- **Seats.** Seats are accepted exactly when they follow the rules under "Seats". Three writers play three episodes, two or four play four, and everyone opens equally many. Seats that can start a season can always be loaded again. Telling whether two names are the same, whether one is blank, and whether it has a control for direction or too many accents, is only tested. So are trimming what's typed, which reason a refusal gives, and that the page holds a new season to the stricter rules.
 - **Hidden hands.** With two or more people, a person's hand may show, and they may move, only in their own turn and after pressing their button for that turn. A discard hides the hand again. A lone person's always shows. That a reload or a new season asks for the button again is only tested, and so is that the page gives no card away by other means.
 - **Titles.** An episode is named after its highest-rated scene with an unused form of title, or its highest-rated scene if there's none. Finding which forms the earlier episodes used, and breaking ties, are only tested.
 - **Who's who.** The list has each character once, in the order above, with just their recorded facts. "In your hand", "On the table" and "In the discards" are always right, and the list is the same however the other cards lie among the deck and the hidden hands. A character's history has, in order, just the times that they led, co-starred, were left behind by a death, were written out, were recast, or lost a marriage or a romance to their partner's recast. Whatever gives them a fact or takes one away is there, once. That looking changes nothing is only tested.

@@ -2,6 +2,7 @@
 import json { Json }
 import unicode
 import ./cast { Character }
+import ./names { has_direction_control, has_too_many_accents, is_same_name, looks_blank }
 
 pub const fewest_seats = 2
 pub const most_seats = 4
@@ -36,8 +37,13 @@ pub fn Seat.called(self) -> Str {
   }
 }
 
-pub fn is_same_name(one: Str, other: Str) -> Bool {
+// How a name looks matters only to a season that's starting. A saved one may be from before it did,
+// and still has to load.
+pub type Occasion = starting | loading
+
+fn clash(one: Str, other: Str, occasion: Occasion) -> Bool {
   unicode.name_key(one) == unicode.name_key(other)
+    or (occasion == :starting and is_same_name(one, other))
 }
 
 // `seat` is a place in the turn order, counted from 0.
@@ -46,41 +52,45 @@ pub type BadSeats =
   | nobody_human
   | blank_name(seat: Int)
   | untrimmed_name(seat: Int)
+  | direction_control(seat: Int)
+  | piled_accents(seat: Int)
   | long_name(Text)
   | cast_name(Text)
   | shared_name(Text)
   | you_in_company
 
 // The rule as a player is told it.
-spec fn are_good(seats: [Seat]) -> Bool {
+spec fn are_good(seats: [Seat], occasion: Occasion) -> Bool {
   people = seats.count(seat => seat is :person(_))
   2 <= seats.size <= 4
     and people >= 1
     and (every seat in seats {
       if seat is :person(name) {
-        is_good_name(name) and (people == 1 or not is_same_name(name, "You"))
+        is_good_name(name, occasion) and (people == 1 or not clash(name, "You", occasion))
       }
     })
     and (every later, seat in seats {
-      every other in seats[..later] { not is_same_name(seat.called(), other.called()) }
+      every other in seats[..later] { not clash(seat.called(), other.called(), occasion) }
     })
 }
 
-spec fn is_good_name(name: Str) -> Bool {
+spec fn is_good_name(name: Str, occasion: Occasion) -> Bool {
   unicode.trim(name) == name
     and 1 <= unicode.grapheme_count(name) <= 12
+    and (occasion == :loading
+      or not (looks_blank(name) or has_direction_control(name) or has_too_many_accents(name)))
     and every who in Character.all {
-      not is_same_name(name, who.called) and not is_same_name(name, who.full_name)
+      not clash(name, who.called, occasion) and not clash(name, who.full_name, occasion)
     }
 }
 
 // The seats of a season, in turn order.
 pub type Seats { pub readonly all: List<Seat> }
-  claim are_good(@all)
+  claim are_good(@all, :loading)
 
 // Fails with a BadSeats.
-pub fn Seats.new(seats: [Seat]) -> Seats {
-  claim succeeds == are_good(seats)
+pub fn Seats.new(seats: [Seat], occasion: Occasion = :starting) -> Seats {
+  claim succeeds == are_good(seats, occasion)
   claim if succeeds { result.all == seats }
 
   if seats.size < fewest_seats or seats.size > most_seats { fail BadSeats.wrong_count }
@@ -88,11 +98,11 @@ pub fn Seats.new(seats: [Seat]) -> Seats {
   if people == 0 { fail BadSeats.nobody_human }
   for position, seat in seats {
     if seat is :person(name) {
-      check_name(name, position)
-      if people > 1 and is_same_name(name, "You") { fail BadSeats.you_in_company }
+      check_name(name, position, occasion)
+      if people > 1 and clash(name, "You", occasion) { fail BadSeats.you_in_company }
     }
 
-    if seats[..position].first_where(other => is_same_name(seat.called(), other.called()))
+    if seats[..position].first_where(other => clash(seat.called(), other.called(), occasion))
         is some(first) {
       fail BadSeats.shared_name(first.called())
     }
@@ -123,15 +133,24 @@ pub fn Seats.rival_at(self, writer: Writer) -> Rival? {
   rival
 }
 
-fn check_name(name: Str, seat: Int) {
-  claim succeeds == is_good_name(name)
+fn check_name(name: Str, seat: Int, occasion: Occasion) {
+  claim succeeds == is_good_name(name, occasion)
+
+  // These come first, since a refusal that quoted such a name couldn't be read either.
+  if occasion == :starting {
+    if looks_blank(name) { fail BadSeats.blank_name(seat) }
+    if has_direction_control(name) { fail BadSeats.direction_control(seat) }
+    if has_too_many_accents(name) { fail BadSeats.piled_accents(seat) }
+  }
 
   // A character is what a reader would count as one, however it's encoded.
   length = unicode.grapheme_count(name)
   if length == 0 { fail BadSeats.blank_name(seat) }
   if unicode.trim(name) != name { fail BadSeats.untrimmed_name(seat) }
   if length > longest_name { fail BadSeats.long_name(name) }
-  if Character.all.any(who => is_same_name(name, who.called) or is_same_name(name, who.full_name)) {
+  if Character.all.any(
+    who => clash(name, who.called, occasion) or clash(name, who.full_name, occasion)
+  ) {
     fail BadSeats.cast_name(name)
   }
 }

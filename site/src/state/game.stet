@@ -60,7 +60,7 @@ pub live has_save = @saved.is_unreadable
 
 // The seats that a new season starts from.
 pub fn last_seats() -> List<Seat> {
-  (Seats(@recorded.seats) catch _ { Seats.usual() }).all
+  (Seats(@recorded.seats, occasion: :loading) catch _ { Seats.usual() }).all
 }
 
 // Does nothing if there's a save, even one that another tab has only just made.

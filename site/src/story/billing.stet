@@ -6,7 +6,7 @@ import ../rules/episode { Episode }
 import ../rules/events { Event }
 import ../rules/facts { Fact, is_sidelined, sideline_of }
 import ../rules/season { episodes_for }
-import ../rules/seats { is_same_name }
+import ../rules/names { is_same_name }
 import ./phrases { listed }
 import ./recap { write_recap }
 

@@ -5,6 +5,7 @@ import widgets/dialog
 import widgets/tabs
 import ../rules/episode { acts, going_out_bonus }
 import ../rules/events { Event }
+import ../rules/names { most_accents }
 import ../rules/seats { longest_name }
 
 table Topic | label: Str {
@@ -116,7 +117,9 @@ view Company() {
     <dt>"Names"</dt>
     <dd>
       "A name has 1 to {longest_name} characters, less any spaces round it. Whatever its case, it "
-      "can’t be another seat’s or a cast member’s. “You” is only for a lone person."
+      "can’t be another seat’s or a cast member’s. “You” is only for a lone person. Invisible "
+      "characters don’t make a name, or make it different. A name can’t have a control for the "
+      "direction of text, or more than {most_accents} accents in a row."
     </dd>
     <dt>"Passing"</dt>
     <dd>

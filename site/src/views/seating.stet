@@ -2,9 +2,8 @@
 import icons { Icon }
 import unicode
 import widgets/dialog
-import ../rules/seats {
-  BadSeats, Rival, Seat, Seats, fewest_seats, is_same_name, longest_name, most_seats,
-}
+import ../rules/names { is_same_name, most_accents }
+import ../rules/seats { BadSeats, Rival, Seat, Seats, fewest_seats, longest_name, most_seats }
 
 // A seat as it's being filled in. It holds a person if it has no rival.
 data Chair { key id: Int, rival: Rival? = none, name: Text = "" }
@@ -31,6 +30,10 @@ fn explained(problem: BadSeats) -> Text {
     :nobody_human => "At least one seat has to hold a person."
     :blank_name(seat) => "The person in seat {seat + 1} needs a name."
     :untrimmed_name(seat) => "The name in seat {seat + 1} starts or ends with a space."
+    :direction_control(seat) =>
+      "The name in seat {seat + 1} has a hidden control for the direction of text. Type it afresh."
+    :piled_accents(seat) =>
+      "The name in seat {seat + 1} has more than {most_accents} accents in a row."
     :long_name(name) => "“{name}” is too long. A name has at most {longest_name} characters."
     :cast_name(name) => "“{name}” is a cast member’s name. Pick another."
     :shared_name(name) => "Two seats are called “{name}”. Each needs a name of its own."

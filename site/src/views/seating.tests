@@ -133,3 +133,29 @@ test "a name in any script starts a season, and is shown as typed" {
   expect tab.texts(css(".scoreboard strong")) == [name, "Bob"]
   expect tab.texts(css(".prompt")) == ["Pass to {name}"]
 }
+
+test "a season that was saved with a name that's now refused plays on, but can't be renewed with it" {
+  name: Text = each(
+    "\u{200b}",
+    "Ann\u{200b}",
+    "R\u{200b}ex",
+    "You\u{200b}",
+    "\u{202e}Bob",
+    "Z" + "\u{301}".repeat(80),
+  )
+  tab = open_tab("/")
+  tab.store(:local, "season", json.encode(Tape {
+    seed: 3,
+    seats: people(["Ann", name]),
+    episodes: [[:draw]],
+  }))
+
+  tab.reload()
+  click_each(tab, ["I'm Ann", "Skip to discard", "Discard Flashback"])
+  tab.reload()
+  expect tab.texts(css(".scoreboard [data-writer='1'] strong")) == [name]
+  expect tab.texts(css(".prompt")) == ["Pass to {name}"]
+
+  click_each(tab, ["New season", "Start writing"])
+  expect seats_shown(tab) == ["Ann", name] and tab.count(css(".seating [role=alert]")) == 1
+}

@@ -1,0 +1,40 @@
+// What a reader sees of a name.
+import unicode
+
+pub const most_accents = 4
+
+// Characters that Unicode calls ignorable by default, such as a zero-width space, don't show.
+fn visible(name: Str) -> Text {
+  var shown = ""
+  for c in name.chars {
+    if not unicode.is_default_ignorable(c) { shown.push_char(c) }
+  }
+
+  shown
+}
+
+pub fn looks_blank(name: Str) -> Bool { unicode.trim(visible(name)).is_empty() }
+
+pub fn is_same_name(one: Str, other: Str) -> Bool {
+  unicode.name_key(visible(one)) == unicode.name_key(visible(other))
+}
+
+// These are the characters with Unicode's property Bidi_Control.
+pub fn has_direction_control(name: Str) -> Bool {
+  name.chars.any(
+    c => c is '\u{61c}' | '\u{200e}' | '\u{200f}' | '\u{202a}'..='\u{202e}' | '\u{2066}'..='\u{2069}'
+  )
+}
+
+// An accent is a mark that takes no room of its own, so that several pile up. It counts even if
+// it's typed as part of its letter.
+pub fn has_too_many_accents(name: Str) -> Bool {
+  var in_a_row = 0
+  for c in unicode.nfd(visible(name)).chars {
+    is_accent = unicode.category(c) is :nonspacing_mark | :enclosing_mark
+    in_a_row = if is_accent { in_a_row + 1 } else { 0 }
+    if in_a_row > most_accents { return true }
+  }
+
+  false
+}
