@@ -61,7 +61,7 @@ A storyline that a death has wrapped shows no facts, in words or in its portrait
 
 - A steal takes all of a storyline's ratings, so scores swing widely. Leaving the lead missing, jailed or in a coma makes a steal harder. Leaving them dead wraps the storyline, which rules one out.
 - Whoever reaches the discards holds a grudge, so a recasting always has a fact to cancel. A recast may cancel any one fact, awkward or not, and that character may be discarded in the same turn.
-- A lover or a spouse who's in the discards may still co-star.
+- A co-star comes from the table. A lover or a spouse who's anywhere else, such as the discards, co-stars only when the event needs them, as Divorce does.
 - A marriage or a romance is one fact that two people share, so canceling it frees both. That recast is in both histories, in the same words, and the partner keeps their face. The television and the recap tell it once.
 - Any discarded character can be taken, but only the top discarded event.
 - If an event needs a fact that isn't there, the refusal names that one, as in "Rex isn't in a coma".

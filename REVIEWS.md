@@ -1,5 +1,7 @@
 # Reviews
 
+The owner has settled every question below, in the ticket "Five continuity errors of our own". README.md has the rules as they now stand.
+
 ## 2027-01-08, at a01b17f
 
 **No bug was found.**
