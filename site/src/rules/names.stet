@@ -22,7 +22,8 @@ pub fn is_same_name(one: Str, other: Str) -> Bool {
 // These are the characters with Unicode's property Bidi_Control.
 pub fn has_direction_control(name: Str) -> Bool {
   name.chars.any(
-    c => c is '\u{61c}' | '\u{200e}' | '\u{200f}' | '\u{202a}'..='\u{202e}' | '\u{2066}'..='\u{2069}'
+    c => c is '\u{61c}' | '\u{200e}' | '\u{200f}' | '\u{202a}'..='\u{202e}'
+      | '\u{2066}'..='\u{2069}'
   )
 }
 
