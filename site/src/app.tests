@@ -1,6 +1,9 @@
 import json
-import test_tabs { BrowserTab, TabStorageArea, css, open_tab }
-import ./helpers { click_each, open_season, open_tape, pass_first_turn, tape_through }
+import test_tabs { css, open_tab }
+import ./helpers {
+  click_each, older_area, open_older_save, open_save, open_season, open_tape, pass_first_turn,
+  save_area, saved_text, store_save, tape_through,
+}
 import ./rules/board { Pitch }
 import ./rules/continuity { Scene }
 import ./rules/episode { Move }
@@ -32,10 +35,8 @@ test "a card shows its facts, or its ratings and its terms" {
 }
 
 test "a damaged save leads back to the opening credits" {
-  tab = open_tab("/")
-  area = each(TabStorageArea.unsent, :local)
-  tab.store(area, "season", each("nonsense", `{"seed":3,"episodes":[["draw","draw"]]}`))
-  tab.reload()
+  text = each("nonsense", `{"seed":3,"episodes":[["draw","draw"]]}`)
+  tab = open_save(text, area: each(save_area, older_area))
   click_each(tab, ["Start the season", "Start writing", "Start a new one"])
   expect tab.count(css(".hand li")) == 9
 }
@@ -45,9 +46,9 @@ test "a save that the rules refuse is kept unless you agree to replace it" {
   tape.episodes[1].push(:draw)
   tab = open_tape(tape)
   click_each(tab, ["Start the season", "Start writing"])
-  expect tab.stored(:unsent, "season") == json.encode(tape)
+  expect saved_text(tab) == json.encode(tape)
   tab.click("Keep it")
-  expect tab.stored(:unsent, "season") == json.encode(tape)
+  expect saved_text(tab) == json.encode(tape)
 }
 
 test "a save with bad seats is kept unless you agree to replace it" {
@@ -58,32 +59,20 @@ test "a save with bad seats is kept unless you agree to replace it" {
     `{"seed":3,"seats":[{"person":"Ann"},{"rival":"hal"}],"episodes":[[]]}`,
     `{"seed":3,"seats":[]}`,
   )
-  tab = open_tab("/")
-  tab.store(:unsent, "season", text)
-  tab.reload()
+  tab = open_save(text)
   click_each(tab, ["Start the season", "Start writing", "Keep it"])
-  expect tab.stored(:unsent, "season") == text
+  expect saved_text(tab) == text
 }
 
 const save_without_seats = `{"seed":3,"episodes":[["draw",{"air":{"lead":"thorne","scenes":[{"event":"abduction","lead":"thorne"},{"event":"entrance","lead":"thorne"}]}}]]}`
 
 test "a save from before there were seats loads as You, Marge and Sal" {
-  tab = open_tab("/")
-  tab.store(:local, "season", save_without_seats)
-  tab.reload()
+  tab = open_save(save_without_seats, area: older_area)
   expect tab.texts(css(".scoreboard strong")) == ["You", "Marge", "Sal"]
   expect tab.texts(css(".score")) == ["6 ★", "0 ★", "0 ★"]
   expect tab.texts(css(".hand strong"))
     == ["Vivica", "Stolen Kiss", "Elopement", "Evil Twin", "Evil Twin", "Flashback", "Arrested"]
   expect tab.is_visible("Pick a card to discard.")
-}
-
-// Saves were once kept in an area that a crash could undo.
-fn open_older_save(tape: Tape) -> BrowserTab {
-  tab = open_tab("/")
-  tab.store(:local, "season", json.encode(tape))
-  tab.reload()
-  tab
 }
 
 test "an older save loads whole, and is kept whole as the game goes on" {
@@ -92,8 +81,7 @@ test "an older save loads whole, and is kept whole as the game goes on" {
   click_each(tab, ["Read the recap", "Roll episode 3"])
   tab.reload()
   expect tab.is_visible("Episode 3 of 3 · Act 1 of 6")
-  expect tab.stored(:unsent, "season")
-    == json.encode(Tape { ..tape, episodes: tape.episodes + [List<Move>()] })
+  expect saved_text(tab) == json.encode(Tape { ..tape, episodes: tape.episodes + [List<Move>()] })
 }
 
 test "an older save never comes back once there's a newer one, even if that's damaged" {
@@ -101,7 +89,7 @@ test "an older save never comes back once there's a newer one, even if that's da
   click_each(tab, ["New season", "Start writing", "Start a new one"])
   tab.reload()
   expect tab.is_visible("Episode 1 of 3 · Act 1 of 6")
-  tab.store(:unsent, "season", "nonsense")
+  store_save(tab, "nonsense")
   tab.reload()
   expect tab.is_visible("Start the season")
 }
@@ -109,9 +97,9 @@ test "an older save never comes back once there's a newer one, even if that's da
 test "a move from an older save doesn't overwrite later ones that the tab hasn't heard of" {
   tab = open_older_save(Tape { seed: 3, episodes: [[]] })
   later = json.encode(tape_through(1))
-  tab.store(:unsent, "season", later, is_heard: false)
+  store_save(tab, later, is_heard: false)
   tab.click("Draw from the deck")
-  expect tab.stored(:unsent, "season") == later and tab.is_visible("Read the recap")
+  expect saved_text(tab) == later and tab.is_visible("Read the recap")
 }
 
 test "an older save can be played, and isn't lost, when storage is full" {
@@ -142,14 +130,14 @@ test "a save from before death ended a marriage loads, unless it relied on that 
     click_each(tab, ["Start the season", "Start writing", "Keep it"])
   }
 
-  expect tab.stored(:unsent, "season") == json.encode(tape)
+  expect saved_text(tab) == json.encode(tape)
 }
 
 test "a finished season's recaps are kept unless you agree to lose them" {
   tape = tape_through(3)
   tab = open_tape(tape)
   click_each(tab, ["Read the recap", "Renew for another season", "Start writing"])
-  expect tab.stored(:unsent, "season") == json.encode(tape)
+  expect saved_text(tab) == json.encode(tape)
   tab.click("Keep reading")
   expect tab.is_visible("While Crystal Was Sleeping")
 }
@@ -157,9 +145,9 @@ test "a finished season's recaps are kept unless you agree to lose them" {
 test "opening credits that haven't heard of another tab's season don't replace it" {
   tab = open_tab("/")
   theirs = json.encode(tape_through(1))
-  tab.store(:unsent, "season", theirs, is_heard: false)
+  store_save(tab, theirs, is_heard: false)
   click_each(tab, ["Start the season", "Start writing"])
-  expect tab.stored(:unsent, "season") == theirs and tab.is_visible("Read the recap")
+  expect saved_text(tab) == theirs and tab.is_visible("Read the recap")
 }
 
 test "random clicks, keys and reloads never break the page or lose the season" {

@@ -1,15 +1,14 @@
 // These try everything that the page offers in a position, and compare it with everything that
 // Episode.play takes there.
-import json
 import test_tabs { BrowserTab, css, role }
-import ../helpers { open_tape, tape_of_whims }
+import ../helpers { open_tape, saved_tape, store_tape, tape_of_whims }
 import ../rules/board { Pitch }
 import ../rules/cast { Character }
 import ../rules/continuity { Scene }
 import ../rules/episode { Episode, Move, Step }
+import ../rules/seats { you }
 import ../state/tape { Tape }
 import ../story/phrases { statement }
-import ../rules/seats { you }
 
 with test_tabs
 
@@ -126,9 +125,8 @@ test "the page offers exactly the recastings that the rules take, and makes the 
       expect tab.texts(css("fieldset label")) == taken.map(other => statement(other, who))
       tab.click(statement(fact, who))
       tab.click("Recast and take")
-      saved = json.decode<Tape>(tab.stored(:unsent, "season") else "")
-      expect saved.episodes[2] == tape.episodes[2] + [Move.recast(who, fact)]
-      tab.store(:unsent, "season", json.encode(tape))
+      expect saved_tape(tab).episodes[2] == tape.episodes[2] + [Move.recast(who, fact)]
+      store_tape(tab, tape)
       tab.reload()
     }
   }

@@ -1,7 +1,6 @@
 // These look for any way that the page gives a hidden card away.
-import json
 import test_tabs { BrowserTab, css, open_tab, wait }
-import ../helpers { click_each, open_season, open_tape, tape_of_whims, tape_through }
+import ../helpers { click_each, open_season, open_tape, store_tape, tape_of_whims, tape_through }
 import ../rules/cards { Card }
 import ../rules/cast { Character }
 import ../rules/episode { Move }
@@ -100,7 +99,7 @@ test "at each move of a random episode, a hand shows only between its button and
   for count in 0..=moves.size {
     if count > 0 { season.play(moves[count - 1]) }
     tape = Tape { seed, seats: company, episodes: [moves[..count]] }
-    tab.store(:unsent, "season", json.encode(tape))
+    store_tape(tab, tape)
     (episode, seat) = (season.current, company[season.current.writer()])
     var held = List<Card>()
     if episode.step != :over and seat is :person(name) {

@@ -1,7 +1,6 @@
 // These fit four of the widest names on a laptop, and on a phone held either way.
-import json
 import test_tabs { BoundingBox, BrowserTab, css, wait }
-import ../helpers { open_tape, tape_through }
+import ../helpers { open_tape, store_tape, tape_through }
 import ../rules/seats { people }
 
 with test_tabs
@@ -42,7 +41,7 @@ test "on a laptop, every score stays above the desk, whatever the television and
   tab.resize(1280, 800)
   var tape = copy full
   while tape.episodes[2].pop() is not none {
-    tab.store(:unsent, "season", json.encode(tape))
+    store_tape(tab, tape)
     desk = tab.bounding_box(css(".desk"))
     expect is_inside(tab.bounding_box(css(".scoreboard")), 1280, desk.y)
   }

@@ -1,7 +1,6 @@
 // These follow a death from the desk's preview to the table.
-import json
 import test_tabs { BrowserTab, css, wait }
-import ../helpers { click_each, open_tape }
+import ../helpers { click_each, open_tape, saved_tape }
 import ../rules/board { Board }
 import ../rules/cast { Character }
 import ../rules/facts { Fact, State }
@@ -16,8 +15,7 @@ fn drafting(seed: Int, lead: Character) -> BrowserTab {
 }
 
 fn saved_board(tab: BrowserTab) -> Board {
-  tape = json.decode<Tape>(tab.stored(:unsent, "season") else "")
-  tape.play_back()?.season.current.board else panic("the save was refused")
+  saved_tape(tab).play_back()?.season.current.board else panic("the save was refused")
 }
 
 fn states_of(board: Board, who: Character) -> List<State> {

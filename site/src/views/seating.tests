@@ -1,6 +1,6 @@
 import json
 import test_tabs { BrowserTab, css, open_tab }
-import ../helpers { click_each, open_season, open_tape, tape_through }
+import ../helpers { click_each, open_older_save, open_season, open_tape, saved_text, tape_through }
 import ../rules/seats { people, table_for }
 import ../state/tape { Tape }
 
@@ -26,7 +26,7 @@ fn fill_in(tab: BrowserTab, seats: [Seat]) {
 test "the seats begin as You, Marge and Sal, and one more click starts that game" {
   tab = open_tab("/")
   tab.double_click("Start the season")
-  expect seats_shown(tab) == ["You", "marge", "sal"] and tab.stored(:unsent, "season") is none
+  expect seats_shown(tab) == ["You", "marge", "sal"] and saved_text(tab) is none
   tab.click("Start writing")
   expect tab.texts(css(".scoreboard strong")) == ["You", "Marge", "Sal"]
   expect tab.is_visible("Episode 1 of 3 · Act 1 of 6") and tab.is_visible("Draw from the deck")
@@ -53,7 +53,7 @@ test "a renewal offers the saved seats, and backing out at any point keeps the s
     else => click_each(tab, ["Start writing", "Keep reading"])
   }
 
-  expect tab.stored(:unsent, "season") == json.encode(tape) and tab.count(css("dialog")) == 0
+  expect saved_text(tab) == json.encode(tape) and tab.count(css("dialog")) == 0
   expect tab.is_focused("Renew for another season")
   tab.click("Renew for another season")
   expect seats_shown(tab) == ["You", "marge", "sal", "bev"]
@@ -95,13 +95,13 @@ const refusals: List<(List<Seat>, Text)> = [
 test "bad seats are refused with their reason, and leave the save alone" {
   (seats, reason) = each(refusals)
   tab = open_season()
-  saved = tab.stored(:unsent, "season")
+  saved = saved_text(tab)
   tab.click("New season")
   fill_in(tab, seats)
   tab.click("Start writing")
   expect tab.texts(css(".seating [role=alert]")) == [reason]
     and not tab.is_visible("Start a new one")
-  expect tab.stored(:unsent, "season") == saved
+  expect saved_text(tab) == saved
 
   fill_in(tab, people(["Di", "Ed"]))
   expect tab.count(css(".seating [role=alert]")) == 0
@@ -143,14 +143,7 @@ test "a season that was saved with a name that's now refused plays on, but can't
     "\u{202e}Bob",
     "Z" + "\u{301}".repeat(80),
   )
-  tab = open_tab("/")
-  tab.store(:local, "season", json.encode(Tape {
-    seed: 3,
-    seats: people(["Ann", name]),
-    episodes: [[:draw]],
-  }))
-
-  tab.reload()
+  tab = open_older_save(Tape { seed: 3, seats: people(["Ann", name]), episodes: [[:draw]] })
   click_each(tab, ["I'm Ann", "Skip to discard", "Discard Flashback"])
   tab.reload()
   expect tab.texts(css(".scoreboard [data-writer='1'] strong")) == [name]

@@ -1,6 +1,7 @@
-import json
 import test_tabs { BoundingBox, BrowserTab, becomes_true, css, open_tab, role, wait }
-import ../helpers { click_each, open_season, open_tape, tape_of_whims, tape_through }
+import ../helpers {
+  click_each, open_season, open_tape, saved_text, store_tape, tape_of_whims, tape_through,
+}
 import ../rules/cast { Character }
 import ../rules/facts { Fact, facts_about }
 import ../rules/seats { people, usual_seats }
@@ -138,14 +139,14 @@ test "a recast that ends a romance is in the lover's history, and is in the reca
 test "a half-written pitch isn't in the list, and looking changes neither it nor the save" {
   tab = open_season()
   click_each(tab, ["Draw from the deck", "Play Thorne Sterling", "Play Alien Abduction"])
-  saved = tab.stored(:unsent, "season")
+  saved = saved_text(tab)
   tab.click("Who's who")
   expect tab.texts(entry(:thorne, ":is(.place, .tag, .uneventful)"))
     == [in_hand, "Wed to Vivica", "Secret", "Nothing has happened to Thorne yet."]
   expect history_of(tab, :odile).size == 1 and tab.is_visible(role(:dialog, "Who's who"))
 
   if each(true, false) { tab.press("escape") } else { tab.click("Close") }
-  expect tab.count(css("dialog")) == 0 and tab.stored(:unsent, "season") == saved
+  expect tab.count(css("dialog")) == 0 and saved_text(tab) == saved
   expect tab.texts(css(".hand [aria-pressed=true] strong")) == ["Thorne", "Alien Abduction"]
   click_each(tab, ["Play Dramatic Return", "Air it"])
   expect tab.texts(css(".score")) == ["6 ★", "0 ★", "0 ★"]
@@ -189,7 +190,7 @@ test "through a random season, the open list has the facts and histories that re
   for number, moves in full.episodes {
     for count in 0..=moves.size by 3 {
       tape = Tape { ..full, episodes: full.episodes[..number] + [moves[..count]] }
-      tab.store(:unsent, "season", json.encode(tape))
+      store_tape(tab, tape)
       bible = tape.play_back()?.season.current.board.bible else panic("the tape was refused")
       for who in Character.all {
         expect facts_of(tab, who) == facts_about(bible.facts, who).map(fact => tag_for(fact, who))
@@ -239,7 +240,7 @@ test "a history stays unfolded and keeps the focus as its entry moves, up or dow
 
   var positions = Set<Int?>()
   for later in [tape_through(1), tape_through(2), tape_through(3), tape] {
-    tab.store(:unsent, "season", json.encode(later))
+    store_tape(tab, later)
     positions.add(tab.texts(css(".member h3")).find("{who.full_name}"))
     expect tab.count(css("details[open]")) == 1 and tab.count(entry(who, "details[open]")) == 1
     expect tab.is_focused("{who.called}’s history") and is_in_list(tab, "{who.called}’s history")
@@ -252,13 +253,13 @@ test "a double click opens the list once, and one on Close makes no move behind 
   (width, height) = each((1280, 800), (360, 640), (844, 390))
   tab = open_season()
   tab.resize(width, height)
-  saved = tab.stored(:unsent, "season")
+  saved = saved_text(tab)
   tab.double_click("Who's who")
   wait(1s)
   expect tab.count(css(".member")) == 12
   tab.double_click("Close")
   wait(1s)
-  expect tab.count(css("dialog")) == 0 and tab.stored(:unsent, "season") == saved
+  expect tab.count(css("dialog")) == 0 and saved_text(tab) == saved
 }
 
 fn holds(outer: BoundingBox, inner: BoundingBox) -> Bool {
