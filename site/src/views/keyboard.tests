@@ -1,11 +1,12 @@
 // These go through the table as someone would who can see it, but has only a keyboard.
 import test_tabs { BrowserTab, css, wait }
+import ../bounds { above, is_within }
 import ../helpers {
   click_each, open_season, open_tape, pass_first_turn, tape_of_whims, tape_through,
 }
 import ../rules/episode { Step }
-import ../story/narration { events_told_by }
 import ../rules/seats { you }
+import ../story/narration { events_told_by }
 
 with test_tabs
 
@@ -92,8 +93,7 @@ test "the focus is clear of the desk while you discard on a phone on its side" {
 fn expect_focus_clear_of_the_desk(tab: BrowserTab) {
   tab_round(tab, () => {
     if tab.count(css(".floor :focus")) == 0 { return }
-    (focused, desk) = (tab.bounding_box(css(":focus")), tab.bounding_box(css(".desk")))
-    expect 0.0 <= focused.y and focused.y + focused.height <= desk.y
+    expect is_within(tab.bounding_box(css(":focus")), above(tab.bounding_box(css(".desk"))))
     if tab.count(css(".scene:focus")) == 1 {
       wait(500ms)
       told = tab.texts(css(".scene-story")).flat_map(events_told_by)

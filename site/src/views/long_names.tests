@@ -1,5 +1,6 @@
 // These fit four of the widest names on a laptop, and on a phone held either way.
-import test_tabs { BoundingBox, BrowserTab, css, wait }
+import test_tabs { BrowserTab, css, wait }
+import ../bounds { Bounds, above, edges_of, is_within, window_of }
 import ../helpers { open_tape, store_tape, tape_through }
 import ../rules/seats { people }
 
@@ -7,10 +8,6 @@ with test_tabs
 
 const names = ["WWWWWWWWWWWW", "WWWWWWWWWWWM", "MWWWWWWWWWWW", "WWWWWMWWWWWW"]
 const windows: List<(Int, Int)> = [(1280, 800), (360, 640), (844, 390), (568, 320)]
-
-fn is_inside(box: BoundingBox, width: Int, height: F64) -> Bool {
-  0.0 <= box.x and box.x + box.width <= F64(width) and 0.0 <= box.y and box.y + box.height <= height
-}
 
 fn expect_no_overflow(tab: BrowserTab, selectors: [Str]) {
   for selector in selectors {
@@ -29,7 +26,7 @@ test "the table holds the names, and the next person's button is in view" {
   expect tab.texts(css(".prompt")) == ["Pass to {names[2]}"]
   expect_no_overflow(tab, ["html", ".scoreboard li", ".storyline", ".worth", ".bar", ".prompt"])
   for box in tab.bounding_boxes(css(".prompt, .desk button")) {
-    expect is_inside(box, width, F64(height))
+    expect is_within(box, window_of(width, height))
   }
 }
 
@@ -42,8 +39,8 @@ test "on a laptop, every score stays above the desk, whatever the television and
   var tape = copy full
   while tape.episodes[2].pop() is not none {
     store_tape(tab, tape)
-    desk = tab.bounding_box(css(".desk"))
-    expect is_inside(tab.bounding_box(css(".scoreboard")), 1280, desk.y)
+    room = Bounds { ..window_of(1280, 800), bottom: tab.bounding_box(css(".desk")).y }
+    expect is_within(tab.bounding_box(css(".scoreboard")), room)
   }
 }
 
@@ -55,9 +52,9 @@ test "the standings and the award hold the names" {
   tab.resize(width, height)
   wait(1s)
   expect_no_overflow(tab, ["html", ".award", "td", "[role=tablist]"])
-  aside = tab.bounding_box(css("aside"))
+  room = Bounds { right: edges_of(tab.bounding_box(css("aside"))).right + 1.0 }
   cells = tab.bounding_boxes(css("td"))
-  expect cells.size == 24 and cells.all(cell => cell.x + cell.width <= aside.x + aside.width + 1.0)
+  expect cells.size == 24 and cells.all(cell => is_within(cell, room))
 }
 
 test "a seat keeps its color on the scoreboard, its storylines and the standings" {

@@ -1,4 +1,5 @@
 import test_tabs { BrowserTab, becomes_true, css, role, wait }
+import ../bounds { above, edges_of, is_within, window_height }
 import ../helpers { click_each, open_season, open_tape, tape_through }
 import ../rules/episode { Move }
 import ../rules/season { Season }
@@ -18,7 +19,7 @@ fn open_at(deal: Int, episode: Int, moves: Int) -> BrowserTab {
 
 fn count_in_view(tab: BrowserTab) -> Int {
   desk = tab.bounding_box(css(".desk"))
-  tab.bounding_boxes(css(".outcast")).count(box => 0.0 <= box.y and box.y + box.height <= desk.y)
+  tab.bounding_boxes(css(".outcast")).count(box => is_within(box, above(desk)))
 }
 
 test "five discarded characters can be seen and clicked on a laptop, and are counted" {
@@ -57,7 +58,7 @@ test "any six discarded characters fit on a laptop, with all of their facts" {
 
   for position, row in rows {
     tags = tab.bounding_boxes(css(".outcast:nth-child({position + 1}) .tag"))
-    expect tags.all(tag => row.y <= tag.y and tag.y + tag.height <= row.y + row.height)
+    expect tags.all(tag => is_within(tag, edges_of(row)))
   }
 
   expect not tab.overflows_horizontally(css(".outcast"))
@@ -91,7 +92,7 @@ test "at any size, the count of discarded characters is in view when it's time t
   wait(1s)
   expect tab.count(css(".outcast")) == 10
   count = tab.bounding_box(css(".outcasts h2", text: "10 discarded characters"))
-  expect 0.0 <= count.y and count.y + count.height <= F64(height)
+  expect is_within(count, window_height(height))
   expect not count.overlaps(tab.bounding_box(css(".desk")))
 }
 

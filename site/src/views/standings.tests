@@ -1,6 +1,7 @@
 // These scroll a recap, and watch the column beside it.
 import random
-import test_tabs { BoundingBox, BrowserTab, css, wait }
+import test_tabs { BrowserTab, css, wait }
+import ../bounds { is_within, window_height }
 import ../helpers { open_tape, tape_through }
 import ../rules/seats { people, table_for }
 import ../state/tape { Tape }
@@ -24,18 +25,14 @@ fn scroll(tab: BrowserTab, distance: F64) {
   wait(300ms)
 }
 
-fn is_in_view(box: BoundingBox, height: Int) -> Bool {
-  0.0 <= box.y and box.y + box.height <= F64(height)
-}
-
 // The award, each place and the button are each wholly in view at some point of this scroll.
 fn expect_all_seen(tab: BrowserTab, height: Int, distance: F64) {
-  var seen = tab.bounding_boxes(parts).map(box => is_in_view(box, height))
+  var seen = tab.bounding_boxes(parts).map(box => is_within(box, window_height(height)))
   for _ in 0..20 {
     if not seen.has(false) { break }
     scroll(tab, (distance / 20.0).floor())
     for position, box in tab.bounding_boxes(parts) {
-      if is_in_view(box, height) { seen[position] = true }
+      if is_within(box, window_height(height)) { seen[position] = true }
     }
   }
 
@@ -56,10 +53,10 @@ test "on a laptop, the award, the standings and the button stay in view to the r
   for _ in 0..4 {
     scroll(tab, 300.0)
     expect tab.bounding_box(css(".award")).y == 16.0
-    expect tab.bounding_boxes(parts).all(box => is_in_view(box, 800))
+    expect tab.bounding_boxes(parts).all(box => is_within(box, window_height(800)))
   }
 
-  expect is_in_view(tab.bounding_box("Copy this recap"), 800)
+  expect is_within(tab.bounding_box("Copy this recap"), window_height(800))
 }
 
 const widest_names = ["WWWWWWWWWWWW", "WWWWWWWWWWWM", "MWWWWWWWWWWW", "WWWWWMWWWWWW"]
@@ -88,7 +85,7 @@ test "in any window, scrolling by the column's height shows all of it, or else i
       scroll(tab, 100.0)
       before = tab.bounding_boxes(parts)
       scroll(tab, 5000.0)
-      expect tab.bounding_boxes(parts).all(box => is_in_view(box, height))
+      expect tab.bounding_boxes(parts).all(box => is_within(box, window_height(height)))
       if spare > 48 { expect tab.bounding_boxes(parts) == before }
     }
 

@@ -1,4 +1,5 @@
-import test_tabs { BrowserTab, becomes_true, css, open_tab, wait }
+import test_tabs { becomes_true, css, open_tab, wait }
+import ../bounds { above, is_within, window_height }
 import ../helpers { click_each, open_season, open_tape, pass_first_turn, tape_through }
 
 with test_tabs
@@ -71,13 +72,7 @@ test "the table fits a phone, and the piles come into view for a draw" {
   pass_first_turn(tab)
   wait(1s)
   expect not tab.overflows_horizontally(css("html"))
-  (deck, desk) = (tab.bounding_box(css(".deck")), tab.bounding_box(css(".desk")))
-  expect 0.0 <= deck.y and deck.y + deck.height <= desk.y
-}
-
-// A hand that's wider than the window scrolls sideways, so this only looks up and down.
-fn is_in_view(tab: BrowserTab, target: Str, window_height: Int) -> Bool {
-  tab.bounding_boxes(target).all(box => 0.0 <= box.y and box.y + box.height <= F64(window_height))
+  expect is_within(tab.bounding_box(css(".deck")), above(tab.bounding_box(css(".desk"))))
 }
 
 test "after you air a pitch on a phone, the prompt and your hand are in view" {
@@ -88,8 +83,10 @@ test "after you air a pitch on a phone, the prompt and your hand are in view" {
   click_each(tab, ["Play Alien Abduction", "Play Dramatic Return", "Air it"])
   wait(1s)
   expect tab.texts(css(".prompt")) == ["Pick a card to discard."]
-  expect is_in_view(tab, css(".prompt, .hand li"), height)
-  expect is_in_view(tab, css(".caption"), height)
+  for box in tab.bounding_boxes(css(".prompt, .hand li, .caption")) {
+    expect is_within(box, window_height(height))
+  }
+
   expect not tab.bounding_box(css(".caption")).overlaps(tab.bounding_box(css(".desk")))
 }
 
@@ -135,5 +132,7 @@ test "when only the desk can move the game on, it's in view, however you got the
   wait(1s)
   is_over = arrival == :ending_the_episode
   expect tab.has_text(css(".prompt"), if is_over { "That’s a wrap!" } else { "Pick a card to" })
-  expect is_in_view(tab, css(".prompt, .desk button"), height)
+  for box in tab.bounding_boxes(css(".prompt, .desk button")) {
+    expect is_within(box, window_height(height))
+  }
 }

@@ -1,4 +1,5 @@
-import test_tabs { BoundingBox, BrowserTab, becomes_true, css, open_tab, role, wait }
+import test_tabs { BrowserTab, becomes_true, css, open_tab, role, wait }
+import ../bounds { edges_of, is_within, window_of }
 import ../helpers {
   click_each, open_season, open_tape, saved_text, store_tape, tape_of_whims, tape_through,
 }
@@ -262,15 +263,8 @@ test "a double click opens the list once, and one on Close makes no move behind 
   expect tab.count(css("dialog")) == 0 and saved_text(tab) == saved
 }
 
-fn holds(outer: BoundingBox, inner: BoundingBox) -> Bool {
-  outer.x <= inner.x
-    and inner.x + inner.width <= outer.x + outer.width
-    and outer.y <= inner.y
-    and inner.y + inner.height <= outer.y + outer.height
-}
-
 fn is_in_list(tab: BrowserTab, target: Str) -> Bool {
-  holds(tab.bounding_box(css(".cast")), tab.bounding_box(target))
+  is_within(tab.bounding_box(target), edges_of(tab.bounding_box(css(".cast"))))
 }
 
 test "on a laptop, all twelve can be seen at once" {
@@ -279,7 +273,7 @@ test "on a laptop, all twelve can be seen at once" {
   tab.click("Who's who")
   wait(1s)
   list = tab.bounding_box(css(".cast"))
-  expect tab.bounding_boxes(css(".member")).count(box => holds(list, box)) == 12
+  expect tab.bounding_boxes(css(".member")).count(box => is_within(box, edges_of(list))) == 12
 }
 
 test "the longest season's histories fit a laptop and a phone held either way" {
@@ -290,8 +284,8 @@ test "the longest season's histories fit a laptop and a phone held either way" {
   tab.click("Who's who")
   for who in Character.all { expect not history_of(tab, who).is_empty() }
 
-  window = BoundingBox { x: 0.0, y: 0.0, width: F64(width), height: F64(height) }
-  expect holds(window, tab.bounding_box(css(".cast"))) and holds(window, tab.bounding_box("Close"))
+  expect is_within(tab.bounding_box(css(".cast")), window_of(width, height))
+  expect is_within(tab.bounding_box("Close"), window_of(width, height))
   expect not tab.overflows_horizontally(css(".cast"))
   for who in Character.all {
     parts = tab.bounding_boxes(entry(who, ":is(.portrait, h3, .role, .place, .tag, summary, ol)"))
