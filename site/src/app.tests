@@ -2,13 +2,14 @@ import json
 import test_tabs { css, open_tab }
 import ./helpers {
   click_each, older_area, open_older_save, open_save, open_season, open_tape, pass_first_turn,
-  save_area, saved_text, store_save, tape_through,
+  save_area, saved_text, store_save,
 }
 import ./rules/board { Pitch }
 import ./rules/continuity { Scene }
 import ./rules/episode { Move }
 import ./rules/facts { Fact }
 import ./rules/seats { people }
+import ./sample_seasons { tape_through }
 import ./state/tape { Tape }
 
 with test_tabs

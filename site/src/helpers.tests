@@ -1,15 +1,8 @@
 import json
-import random
 import test_tabs { BrowserTab, TabStorageArea, becomes_true, open_tab }
-import ./rules/episode { Move }
-import ./rules/season { Season, strategic_move, whim }
-import ./rules/seats { Seat, Seats, usual_seats }
+import ./rules/seats { Seat, usual_seats }
+import ./sample_seasons { usual_seed }
 import ./state/tape { Tape }
-
-// With this seed, Rex is on the table and is rich, and Odile is in the discards and is dead. You
-// hold Vivica, Thorne, Elopement, two Evil Twins, Flashback, Alien Abduction, Dramatic Return and
-// Arrested. The top card of the deck is Stolen Kiss.
-const seed = 3
 
 // The page saves in the first of these areas, and also reads what older versions left in the
 // second. They're written out again here, so that the tests fail if the page stops finding people's
@@ -41,7 +34,7 @@ pub fn open_tape(tape: Tape) -> BrowserTab { open_save(json.encode(tape)) }
 pub fn open_older_save(tape: Tape) -> BrowserTab { open_save(json.encode(tape), area: older_area) }
 
 pub fn open_season(seats: List<Seat> = usual_seats) -> BrowserTab {
-  open_tape(Tape { seed, seats, episodes: [[]] })
+  open_tape(Tape { seed: usual_seed, seats, episodes: [[]] })
 }
 
 // Marge then marries Faith to Rex and jails her, and Sal leaves Gale with a secret.
@@ -54,41 +47,4 @@ pub fn pass_first_turn(tab: BrowserTab) {
 
 pub fn click_each(tab: BrowserTab, labels: [Str]) {
   for label in labels { tab.click(label) }
-}
-
-// The rivals' strategy plays every hand, to the end of this many episodes.
-pub fn tape_through(episode_count: Int, deal: Int = seed, seats: List<Seat> = usual_seats) -> Tape {
-  var season = Season(deal, Seats(seats)), tape = Tape { seed: deal, seats }
-  for number in 0..episode_count {
-    if number > 0 { season.start_next_episode() }
-    var moves = List<Move>()
-    while season.current.step != :over {
-      move = strategic_move(season)
-      season.play(move)
-      moves.push(move)
-    }
-
-    tape.episodes.push(moves)
-  }
-
-  tape
-}
-
-// A whole season of random moves.
-pub fn tape_of_whims(deal: Int, seats: List<Seat> = usual_seats) -> Tape {
-  var season = Season(deal, Seats(seats))
-  var rng = random.new(deal)
-  var tape = Tape { seed: deal, seats, episodes: [[]] }
-  while not season.is_over() {
-    if season.current.step == :over {
-      season.start_next_episode()
-      tape.episodes.push([])
-    }
-
-    move = whim(season.current, edit rng)
-    season.play(move)
-    tape.episodes[tape.episodes.size - 1].push(move)
-  }
-
-  tape
 }

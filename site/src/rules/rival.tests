@@ -1,7 +1,7 @@
+import ../sample_seasons { positions_of }
 import ./bible { Bible }
 import ./cards { Deal }
 import ./continuity { Scene }
-import ./season { positions_of }
 
 fn dealt(hand: List<Card>) -> Episode {
   deck: List<Card> = [:event(:witness)]

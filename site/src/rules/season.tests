@@ -1,67 +1,11 @@
-import random { Rng }
+import ../sample_seasons { play_season, played_out, positions_of, whim }
 import ./bible { Beat }
 import ./cards { Card }
 import ./cast { Character }
 import ./events { Event }
 import ./facts { facts_about }
-import ./ideas { ideas_for }
 import ./rival
 import ./seats { Rival, table_for }
-
-// What a rival would do now. Marge plays for any person.
-pub fn strategic_move(season: Season) -> Move {
-  rival.choose_move(season.current, season.seats.rival_at(season.current.writer()) else :marge)
-}
-
-// The rivals' strategy plays every hand.
-pub fn played_out(seed: Int, writers: WriterCount = 3) -> Season {
-  var season = Season(seed, table_for(writers))
-  while not season.is_over() { advance(edit season) }
-  season
-}
-
-fn advance(edit season: Season) {
-  if season.current.step == :over { return season.start_next_episode() }
-  season.play(strategic_move(season))
-}
-
-// Any move that the rules allow, so that a season goes where the rivals' strategy never would. It
-// writes when it can three times in four.
-pub fn whim(episode: Episode, edit rng: Rng) -> Move {
-  (writer, known) = (episode.writer(), episode.board.bible.facts)
-  var moves = List<Move>()
-  if episode.step == :drawing {
-    moves.push(:draw)
-    if not episode.discarded_events.is_empty() { moves.push(:take_event) }
-    if rng.choice(episode.discarded_characters) is some(who) {
-      moves.push(:recast(who, rng.choice(facts_about(known, who)) else panic("nothing to cancel")))
-    }
-  } else if episode.step == :writing and rng.below(4) > 0 {
-    moves = episode.leads_for(episode.hand(writer))
-      .flat_map(lead => ideas_for(episode.board, known, episode.hand(writer), lead))
-      .map(idea => Move.air(idea.pitch))
-  }
-
-  rng.choice(moves) else :discard(rng.choice(episode.hand(writer)) else panic("empty hand"))
-}
-
-// The season after each move of one that's played on whims, starting with its first deal. The
-// seed also picks how many writers there are.
-pub fn positions_of(seed: Int) -> List<Season> {
-  var season = Season(seed, table_for(2 + seed % 3)), rng = random.new(seed)
-  var positions: List<Season> = [season]
-  while not season.is_over() {
-    if season.current.step == :over {
-      season.start_next_episode()
-    } else {
-      season.play(whim(season.current, edit rng))
-    }
-
-    positions.push(season)
-  }
-
-  positions
-}
 
 fn every_card(episode: Episode) -> List<Card> {
   characters = episode.discarded_characters + episode.board.on_set()
@@ -73,16 +17,15 @@ fn every_card(episode: Episode) -> List<Card> {
 }
 
 test "no card is lost or copied, and every discarded character has a fact to cancel" {
-  var season = Season(each(0..12), table_for(each(2, 3, 4)))
-  while not season.is_over() {
-    advance(edit season)
+  (seed, writers) = (each(0..12), each(2, 3, 4))
+  _ = play_season(seed, table_for(writers), :strategy, episodes_for(writers), season => {
     all = every_card(season.current)
     expect Character.all.all(who => all.count(card => card == :character(who)) == 1)
     expect Event.all.all(event => all.count(card => card == :event(event)) == event.copies)
     for who in season.current.discarded_characters {
       expect not facts_about(season.current.board.bible.facts, who).is_empty()
     }
-  }
+  })
 }
 
 test "facts and history carry over from one episode to the next" {

@@ -1,6 +1,6 @@
 import ../rules/bible { Bible }
-import ../rules/season { positions_of }
 import ../rules/seats { sal }
+import ../sample_seasons { positions_of }
 
 test "an event is judged after the ones that are already in the draft" {
   board = Board(Bible(), :rex)

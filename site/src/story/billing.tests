@@ -1,8 +1,8 @@
 import ../rules/bible { Bible }
 import ../rules/board { Pitch }
 import ../rules/facts { State }
-import ../rules/season { played_out, positions_of }
 import ../rules/seats { sal, you }
+import ../sample_seasons { played_out, positions_of }
 
 fn questions_about(name: Str, board: Board) -> List<Text> {
   cliffhangers(board).filter(question => question.contains(name))

@@ -1,6 +1,6 @@
 import ../rules/privacy { turn_of }
-import ../rules/season { positions_of }
 import ../rules/seats { Seats, people, you }
+import ../sample_seasons { positions_of }
 
 fn names_in(place: Place, listings: [Listing]) -> List<Character> {
   listings.filter(listing => listing.place == place).map(listing => listing.likeness.who)

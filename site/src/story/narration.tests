@@ -1,6 +1,6 @@
 import ../rules/events { Event }
 import ../rules/facts { State }
-import ../rules/season { positions_of }
+import ../sample_seasons { positions_of }
 
 // The words by which a reader knows each event. A new script needs one of its event's.
 table giveaways(event: Event) -> List<Text> {

@@ -1,11 +1,11 @@
 import ../rules/bible { Bible }
 import ../rules/board { Pitch }
 import ../rules/events { Event }
-import ../rules/season { played_out, positions_of }
+import ../rules/seats { marge, sal, you }
+import ../sample_seasons { played_out, positions_of }
 import ./billing { cliffhangers, plain_text, title_of }
 import ./narration { events_told_by }
 import ./phrases { statement }
-import ../rules/seats { marge, sal, you }
 
 fn solo(lead: Character, events: [Event]) -> Pitch {
   Pitch { lead, scenes: events.map(event => Scene { event, lead }) }

@@ -1,12 +1,13 @@
 // These try everything that the page offers in a position, and compare it with everything that
 // Episode.play takes there.
 import test_tabs { BrowserTab, css, role }
-import ../helpers { open_tape, saved_tape, store_tape, tape_of_whims }
+import ../helpers { open_tape, saved_tape, store_tape }
 import ../rules/board { Pitch }
 import ../rules/cast { Character }
 import ../rules/continuity { Scene }
 import ../rules/episode { Episode, Move, Step }
 import ../rules/seats { you }
+import ../sample_seasons { tape_of_whims }
 import ../state/tape { Tape }
 import ../story/phrases { statement }
 

@@ -1,6 +1,6 @@
 // These look for any way that the page gives a hidden card away.
 import test_tabs { BrowserTab, css, open_tab, wait }
-import ../helpers { click_each, open_season, open_tape, store_tape, tape_of_whims, tape_through }
+import ../helpers { click_each, open_season, open_tape, store_tape }
 import ../rules/cards { Card }
 import ../rules/cast { Character }
 import ../rules/episode { Move }
@@ -8,6 +8,7 @@ import ../rules/events { Event }
 import ../rules/facts { Fact }
 import ../rules/season { Season }
 import ../rules/seats { Seat, Seats, people }
+import ../sample_seasons { tape_of_whims, tape_through }
 import ../state/tape { Tape }
 
 with test_tabs

@@ -1,11 +1,10 @@
 // These go through the table as someone would who can see it, but has only a keyboard.
 import test_tabs { BrowserTab, css, wait }
 import ../bounds { above, is_within }
-import ../helpers {
-  click_each, open_season, open_tape, pass_first_turn, tape_of_whims, tape_through,
-}
+import ../helpers { click_each, open_season, open_tape, pass_first_turn }
 import ../rules/episode { Step }
 import ../rules/seats { you }
+import ../sample_seasons { tape_of_whims, tape_through }
 import ../story/narration { events_told_by }
 
 with test_tabs

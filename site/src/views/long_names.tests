@@ -1,8 +1,9 @@
 // These fit four of the widest names on a laptop, and on a phone held either way.
 import test_tabs { BrowserTab, css, wait }
 import ../bounds { Bounds, above, edges_of, is_within, window_of }
-import ../helpers { open_tape, store_tape, tape_through }
+import ../helpers { open_tape, store_tape }
 import ../rules/seats { people }
+import ../sample_seasons { tape_through }
 
 with test_tabs
 

@@ -1,9 +1,10 @@
 import test_tabs { BrowserTab, becomes_true, css, role, wait }
 import ../bounds { above, edges_of, is_within, window_height }
-import ../helpers { click_each, open_season, open_tape, tape_through }
+import ../helpers { click_each, open_season, open_tape }
 import ../rules/episode { Move }
 import ../rules/season { Season }
 import ../rules/seats { Seats, people }
+import ../sample_seasons { tape_through }
 import ../state/tape { Tape }
 
 with test_tabs

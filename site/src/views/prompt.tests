@@ -4,6 +4,7 @@ import ../helpers { click_each, open_tape, saved_tape }
 import ../rules/board { Board }
 import ../rules/cast { Character }
 import ../rules/facts { Fact, State }
+import ../sample_seasons { season_on }
 import ../state/tape { Tape }
 
 with test_tabs
@@ -14,9 +15,7 @@ fn drafting(seed: Int, lead: Character) -> BrowserTab {
   tab
 }
 
-fn saved_board(tab: BrowserTab) -> Board {
-  saved_tape(tab).play_back()?.season.current.board else panic("the save was refused")
-}
+fn saved_board(tab: BrowserTab) -> Board { season_on(saved_tape(tab)).current.board }
 
 fn states_of(board: Board, who: Character) -> List<State> {
   board.bible.likeness(who).facts.map(fact => fact.state)

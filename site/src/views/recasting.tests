@@ -1,6 +1,7 @@
 import test_tabs { css }
-import ../helpers { click_each, open_season, open_tape, tape_through }
+import ../helpers { click_each, open_season, open_tape }
 import ../rules/facts { Fact }
+import ../sample_seasons { tape_through }
 import ../state/tape { Tape }
 
 with test_tabs

@@ -1,7 +1,8 @@
 import json
 import test_tabs { BrowserTab, css, open_tab }
-import ../helpers { click_each, open_older_save, open_season, open_tape, saved_text, tape_through }
+import ../helpers { click_each, open_older_save, open_season, open_tape, saved_text }
 import ../rules/seats { people, table_for }
+import ../sample_seasons { tape_through }
 import ../state/tape { Tape }
 
 with test_tabs

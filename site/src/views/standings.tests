@@ -2,8 +2,9 @@
 import random
 import test_tabs { BrowserTab, css, wait }
 import ../bounds { is_within, window_height }
-import ../helpers { open_tape, tape_through }
+import ../helpers { open_tape }
 import ../rules/seats { people, table_for }
+import ../sample_seasons { tape_through }
 import ../state/tape { Tape }
 
 with test_tabs

@@ -1,6 +1,7 @@
 import test_tabs { becomes_true, css, open_tab, wait }
 import ../bounds { above, is_within, window_height }
-import ../helpers { click_each, open_season, open_tape, pass_first_turn, tape_through }
+import ../helpers { click_each, open_season, open_tape, pass_first_turn }
+import ../sample_seasons { tape_through }
 
 with test_tabs
 

@@ -1,11 +1,10 @@
 import test_tabs { BrowserTab, becomes_true, css, open_tab, role, wait }
 import ../bounds { edges_of, is_within, window_of }
-import ../helpers {
-  click_each, open_season, open_tape, saved_text, store_tape, tape_of_whims, tape_through,
-}
+import ../helpers { click_each, open_season, open_tape, saved_text, store_tape }
 import ../rules/cast { Character }
 import ../rules/facts { Fact, facts_about }
 import ../rules/seats { people, usual_seats }
+import ../sample_seasons { season_on, tape_of_whims, tape_through }
 import ../state/tape { Tape }
 import ../story/narration { biography, events_told_by }
 
@@ -192,7 +191,7 @@ test "through a random season, the open list has the facts and histories that re
     for count in 0..=moves.size by 3 {
       tape = Tape { ..full, episodes: full.episodes[..number] + [moves[..count]] }
       store_tape(tab, tape)
-      bible = tape.play_back()?.season.current.board.bible else panic("the tape was refused")
+      bible = season_on(tape).current.board.bible
       for who in Character.all {
         expect facts_of(tab, who) == facts_about(bible.facts, who).map(fact => tag_for(fact, who))
         expect history_of(tab, who) == biography(bible, who)

@@ -1,6 +1,7 @@
 import test_tabs { BrowserTab, css, wait }
-import ../helpers { click_each, open_season, open_tape, tape_of_whims, tape_through }
+import ../helpers { click_each, open_season, open_tape }
 import ../rules/seats { table_for }
+import ../sample_seasons { tape_of_whims, tape_through }
 import ../story/narration { events_told_by }
 
 with test_tabs
