@@ -8,8 +8,8 @@ import ./rules/board { Pitch }
 import ./rules/continuity { Scene }
 import ./rules/episode { Move }
 import ./rules/facts { Fact }
-import ./rules/seats { people }
-import ./sample_seasons { tape_through }
+import ./rules/seats { marge, people, sal, you }
+import ./sample_seasons { rewound, tape_through }
 import ./state/tape { Tape }
 
 with test_tabs
@@ -153,9 +153,8 @@ test "opening credits that haven't heard of another tab's season don't replace i
 
 test "random clicks, keys and reloads never break the page or lose the season" {
   set_time_limit(5m)
-  var tape = tape_through(each(1, 2, 3))
-  tape.episodes[tape.episodes.size - 1].truncate(16)
-  tab = open_tape(tape)
+  (episodes, writer) = each((1, sal), (2, you), (3, marge))
+  tab = open_tape(rewound(tape_through(episodes), writer, :writing, act: 2))
   tab.run_random_steps(60)
   expect not tab.is_visible("Start the season")
 }

@@ -1,11 +1,11 @@
 // Helpers that play seasons for the tests to look at.
 import random { Rng }
-import ./rules/episode { Episode, Move }
+import ./rules/episode { Episode, Move, Step, acts }
 import ./rules/facts { facts_about }
 import ./rules/ideas { ideas_for }
 import ./rules/rival
 import ./rules/season { Season, episodes_for }
-import ./rules/seats { Seat, Seats, WriterCount, table_for, usual_seats }
+import ./rules/seats { Seat, Seats, Writer, WriterCount, table_for, usual_seats }
 import ./state/tape { Tape }
 
 // With this seed, Rex is on the table and is rich, and Odile is in the discards and is dead. You
@@ -106,4 +106,14 @@ pub fn positions_of(seed: Int) -> List<Season> {
 // Where a tape leaves off.
 pub fn season_on(tape: Tape) -> Season {
   tape.play_back()?.season else panic("the tape was refused")
+}
+
+// Takes back moves of the last episode, to the latest time that this writer was at this step, in
+// this act or an earlier one.
+pub fn rewound(take tape: Tape, writer: Writer, step: Step, act: Int = acts) -> Tape {
+  loop {
+    episode = season_on(tape).current
+    if episode.writer() == writer and episode.step == step and episode.act() <= act { return tape }
+    _ = tape.episodes[tape.episodes.size - 1].pop() else panic("they never came to that step")
+  }
 }

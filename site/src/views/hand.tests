@@ -5,26 +5,12 @@ import ../helpers { open_tape, saved_tape, store_tape }
 import ../rules/board { Pitch }
 import ../rules/cast { Character }
 import ../rules/continuity { Scene }
-import ../rules/episode { Episode, Move, Step }
-import ../rules/seats { you }
-import ../sample_seasons { tape_of_whims }
-import ../state/tape { Tape }
+import ../rules/episode { Episode, Move }
+import ../rules/seats { Writer, you }
+import ../sample_seasons { rewound, season_on, tape_of_whims }
 import ../story/phrases { statement }
 
 with test_tabs
-
-// A random season, stopped at this step of your third turn in its last episode, or else at your
-// latest one before that.
-fn stopped_at(seed: Int, step: Step) -> (Tape, Episode) {
-  var tape = tape_of_whims(seed)
-  loop {
-    _ = tape.episodes[2].pop() else panic("you never had a turn")
-    episode = tape.play_back()?.season.current else panic("the tape was refused")
-    if episode.writer() == you and episode.step == step and episode.act() <= 3 {
-      return (tape, episode)
-    }
-  }
-}
 
 fn is_taken(episode: Episode, move: Move) -> Bool {
   var trial = copy episode
@@ -95,7 +81,8 @@ test "the page lets you air exactly the pitches that the rules take" {
   set_time_limit(5m)
 
   // These seeds have from no pitches to forty-two, with and without co-stars.
-  (tape, episode) = stopped_at(each(1, 2, 5, 6, 8, 18), :writing)
+  tape = rewound(tape_of_whims(each(1, 2, 5, 6, 8, 18)), you, :writing, act: 3)
+  episode = season_on(tape).current
   tab = open_tape(tape)
   taken = pitches_the_rules_take(episode)
   expect tab.has_text(css(".prompt"), "Writer’s block!") == taken.is_empty()
@@ -115,7 +102,8 @@ test "the page lets you air exactly the pitches that the rules take" {
 
 test "the page offers exactly the recastings that the rules take, and makes the one that's picked" {
   set_time_limit(2m)
-  (tape, episode) = stopped_at(each(4, 5, 9, 16), :drawing)
+  tape = rewound(tape_of_whims(each(4, 5, 9, 16)), you, :drawing, act: 3)
+  episode = season_on(tape).current
   expect not episode.discarded_characters.is_empty()
   tab = open_tape(tape)
   for who in Character.all {

@@ -7,8 +7,8 @@ import ../rules/episode { Move }
 import ../rules/events { Event }
 import ../rules/facts { Fact }
 import ../rules/season { Season }
-import ../rules/seats { Seat, Seats, people }
-import ../sample_seasons { tape_of_whims, tape_through }
+import ../rules/seats { Seat, Seats, Writer, people }
+import ../sample_seasons { rewound, tape_of_whims, tape_through }
 import ../state/tape { Tape }
 
 with test_tabs
@@ -161,9 +161,8 @@ test "a double click on the button doesn't spend the draw" {
 
 test "random clicks, keys and reloads never break a shared game" {
   set_time_limit(5m)
-  var tape = tape_through(2, seats: company)
-  tape.episodes[1].truncate(1)
-  tab = open_tape(tape)
+  bob: Writer = 1
+  tab = open_tape(rewound(tape_through(2, seats: company), bob, :writing, act: 1))
   tab.run_random_steps(60)
   expect not tab.is_visible("Start the season")
 }

@@ -4,7 +4,8 @@ import ../bounds { above, is_within }
 import ../helpers { click_each, open_season, open_tape, pass_first_turn }
 import ../rules/episode { Step }
 import ../rules/seats { you }
-import ../sample_seasons { tape_of_whims, tape_through }
+import ../sample_seasons { rewound, tape_of_whims, tape_through }
+import ../state/tape { Tape }
 import ../story/narration { events_told_by }
 
 with test_tabs
@@ -17,19 +18,6 @@ test "a scene on the table tells its story to the keyboard" {
   wait(1s)
   expect tab.texts(css(".scene-story"))
     == ["Faith weds Rex in a small, private ceremony for nine hundred enemies."]
-}
-
-// A random season, at the last time that its final episode waits for you at this step.
-fn open_late(seed: Int, step: Step) -> BrowserTab {
-  var tape = tape_of_whims(seed)
-  loop {
-    episode = tape.play_back()?.season.current else panic("the tape was refused")
-    if episode.step == step and (step == :over or episode.writer() == you) {
-      return open_tape(tape)
-    }
-
-    _ = tape.episodes[2].pop() else panic("you never came to that step")
-  }
 }
 
 // Presses Tab until it has been all the way round the page, and calls `visit` at each stop.
@@ -46,7 +34,9 @@ fn tab_round(tab: BrowserTab, visit: fn()) {
 
 test "Tab stops at every scene that the pointer can rest on" {
   set_time_limit(5m)
-  tab = open_late(each(1, 2), each(Step.drawing, Step.writing, Step.discarding, Step.over))
+  tape = tape_of_whims(each(1, 2))
+  step = each(Step.all)
+  tab = open_tape(if step == :over { tape } else { rewound(tape, you, step) })
   expect tab.count(css(".scene")) > 0
 
   var stops = 0
@@ -56,15 +46,11 @@ test "Tab stops at every scene that the pointer can rest on" {
   expect stops == tab.count(css(".scene:not(.storyline:has(.choose) *)"))
 }
 
-// It's your draw, with five storylines on the table and four characters in the discards.
-fn open_crowded_table() -> BrowserTab {
-  var tape = tape_through(1)
-  tape.episodes[0].truncate(27)
-  open_tape(tape)
-}
+// This has five storylines on the table and four characters in the discards.
+fn crowded_table() -> Tape { rewound(tape_through(1), you, :drawing, act: 4) }
 
 test "a discarded character who's behind the desk comes into view with the focus" {
-  tab = open_crowded_table()
+  tab = open_tape(crowded_table())
   tab.resize(1366, 650)
   tab.focus("Recast Vivica")
   tab.press("tab")
@@ -75,7 +61,7 @@ test "a discarded character who's behind the desk comes into view with the focus
 test "whatever has the focus on the table is clear of the desk, and a scene still tells its story" {
   set_time_limit(5m)
   (width, height) = each((1366, 650), (1700, 900), (390, 700))
-  tab = open_crowded_table()
+  tab = open_tape(crowded_table())
   tab.resize(width, height)
   if each(false, true) { tab.click("Draw from the deck") }
   expect_focus_clear_of_the_desk(tab)
@@ -83,7 +69,7 @@ test "whatever has the focus on the table is clear of the desk, and a scene stil
 
 test "the focus is clear of the desk while you discard on a phone on its side" {
   set_time_limit(5m)
-  tab = open_crowded_table()
+  tab = open_tape(crowded_table())
   tab.resize(844, 390)
   click_each(tab, ["Draw from the deck", "Skip to discard"])
   expect_focus_clear_of_the_desk(tab)

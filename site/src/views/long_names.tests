@@ -2,8 +2,8 @@
 import test_tabs { BrowserTab, css, wait }
 import ../bounds { Bounds, above, edges_of, is_within, window_of }
 import ../helpers { open_tape, store_tape }
-import ../rules/seats { people }
-import ../sample_seasons { tape_through }
+import ../rules/seats { Writer, people }
+import ../sample_seasons { rewound, tape_through }
 
 with test_tabs
 
@@ -19,12 +19,11 @@ fn expect_no_overflow(tab: BrowserTab, selectors: [Str]) {
 test "the table holds the names, and the next person's button is in view" {
   set_time_limit(2m)
   (width, height) = each(windows)
-  var tape = tape_through(4, seats: people(names))
-  tape.episodes[3].truncate(21)
-  tab = open_tape(tape)
+  next: Writer = 2
+  tab = open_tape(rewound(tape_through(4, seats: people(names)), next, :drawing, act: 2))
   tab.resize(width, height)
   wait(1s)
-  expect tab.texts(css(".prompt")) == ["Pass to {names[2]}"]
+  expect tab.texts(css(".prompt")) == ["Pass to {names[next]}"]
   expect_no_overflow(tab, ["html", ".scoreboard li", ".storyline", ".worth", ".bar", ".prompt"])
   for box in tab.bounding_boxes(css(".prompt, .desk button")) {
     expect is_within(box, window_of(width, height))

@@ -3,20 +3,11 @@ import ../bounds { above, edges_of, is_within, window_height }
 import ../helpers { click_each, open_season, open_tape }
 import ../rules/episode { Move }
 import ../rules/season { Season }
-import ../rules/seats { Seats, people }
-import ../sample_seasons { tape_through }
+import ../rules/seats { Seats, people, sal, you }
+import ../sample_seasons { rewound, tape_through }
 import ../state/tape { Tape }
 
 with test_tabs
-
-// The rivals' strategy has played all three hands up to this move, and it's your draw.
-fn open_at(deal: Int, episode: Int, moves: Int) -> BrowserTab {
-  var tape = tape_through(episode, deal: deal)
-  tape.episodes[episode - 1].truncate(moves)
-  tab = open_tape(tape)
-  expect tab.is_visible("Draw from the deck")
-  tab
-}
 
 fn count_in_view(tab: BrowserTab) -> Int {
   desk = tab.bounding_box(css(".desk"))
@@ -24,7 +15,8 @@ fn count_in_view(tab: BrowserTab) -> Int {
 }
 
 test "five discarded characters can be seen and clicked on a laptop, and are counted" {
-  tab = open_at(1001, 3, 12)
+  tab = open_tape(rewound(tape_through(3, deal: 1001), you, :drawing, act: 2))
+  expect tab.is_visible("Draw from the deck")
   tab.resize(1280, 800)
   names: List<Text> = ["Rex", "Thorne", "Dante", "Brick", "Crystal"]
   expect tab.texts(css(".outcast strong")) == names
@@ -40,14 +32,15 @@ test "five discarded characters can be seen and clicked on a laptop, and are cou
   }
 }
 
-// Each of these has six or more in the discards. In the first three, one has eight facts, which is
-// the most that anyone can.
-const crowds: List<(Int, Int, Int)> = [(818, 3, 30), (1449, 3, 30), (2712, 2, 31), (2484, 1, 42)]
+// Each of these is a deal, an episode and an act, in which you draw with six or more in the
+// discards. In the first three, one has eight facts, which is the most that anyone can.
+const crowds: List<(Int, Int, Int)> = [(818, 3, 4), (1449, 3, 4), (2712, 2, 4), (2484, 1, 6)]
 
 test "any six discarded characters fit on a laptop, with all of their facts" {
   set_time_limit(2m)
-  (deal, episode, moves) = each(crowds)
-  tab = open_at(deal, episode, moves)
+  (deal, episode, act) = each(crowds)
+  tab = open_tape(rewound(tape_through(episode, deal: deal), you, :drawing, act: act))
+  expect tab.is_visible("Draw from the deck")
   tab.resize(1280, 800)
   expect count_in_view(tab) >= 6
 
@@ -85,9 +78,7 @@ test "six discarded characters fit on a laptop while four people pass it round" 
 test "at any size, the count of discarded characters is in view when it's time to draw" {
   set_time_limit(2m)
   (width, height) = each((1700, 900), (1366, 650), (844, 390), (360, 700))
-  var tape = tape_through(1, deal: 2484)
-  tape.episodes[0].truncate(41)
-  tab = open_tape(tape)
+  tab = open_tape(rewound(tape_through(1, deal: 2484), sal, :writing, act: 5))
   tab.resize(width, height)
   expect becomes_true(1m, () => tab.is_visible("Draw from the deck"))
   wait(1s)

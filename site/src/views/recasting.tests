@@ -1,7 +1,8 @@
 import test_tabs { css }
 import ../helpers { click_each, open_season, open_tape }
 import ../rules/facts { Fact }
-import ../sample_seasons { tape_through }
+import ../rules/seats { marge, you }
+import ../sample_seasons { rewound, tape_through }
 import ../state/tape { Tape }
 
 with test_tabs
@@ -41,8 +42,7 @@ test "a character that you discard holds a grudge" {
 
 test "the television shows both actors, and a wrapped storyline keeps the old one" {
   // Crystal dies in the third episode's second turn, and Marge then recasts her.
-  var tape = tape_through(3)
-  tape.episodes[2].truncate(6)
+  var tape = rewound(tape_through(3), marge, :drawing, act: 1)
   tape.episodes[2].push(:recast(:crystal, Fact { who: :crystal, state: :dead }))
   tab = open_tape(tape)
   old_hair = tab.attribute(css(".screen > :first-child .hair"), "d")

@@ -1,7 +1,8 @@
 import test_tabs { becomes_true, css, open_tab, wait }
 import ../bounds { above, is_within, window_height }
 import ../helpers { click_each, open_season, open_tape, pass_first_turn }
-import ../sample_seasons { tape_through }
+import ../rules/seats { marge, sal, you }
+import ../sample_seasons { rewound, tape_through }
 
 with test_tabs
 
@@ -118,9 +119,8 @@ test "when only the desk can move the game on, it's in view, however you got the
   arrival = each(Arrival.all)
 
   // This is your fourth turn, with five storylines on the table, or else Marge's last move.
-  var tape = tape_through(1)
-  tape.episodes[0].truncate(if arrival == :ending_the_episode { 31 } else { 28 })
-  tab = open_tape(tape)
+  writer = if arrival == :ending_the_episode { marge } else { you }
+  tab = open_tape(rewound(tape_through(1), writer, :writing, act: 4))
   if arrival == :turning_the_phone { tab.resize(height, width) } else { tab.resize(width, height) }
   match arrival {
     :ending_the_episode => expect becomes_true(1m, () => tab.is_visible("Read the recap"))

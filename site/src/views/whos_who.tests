@@ -3,8 +3,8 @@ import ../bounds { edges_of, is_within, window_of }
 import ../helpers { click_each, open_season, open_tape, saved_text, store_tape }
 import ../rules/cast { Character }
 import ../rules/facts { Fact, facts_about }
-import ../rules/seats { people, usual_seats }
-import ../sample_seasons { season_on, tape_of_whims, tape_through }
+import ../rules/seats { people, sal, usual_seats }
+import ../sample_seasons { rewound, season_on, tape_of_whims, tape_through }
 import ../state/tape { Tape }
 import ../story/narration { biography, events_told_by }
 
@@ -231,8 +231,7 @@ test "the list is opened, read and closed by the keyboard" {
 
 test "a history stays unfolded and keeps the focus as its entry moves, up or down" {
   who = each(Character.odile, :rex)
-  var tape = tape_through(1)
-  tape.episodes[0].truncate(6)
+  tape = rewound(tape_through(1), sal, :drawing, act: 1)
   tab = open_tape(tape)
   tab.resize(1280, 800)
   tab.click("Who's who")
