@@ -4,8 +4,7 @@ import ./helpers {
   click_each, older_area, open_older_save, open_save, open_season, open_tape, pass_first_turn,
   save_area, saved_text, store_save,
 }
-import ./rules/board { Pitch }
-import ./rules/continuity { Scene }
+import ./rules/board { solo }
 import ./rules/episode { Move }
 import ./rules/facts { Fact }
 import ./rules/seats { marge, people, sal, you }
@@ -117,7 +116,7 @@ test "a save from before death ended a marriage loads, unless it relied on that 
     (Fact { who: :vivica, state: :dead }, true),
     (Fact { who: :vivica, state: :married, partner: :thorne }, false),
   )
-  poisoning = Pitch { lead: :vivica, scenes: [Scene { event: :poison, lead: :vivica }] }
+  poisoning = solo(:vivica, [:poison])
   moves: List<Move> = [
     :draw,
     :air(poisoning),

@@ -1,7 +1,8 @@
 import ./continuity { Conflict }
 import ./seats { marge, sal, you }
 
-fn solo(lead: Character, events: [Event]) -> Pitch {
+// A pitch of events that have no co-star.
+pub fn solo(lead: Character, events: [Event]) -> Pitch {
   Pitch { lead, scenes: events.map(event => Scene { event, lead }) }
 }
 

@@ -1,5 +1,6 @@
 import random
-import ./continuity { Conflict, Scene }
+import ./board { solo }
+import ./continuity { Conflict }
 import ./seats { marge, you }
 
 const death = Fact { who: :odile, state: :dead }
@@ -11,18 +12,14 @@ fn dealt(yours: List<Card>) -> Episode {
   Episode(1, Bible(), Deal { opener: :rex, outcast: :odile, hands: [yours, theirs, theirs], deck })
 }
 
-fn airing(lead: Character, events: [Event]) -> Move {
-  :air(Pitch { lead, scenes: events.map(event => Scene { event, lead }) })
-}
-
 test "a turn is one draw, at most one pitch, and one discard" {
   var episode = dealt([:event(:evil_twin), :event(:kiss), :event(:slap)])
   expect episode.play(:discard(:event(:kiss))) fails BadMove.out_of_step
   expect episode.play(:take_event) fails BadMove.no_such_card
   episode.play(:draw)
   expect episode.play(:draw) fails BadMove.out_of_step
-  episode.play(airing(:rex, [:amnesia]))
-  expect episode.play(airing(:rex, [:evil_twin])) fails BadMove.out_of_step
+  episode.play(:air(solo(:rex, [:amnesia])))
+  expect episode.play(:air(solo(:rex, [:evil_twin]))) fails BadMove.out_of_step
   episode.play(:discard(:event(:kiss)))
   expect episode.writer() == marge
   episode.play(:take_event)
@@ -32,16 +29,16 @@ test "a turn is one draw, at most one pitch, and one discard" {
 test "a pitch needs each of its cards, and a refused one spends none" {
   var episode = dealt([:event(:flashback), :event(:awakening)])
   episode.play(:draw)
-  expect episode.play(airing(:faith, [:amnesia, :flashback])) fails BadMove.no_such_card
-  expect episode.play(airing(:rex, [:amnesia, :amnesia])) fails BadMove.no_such_card
-  expect episode.play(airing(:rex, [:amnesia, :awakening])) fails Conflict.lacks(_)
+  expect episode.play(:air(solo(:faith, [:amnesia, :flashback]))) fails BadMove.no_such_card
+  expect episode.play(:air(solo(:rex, [:amnesia, :amnesia]))) fails BadMove.no_such_card
+  expect episode.play(:air(solo(:rex, [:amnesia, :awakening]))) fails Conflict.lacks(_)
   expect episode.hand(you).size == 3 and episode.board.played.is_empty()
 }
 
 test "a lead who dies goes to the discards, where the next writer can recast them" {
   var episode = dealt([:event(:poison), :event(:kiss)])
   episode.play(:draw)
-  episode.play(airing(:rex, [:poison]))
+  episode.play(:air(solo(:rex, [:poison])))
   episode.play(:discard(:event(:kiss)))
   expect episode.discarded_characters == [Character.odile, Character.rex]
   expect episode.play(:recast(:rex, death)) fails BadMove.no_such_fact
@@ -55,10 +52,10 @@ test "emptying your hand ends the episode and earns the bonus" {
   var episode = dealt([:event(:flashback)])
   episode.play(:draw)
   if each(true, false) {
-    episode.play(airing(:rex, [:amnesia, :flashback]))
+    episode.play(:air(solo(:rex, [:amnesia, :flashback])))
     expect episode.ratings(you) == 9
   } else {
-    episode.play(airing(:rex, [:amnesia]))
+    episode.play(:air(solo(:rex, [:amnesia])))
     episode.play(:discard(:event(:flashback)))
     expect episode.ratings(you) == 6
   }

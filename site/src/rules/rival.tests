@@ -1,7 +1,7 @@
 import ../sample_seasons { positions_of }
 import ./bible { Bible }
+import ./board { solo }
 import ./cards { Deal }
-import ./continuity { Scene }
 
 fn dealt(hand: List<Card>) -> Episode {
   deck: List<Card> = [:event(:witness)]
@@ -31,7 +31,7 @@ test "Bev steals a poor storyline, where Marge and Sal open a rich one" {
     :event(:divorce), :event(:divorce),
   ])
   episode.play(:draw)
-  episode.play(:air(Pitch { lead: :rex, scenes: [Scene { event: :amnesia, lead: :rex }] }))
+  episode.play(:air(solo(:rex, [:amnesia])))
   episode.play(:discard(:event(:divorce)))
   episode.play(:take_event)
   episode.play(choose_move(episode, rival))

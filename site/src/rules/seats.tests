@@ -6,6 +6,8 @@ pub const sal: Writer = 2
 // The usual seats, without Sal or with Bev.
 pub fn table_for(count: WriterCount) -> Seats { Seats((usual_seats + [Seat.rival(:bev)])[..count]) }
 
+pub const widest_names = ["WWWWWWWWWWWW", "WWWWWWWWWWWM", "MWWWWWWWWWWW", "WWWWWMWWWWWW"]
+
 pub fn people(names: [Str]) -> List<Seat> { names.map(name => Seat.person(name)) }
 
 test "there are two to four seats, and one at least holds a person" {

@@ -1,4 +1,5 @@
 import ../rules/bible { Bible }
+import ../rules/board { solo }
 import ../rules/seats { sal }
 import ../sample_seasons { positions_of }
 
@@ -15,8 +16,7 @@ test "an event is judged after the ones that are already in the draft" {
 }
 
 test "when no co-star will do, each one's reason is given once" {
-  scenes = [Event.evil_twin, Event.arrest].map(event => Scene { event, lead: :faith })
-  board = Board(Bible(), :vivica).with_pitch(sal, Pitch { lead: :faith, scenes })
+  board = Board(Bible(), :vivica).with_pitch(sal, solo(:faith, [:evil_twin, :arrest]))
   expect Draft { lead: :rex }.refusal(board, :wedding)
     == "Vivica is married to Thorne already and Faith is in prison"
   expect Draft { lead: :rex }.refusal(board, :kiss) is none

@@ -1,12 +1,7 @@
-import ../rules/board { Pitch }
-import ../rules/continuity { Scene }
+import ../rules/board { solo }
 import ../rules/seats { marge, you }
 
-const first_turn: List<Move> = [
-  :draw,
-  :air(Pitch { lead: :rex, scenes: [Scene { event: :abduction, lead: :rex }] }),
-  :discard(:event(:flashback)),
-]
+const first_turn: List<Move> = [:draw, :air(solo(:rex, [:abduction])), :discard(:event(:flashback))]
 
 test "a saved tape plays back to the same position" {
   text = json.encode(Tape { seed: 3, episodes: [first_turn] })

@@ -1,5 +1,5 @@
 import ../rules/bible { Bible }
-import ../rules/board { Pitch }
+import ../rules/board { Pitch, solo }
 import ../rules/facts { State }
 import ../rules/seats { sal, you }
 import ../sample_seasons { played_out, positions_of }
@@ -9,7 +9,7 @@ fn questions_about(name: Str, board: Board) -> List<Text> {
 }
 
 test "someone who's poisoned and written out is only asked whether they're really dead" {
-  poisoning = Pitch { lead: :rex, scenes: [Scene { event: :poison, lead: :rex }] }
+  poisoning = solo(:rex, [:poison])
   var by_hand = Board(Bible(), :rex).with_pitch(you, poisoning)
   by_hand.cut(:rex)
   board = if each(true, false) { by_hand } else { played_out(9).earlier[0].board }
@@ -25,7 +25,7 @@ fn after_the_wedding(event: Event) -> Board {
   ]
   Board(Bible(), :rex)
     .with_pitch(you, Pitch { lead: :faith, scenes })
-    .with_pitch(sal, Pitch { lead: :rex, scenes: [Scene { event, lead: :rex }] })
+    .with_pitch(sal, solo(:rex, [event]))
 }
 
 test "a couple isn't asked about while one of them is gone" {

@@ -1,15 +1,10 @@
 import ../rules/bible { Bible }
-import ../rules/board { Pitch }
-import ../rules/events { Event }
+import ../rules/board { solo }
 import ../rules/seats { marge, sal, you }
 import ../sample_seasons { played_out, positions_of }
 import ./billing { cliffhangers, plain_text, title_of }
 import ./narration { events_told_by }
 import ./phrases { statement }
-
-fn solo(lead: Character, events: [Event]) -> Pitch {
-  Pitch { lead, scenes: events.map(event => Scene { event, lead }) }
-}
 
 test "the recap follows the order of play, and not the order of the storylines" {
   board = Board(Bible(), :rex)

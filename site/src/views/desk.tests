@@ -1,7 +1,6 @@
 import test_tabs { BrowserTab, css, open_tab }
 import ../helpers { click_each, open_season, open_tape, pass_first_turn }
-import ../rules/board { Pitch }
-import ../rules/continuity { Scene }
+import ../rules/board { solo }
 import ../rules/episode { Move }
 import ../state/tape { Tape }
 
@@ -113,7 +112,7 @@ test "a draft lapses when another tab makes the move" {
 }
 
 test "extending your own storyline steals nothing" {
-  abduction = Pitch { lead: :rex, scenes: [Scene { event: :abduction, lead: :rex }] }
+  abduction = solo(:rex, [:abduction])
   yours: List<Move> = [:draw, :air(abduction), :discard(:event(:flashback))]
   theirs: List<Move> = [:draw, :discard(:event(:secret_baby)), :draw, :discard(:character(:raven))]
   tab = open_tape(Tape { seed: 3, episodes: [yours + theirs] })

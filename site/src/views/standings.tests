@@ -3,7 +3,7 @@ import random
 import test_tabs { BrowserTab, css, wait }
 import ../bounds { is_within, window_height }
 import ../helpers { open_tape }
-import ../rules/seats { people, table_for }
+import ../rules/seats { people, table_for, widest_names }
 import ../sample_seasons { tape_through }
 import ../state/tape { Tape }
 
@@ -59,8 +59,6 @@ test "on a laptop, the award, the standings and the button stay in view to the r
 
   expect is_within(tab.bounding_box("Copy this recap"), window_height(800))
 }
-
-const widest_names = ["WWWWWWWWWWWW", "WWWWWWWWWWWM", "MWWWWWWWWWWW", "WWWWWMWWWWWW"]
 
 fn column_height(tab: BrowserTab) -> F64 {
   [first, .., last] = tab.bounding_boxes(css("aside > *")) else panic("the column is empty")
