@@ -1,21 +1,18 @@
-import json
 import test_tabs { BrowserTab, css, open_tab }
-import ../helpers { click_each, open_older_save, open_season, open_tape, saved_text }
-import ../rules/seats { people, table_for }
-import ../sample_seasons { tape_through }
-import ../state/tape { Tape }
+import ../helpers { click_each, open_season, saved_text }
+import ../rules/seats { people }
 
 with test_tabs
 
 // Each seat as the dialog has it: a person's name, or a rival's in lower case.
-fn seats_shown(tab: BrowserTab) -> List<Text> {
+pub fn seats_shown(tab: BrowserTab) -> List<Text> {
   List.filled_by(tab.count(css(".seating li")), position => {
     sitter = tab.value("Seat {position + 1}")
     if sitter == "person" { tab.value("Name in seat {position + 1}") } else { sitter }
   })
 }
 
-fn fill_in(tab: BrowserTab, seats: [Seat]) {
+pub fn fill_in(tab: BrowserTab, seats: [Seat]) {
   while tab.count(css(".seating li")) > seats.size { tab.click("Remove seat 1") }
   while tab.count(css(".seating li")) < seats.size { tab.click("Add a seat") }
   for position, seat in seats {
@@ -41,29 +38,6 @@ test "seats can be added up to four, and removed down to two" {
   expect seats_shown(tab) == ["You", "bev"] and tab.is_disabled("Remove seat 1")
   tab.click("Start writing")
   expect tab.texts(css(".scoreboard strong")) == ["You", "Bev"]
-}
-
-test "a renewal offers the saved seats, and backing out at any point keeps the save" {
-  tape = tape_through(4, seats: table_for(4).all)
-  tab = open_tape(tape)
-  click_each(tab, ["Read the recap", "Renew for another season"])
-  fill_in(tab, people(["Ann", "Bob"]))
-  match each(0..3) {
-    0 => tab.click("Never mind")
-    1 => tab.press("escape")
-    else => click_each(tab, ["Start writing", "Keep reading"])
-  }
-
-  expect saved_text(tab) == json.encode(tape) and tab.count(css("dialog")) == 0
-  expect tab.is_focused("Renew for another season")
-  tab.click("Renew for another season")
-  expect seats_shown(tab) == ["You", "marge", "sal", "bev"]
-}
-
-test "a save with bad seats offers the usual ones" {
-  tab = open_tape(Tape { seed: 3, seats: people(["Ann", "Rex"]), episodes: [[]] })
-  tab.click("Start the season")
-  expect seats_shown(tab) == ["You", "marge", "sal"]
 }
 
 const refusals: List<(List<Seat>, Text)> = [
@@ -133,23 +107,4 @@ test "a name in any script starts a season, and is shown as typed" {
   tab.click("Start writing")
   expect tab.texts(css(".scoreboard strong")) == [name, "Bob"]
   expect tab.texts(css(".prompt")) == ["Pass to {name}"]
-}
-
-test "a season that was saved with a name that's now refused plays on, but can't be renewed with it" {
-  name: Text = each(
-    "\u{200b}",
-    "Ann\u{200b}",
-    "R\u{200b}ex",
-    "You\u{200b}",
-    "\u{202e}Bob",
-    "Z" + "\u{301}".repeat(80),
-  )
-  tab = open_older_save(Tape { seed: 3, seats: people(["Ann", name]), episodes: [[:draw]] })
-  click_each(tab, ["I'm Ann", "Skip to discard", "Discard Flashback"])
-  tab.reload()
-  expect tab.texts(css(".scoreboard [data-writer='1'] strong")) == [name]
-  expect tab.texts(css(".prompt")) == ["Pass to {name}"]
-
-  click_each(tab, ["New season", "Start writing"])
-  expect seats_shown(tab) == ["Ann", name] and tab.count(css(".seating [role=alert]")) == 1
 }

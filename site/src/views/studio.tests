@@ -1,4 +1,4 @@
-import test_tabs { becomes_true, css, open_tab, wait }
+import test_tabs { becomes_true, css, wait }
 import ../bounds { above, is_within, window_height }
 import ../helpers { click_each, open_season, open_tape, pass_first_turn }
 import ../rules/seats { marge, sal, you }
@@ -49,23 +49,6 @@ test "a double click on the deck draws one card" {
   tab = open_season()
   tab.double_click("Take the top card of the deck")
   expect tab.count(css(".hand li")) == 10 and tab.texts(css(".deck small")) == ["47 cards"]
-}
-
-test "with two tabs open, each rival still moves just once" {
-  tab = open_season()
-  other = open_tab("/")
-  pass_first_turn(tab)
-  wait(1m)
-  expect tab.texts(css(".score")) == ["0 ★", "5 ★", "7 ★"]
-  expect other.texts(css(".score")) == ["0 ★", "5 ★", "7 ★"]
-  expect other.texts(css(".deck small")) == ["45 cards"]
-}
-
-test "the game goes on when the browser can't save it" {
-  tab = open_season()
-  tab.set_storage_full(true)
-  pass_first_turn(tab)
-  expect tab.texts(css(".score")) == ["0 ★", "5 ★", "7 ★"]
 }
 
 test "the table fits a phone, and the piles come into view for a draw" {
