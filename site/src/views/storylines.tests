@@ -1,6 +1,7 @@
 import test_tabs { BrowserTab, css }
 import ../helpers { click_each, open_tape }
 import ../rules/seats { people }
+import ../sample_seasons { tape_through }
 import ../state/tape { Tape }
 
 with test_tabs
@@ -29,4 +30,10 @@ test "a wrapped storyline says that its lead died in it, and is the same once th
 
   // A portrait draws facts too.
   expect not tab.has_text(css(".storyline"), "Dead") and tab.count(css(".storyline .departed")) == 0
+}
+
+test "a storyline that ended in a death is marked as kept" {
+  tab = open_tape(tape_through(3))
+  expect tab.texts(css(".wrapped h3")) == ["Crystal"]
+  expect tab.texts(css(".wrapped .worth > *")) == ["10 ★", "You", "for keeps"]
 }
