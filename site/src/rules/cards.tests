@@ -1,4 +1,5 @@
 import random
+import ./episode { acts }
 import ./facts { backstory }
 import ./season { episodes_for }
 
@@ -21,4 +22,12 @@ test "there are too few fatal cards to kill the whole cast before the last deal"
   most_dead = backstory.count(fact => fact.state == :dead)
     + deaths_in_an_episode * (episodes_for(each(2, 3, 4)) - 1)
   expect most_dead < Character.all.size
+}
+
+test "the deck outlasts the longest episode" (seed: u32) {
+  var rng = random.new(seed)
+  writers = each(2, 3, 4)
+  dealt = deal(backstory, writers, edit rng)
+  expect dealt.hands.map(hand => hand.size) == List.filled(writers, 9)
+  expect dealt.deck.size >= acts * writers
 }

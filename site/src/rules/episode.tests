@@ -1,4 +1,3 @@
-import random
 import ./board { solo }
 import ./continuity { Conflict }
 import ./seats { marge, you }
@@ -71,12 +70,4 @@ test "otherwise it ends when everyone has had six turns" {
   }
 
   expect episode.step == :over and episode.act() == 6 and episode.went_out() is none
-}
-
-test "the deck outlasts the longest episode" (seed: u32) {
-  var rng = random.new(seed)
-  writers = each(2, 3, 4)
-  deal = cards.deal(facts.backstory, writers, edit rng)
-  expect deal.hands.map(hand => hand.size) == List.filled(writers, 9)
-  expect deal.deck.size >= acts * writers
 }

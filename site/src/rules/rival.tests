@@ -1,7 +1,7 @@
 import ../sample_seasons { positions_of }
 import ./bible { Bible }
 import ./board { solo }
-import ./cards { Deal }
+import ./cards { Card, Deal }
 
 fn dealt(hand: List<Card>) -> Episode {
   deck: List<Card> = [:event(:witness)]
@@ -53,6 +53,16 @@ test "Bev steals whenever she can" (seed: u32) {
       )
     if not loot.is_empty() {
       expect choose_move(episode, :bev) is :air(pitch) and loot.has(pitch.lead)
+    }
+  }
+}
+
+test "a rival's move is accepted, however the season has gone" (seed: u32) {
+  for season in positions_of(seed) {
+    if season.current.step == :over { continue }
+    for who in Rival.all {
+      var episode = copy season.current
+      expect episode.play(choose_move(season.current, who)) succeeds
     }
   }
 }

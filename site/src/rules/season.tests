@@ -1,11 +1,10 @@
-import ../sample_seasons { play_season, played_out, positions_of, whim }
+import ../sample_seasons { play_season, played_out, whim }
 import ./bible { Beat }
 import ./cards { Card }
 import ./cast { Character }
 import ./events { Event }
 import ./facts { facts_about }
-import ./rival
-import ./seats { Rival, table_for }
+import ./seats { table_for }
 
 fn every_card(episode: Episode) -> List<Card> {
   characters = episode.discarded_characters + episode.board.on_set()
@@ -123,16 +122,6 @@ test "the ratings agree with a scorekeeper's notes" (seed: u32) {
   }
 
   expect season.leaders() == season.seats.writers().filter(writer => totals[writer] == totals.max())
-}
-
-test "a rival's move is accepted, however the season has gone" (seed: u32) {
-  for season in positions_of(seed) {
-    if season.current.step == :over { continue }
-    for who in Rival.all {
-      var episode = copy season.current
-      expect episode.play(rival.choose_move(season.current, who)) succeeds
-    }
-  }
 }
 
 // The recap tells the history, so whatever this leaves out or makes up, the recap would too.

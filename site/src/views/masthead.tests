@@ -1,5 +1,5 @@
 import test_tabs { css }
-import ../helpers { open_season }
+import ../helpers { click_each, open_season }
 
 with test_tabs
 
@@ -22,4 +22,19 @@ test "Who's who is beside How to play, and takes no room from the table" {
     (help, list) = (tab.bounding_box("How to play"), tab.bounding_box("Who's who"))
     expect list.y == help.y and (list.x - help.x - help.width).abs() < 1.0
   }
+}
+
+test "the organ is off until you ask for it, and then stays on" {
+  tab = open_season()
+  expect tab.attribute("Organ", "aria-pressed") == "false"
+  tab.click("Organ")
+  tab.reload()
+  click_each(tab, [
+    "Draw from the deck",
+    "Extend Rex’s storyline",
+    "Play Alien Abduction",
+    "Air it",
+  ])
+  expect tab.attribute("Organ", "aria-pressed") == "true"
+    and tab.texts(css(".caption b")) == ["Alien Abduction!"]
 }

@@ -1,6 +1,6 @@
 import test_tabs { BrowserTab, becomes_true, css, role, wait }
 import ../bounds { above, edges_of, is_within, window_height }
-import ../helpers { click_each, open_season, open_tape }
+import ../helpers { click_each, open_season, open_tape, pass_first_turn }
 import ../rules/episode { Move }
 import ../rules/season { Season }
 import ../rules/seats { Seats, people, sal, you }
@@ -93,4 +93,24 @@ test "the count follows the discards" {
   expect tab.is_visible("1 discarded character")
   click_each(tab, ["Recast Odile", "Odile is dead", "Recast and take"])
   expect tab.is_visible("0 discarded characters")
+}
+
+test "the top discarded event can be drawn in place of the deck's card" {
+  tab = open_season()
+  pass_first_turn(tab)
+  tab.click("Take Secret Baby")
+  expect tab.texts(css(".hand strong")).has("Secret Baby")
+  expect tab.is_disabled("Take Flashback") and tab.is_disabled("Take the top card of the deck")
+}
+
+test "a double click on the deck draws one card" {
+  tab = open_season()
+  tab.double_click("Take the top card of the deck")
+  expect tab.count(css(".hand li")) == 10 and tab.texts(css(".deck small")) == ["47 cards"]
+}
+
+test "a character that you discard holds a grudge" {
+  tab = open_season()
+  click_each(tab, ["Draw from the deck", "Skip to discard", "Discard Thorne Sterling"])
+  expect tab.texts(css(".outcast:last-child .tag")) == ["Wed to Vivica", "Secret", "Grudge"]
 }

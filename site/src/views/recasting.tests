@@ -34,12 +34,6 @@ test "backing out of a recasting changes nothing, and leaves you your draw" {
   expect tab.is_disabled("Recast Odile")
 }
 
-test "a character that you discard holds a grudge" {
-  tab = open_season()
-  click_each(tab, ["Draw from the deck", "Skip to discard", "Discard Thorne Sterling"])
-  expect tab.texts(css(".outcast:last-child .tag")) == ["Wed to Vivica", "Secret", "Grudge"]
-}
-
 test "the television shows both actors, and a wrapped storyline keeps the old one" {
   // Crystal dies in the third episode's second turn, and Marge then recasts her.
   var tape = rewound(tape_through(3), marge, :drawing, act: 1)

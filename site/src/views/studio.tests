@@ -37,20 +37,6 @@ test "a lone person in any seat sees their own hand throughout, and goes by thei
   expect tab.has_text(css(".last-turn"), "Stole Thorne from Ann!")
 }
 
-test "the top discarded event can be drawn in place of the deck's card" {
-  tab = open_season()
-  pass_first_turn(tab)
-  tab.click("Take Secret Baby")
-  expect tab.texts(css(".hand strong")).has("Secret Baby")
-  expect tab.is_disabled("Take Flashback") and tab.is_disabled("Take the top card of the deck")
-}
-
-test "a double click on the deck draws one card" {
-  tab = open_season()
-  tab.double_click("Take the top card of the deck")
-  expect tab.count(css(".hand li")) == 10 and tab.texts(css(".deck small")) == ["47 cards"]
-}
-
 test "the table fits a phone, and the piles come into view for a draw" {
   tab = open_season()
   tab.resize(360, 700)

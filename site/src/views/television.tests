@@ -53,17 +53,3 @@ test "a double click on Fast-forward doesn't spend your draw" {
   tab.double_click("Fast-forward")
   expect tab.is_visible("Draw from the deck")
 }
-
-test "the organ is off until you ask for it, and then stays on" {
-  tab = open_season()
-  expect tab.attribute("Organ", "aria-pressed") == "false"
-  tab.click("Organ")
-  tab.reload()
-  click_each(tab, [
-    "Draw from the deck",
-    "Extend Rex’s storyline",
-    "Play Alien Abduction",
-    "Air it",
-  ])
-  expect tab.attribute("Organ", "aria-pressed") == "true" and headline_on(tab) == "Alien Abduction!"
-}

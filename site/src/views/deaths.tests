@@ -3,8 +3,10 @@ import test_tabs { BrowserTab, css, wait }
 import ../helpers { click_each, open_tape, saved_tape }
 import ../rules/board { Board }
 import ../rules/cast { Character }
+import ../rules/continuity { Scene }
 import ../rules/facts { Fact, State }
 import ../sample_seasons { season_on }
+import ../state/draft { Draft }
 import ../state/tape { Tape }
 
 with test_tabs
