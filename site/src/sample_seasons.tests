@@ -5,7 +5,7 @@ import ./rules/facts { facts_about }
 import ./rules/ideas { ideas_for }
 import ./rules/rival
 import ./rules/season { Season, episodes_for }
-import ./rules/seats { Seat, Seats, Writer, WriterCount, table_for, usual_seats }
+import ./rules/seats { Seat, Seats, Writer, WriterCount, people, table_for, usual_seats }
 import ./state/tape { Tape }
 
 // With this seed, Rex is on the table and is rich, and Odile is in the discards and is dead. You
@@ -116,4 +116,13 @@ pub fn rewound(take tape: Tape, writer: Writer, step: Step, act: Int = acts) -> 
     if episode.writer() == writer and episode.step == step and episode.act() <= act { return tape }
     _ = tape.episodes[tape.episodes.size - 1].pop() else panic("they never came to that step")
   }
+}
+
+// Ann draws and discards Flashback. In each of the episode's other turns, the writer takes it and
+// discards it again.
+pub fn tape_of_dead_air() -> Tape {
+  flashback = Move.discard(:event(:flashback))
+  var moves: List<Move> = [:draw, flashback]
+  for _ in 0..11 { moves.extend([Move.take_event, flashback]) }
+  Tape { seed: usual_seed, seats: people(["Ann", "Bob"]), episodes: [moves] }
 }

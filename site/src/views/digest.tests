@@ -1,7 +1,7 @@
 // These read a recap, as it is shown and as it is copied.
 import test_tabs { css, wait }
 import ../helpers { click_each, open_tape }
-import ../sample_seasons { tape_of_whims, tape_through }
+import ../sample_seasons { tape_of_dead_air, tape_of_whims, tape_through }
 import ../story/narration { events_told_by }
 
 with test_tabs
@@ -73,4 +73,17 @@ test "a season with three resurrections is named after just one, shown or copied
       "As the Deck Turns, episode {position + 1}: {title}\n"
     )
   }
+}
+
+test "an episode with no scenes is Dead Air, and its recap still asks its questions" {
+  tab = open_tape(tape_of_dead_air())
+  click_each(tab, ["Read the recap", "Copy this recap"])
+  expect tab.texts(css(".digest h2, .lull"))
+    == ["Dead Air", "Everyone stares meaningfully for an hour."]
+  expect tab.is_visible("The recap is on your clipboard.")
+  expect tab.copied() == """
+    As the Deck Turns, episode 1: Dead Air
+
+    Is Odile really dead, or just renegotiating? Did Raven’s finger just move? Why is Chase smiling like that? Tune in tomorrow.
+    """
 }

@@ -71,3 +71,23 @@ test "a save with bad seats offers the usual ones" {
   tab.click("Start the season")
   expect seats_shown(tab) == ["You", "marge", "sal"]
 }
+
+test "a save that the rules refuse still offers its seats, and is called the saved season" {
+  tab = open_tape(Tape {
+    seed: 3,
+    seats: [:person("Ann"), :rival(:bev)],
+    episodes: [[:draw, :draw]],
+  })
+
+  tab.click("Start the season")
+  expect seats_shown(tab) == ["Ann", "bev"]
+  tab.click("Start writing")
+  expect tab.is_visible("Replace the saved season?") and tab.is_visible("Keep it")
+}
+
+test "the question says whether the season to be replaced is finished" {
+  (episodes, question) = each((1, "Cancel this season?"), (3, "Tape over this season?"))
+  tab = open_tape(tape_through(episodes))
+  click_each(tab, ["New season", "Start writing"])
+  expect tab.is_visible(question)
+}

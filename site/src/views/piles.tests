@@ -93,6 +93,7 @@ test "the count follows the discards" {
   expect tab.is_visible("1 discarded character")
   click_each(tab, ["Recast Odile", "Odile is dead", "Recast and take"])
   expect tab.is_visible("0 discarded characters")
+    and tab.is_visible("Nobody is waiting by the phone.")
 }
 
 test "the top discarded event can be drawn in place of the deck's card" {

@@ -40,6 +40,15 @@ test "seats can be added up to four, and removed down to two" {
   expect tab.texts(css(".scoreboard strong")) == ["You", "Bev"]
 }
 
+test "a seat that's added holds a person if each rival's name is taken" {
+  tab = open_tab("/")
+  tab.click("Start the season")
+  tab.type("Name in seat 1", "b\u{200b}EV")
+  click_each(tab, ["Add a seat", "Start writing"])
+  expect seats_shown(tab) == ["b\u{200b}EV", "marge", "sal", ""]
+  expect tab.texts(css(".seating [role=alert]")) == ["The person in seat 4 needs a name."]
+}
+
 const refusals: List<(List<Seat>, Text)> = [
   (people(["Ann", " ann "]), "Two seats are called “Ann”. Each needs a name of its own."),
   (people(["Ann", "   "]), "The person in seat 2 needs a name."),
@@ -65,6 +74,26 @@ const refusals: List<(List<Seat>, Text)> = [
     people(["Bob", "Z" + "\u{301}".repeat(5)]),
     "The name in seat 2 has more than 4 accents in a row.",
   ),
+
+  // Where there are several reasons, the first seat's is given, and one that can be read.
+  (people(["\u{202e}", "Bob"]), "The person in seat 1 needs a name."),
+  (
+    people(["Bartholomew X\u{202e}", "Bob"]),
+    "The name in seat 1 has a hidden control for the direction of text. Type it afresh.",
+  ),
+  (
+    people(["Bartholomew X" + "\u{301}".repeat(5), "Bob"]),
+    "The name in seat 1 has more than 4 accents in a row.",
+  ),
+  (people(["Rex", "\u{200b}"]), "“Rex” is a cast member’s name. Pick another."),
+  (people(["R\u{200b}ex", ""]), "“R\u{200b}ex” is a cast member’s name. Pick another."),
+
+  // A space that only an invisible character keeps from being trimmed counts for nothing either.
+  (
+    people(["Bob \u{200b}", "Bob"]),
+    "Two seats are called “Bob \u{200b}”. Each needs a name of its own.",
+  ),
+  (people(["Rex \u{200b}", "Bob"]), "“Rex \u{200b}” is a cast member’s name. Pick another."),
 ]
 
 test "bad seats are refused with their reason, and leave the save alone" {

@@ -1,7 +1,7 @@
 import test_tabs { css }
 import ../helpers { open_tape }
 import ../rules/seats { table_for }
-import ../sample_seasons { tape_through }
+import ../sample_seasons { tape_of_dead_air, tape_through }
 
 with test_tabs
 
@@ -24,4 +24,10 @@ test "the standings of four writers have four episodes" {
   expect tab.texts(css("td")).join(" ")
     == "Bev 37 0 41 14 92 You 10 19 11 39 79 Sal 13 34 15 13 75 Marge 0 9 0 7 16"
   expect tab.is_visible("Find out next season.")
+}
+
+test "a tie is in the order of the seats, and episodes that are still to come are blank" {
+  tab = open_tape(tape_of_dead_air())
+  tab.click("Read the recap")
+  expect tab.texts(css("td")).join("|") == "Ann|0||||0|Bob|0||||0"
 }

@@ -25,6 +25,13 @@ test "the finale names the winner, and has every episode's recap" {
   expect tab.is_visible("Episode 1 of 3 · Act 1 of 6") and tab.is_visible("Draw from the deck")
 }
 
+test "the award says “win” to a lone winner called You, however that's typed" {
+  name = each("You", "YOU", "You\u{200b}")
+  tab = open_tape(tape_through(3, deal: 1, seats: [:person(name), :rival(:marge), :rival(:sal)]))
+  tab.click("Read the recap")
+  expect tab.texts(css(".award h2")) == ["{name} win the Golden Soap Dish!"]
+}
+
 test "the second half of a double click can't skip the recap" {
   (episodes, label) = each((1, "Roll episode 2"), (3, "Renew for another season"))
   tab = open_tape(tape_through(episodes))
