@@ -1,7 +1,10 @@
-// What a reader sees of a name.
+// How a name looks to a reader, and when two names count as one.
 import unicode
 
 pub const most_accents = 4
+
+// A lone person may go by this name, and the sentences that have it must then be made to fit.
+pub const you = "You"
 
 // Characters that Unicode calls ignorable by default, such as a zero-width space, don't show.
 fn visible(name: Str) -> Text {
@@ -15,8 +18,24 @@ fn visible(name: Str) -> Text {
 
 pub fn looks_blank(name: Str) -> Bool { unicode.trim(visible(name)).is_empty() }
 
+// Whether two names are the same but for their case, and how their accents were typed.
+pub fn is_spelled_alike(one: Str, other: Str) -> Bool {
+  unicode.name_key(one) == unicode.name_key(other)
+}
+
+// Whether a reader would take two names for one. They're spelled alike, either as they stand or
+// without the characters that don't show.
 pub fn is_same_name(one: Str, other: Str) -> Bool {
-  unicode.name_key(visible(one)) == unicode.name_key(visible(other))
+  is_spelled_alike(one, other) or is_spelled_alike(visible(one), visible(other))
+}
+
+// Any name that a reader would take for "You" needs its grammar, as in "YOU win".
+pub fn reads_as_you(name: Str) -> Bool { is_same_name(name, you) }
+
+// "You" is a pronoun, so it loses its capital here. Any other name is shown as it was typed, even
+// one such as "YOU".
+pub fn in_mid_sentence(name: Str) -> Text {
+  if name == you { name.lower_ascii() } else { name }
 }
 
 // These are the characters with Unicode's property Bidi_Control.

@@ -2,7 +2,9 @@
 import json { Json }
 import unicode
 import ./cast { Character }
-import ./names { has_direction_control, has_too_many_accents, is_same_name, looks_blank }
+import ./names {
+  has_direction_control, has_too_many_accents, is_same_name, is_spelled_alike, looks_blank,
+}
 
 pub const fewest_seats = 2
 pub const most_seats = 4
@@ -28,6 +30,7 @@ pub type Seat = person(Text) | rival(Rival)
 
 pub Seat is Json
 
+// These are part of the save's format, since a save that has no seats loads with them.
 pub const usual_seats: List<Seat> = [:person("You"), :rival(:marge), :rival(:sal)]
 
 pub fn Seat.called(self) -> Str {
@@ -35,15 +38,6 @@ pub fn Seat.called(self) -> Str {
     :person(name) => name
     :rival(rival) => rival.called
   }
-}
-
-// How a name looks matters only to a season that's starting. A saved one may be from before it did,
-// and still has to load.
-pub type Occasion = starting | loading
-
-fn clash(one: Str, other: Str, occasion: Occasion) -> Bool {
-  unicode.name_key(one) == unicode.name_key(other)
-    or (occasion == :starting and is_same_name(one, other))
 }
 
 // `seat` is a place in the turn order, counted from 0.
@@ -59,53 +53,75 @@ pub type BadSeats =
   | shared_name(Text)
   | you_in_company
 
-// The rule as a player is told it.
-spec fn are_good(seats: [Seat], occasion: Occasion) -> Bool {
-  people = seats.count(seat => seat is :person(_))
+// What every season needs, even one that's loaded from a save.
+spec fn are_good(seats: [Seat]) -> Bool {
   2 <= seats.size <= 4
-    and people >= 1
+    and seats.count(seat => seat is :person(_)) >= 1
     and (every seat in seats {
       if seat is :person(name) {
-        is_good_name(name, occasion) and (people == 1 or not clash(name, "You", occasion))
+        unicode.trim(name) == name and 1 <= unicode.grapheme_count(name) <= 12
       }
     })
+    and have_their_own_names(seats, is_spelled_alike)
+}
+
+// What only a new season needs as well. A save may have names that break this, and has to load.
+spec fn are_easy_to_read(seats: [Seat]) -> Bool {
+  (every seat in seats {
+    if seat is :person(name) {
+      not (looks_blank(name) or has_direction_control(name) or has_too_many_accents(name))
+    }
+  }) and have_their_own_names(seats, is_same_name)
+}
+
+// No name matches another seat's or a cast member's, and only a lone person's matches "You".
+spec fn have_their_own_names(seats: [Seat], is_alike: pure fn(Str, Str) -> Bool) -> Bool {
+  people = seats.count(seat => seat is :person(_))
+  (every seat in seats {
+    if seat is :person(name) {
+      (people == 1 or not is_alike(name, "You")) and every who in Character.all {
+        not is_alike(name, who.called) and not is_alike(name, who.full_name)
+      }
+    }
+  })
     and (every later, seat in seats {
-      every other in seats[..later] { not clash(seat.called(), other.called(), occasion) }
+      every other in seats[..later] { not is_alike(seat.called(), other.called()) }
     })
 }
 
-spec fn is_good_name(name: Str, occasion: Occasion) -> Bool {
-  unicode.trim(name) == name
-    and 1 <= unicode.grapheme_count(name) <= 12
-    and (occasion == :loading
-      or not (looks_blank(name) or has_direction_control(name) or has_too_many_accents(name)))
-    and every who in Character.all {
-      not clash(name, who.called, occasion) and not clash(name, who.full_name, occasion)
-    }
-}
-
-// The seats of a season, in turn order.
+// The seats of a season, in turn order. So any that can start one can be restored from its save.
 pub type Seats { pub readonly all: List<Seat> }
-  claim are_good(@all, :loading)
+  claim are_good(@all)
 
-// Fails with a BadSeats.
-pub fn Seats.new(seats: [Seat], occasion: Occasion = :starting) -> Seats {
-  claim succeeds == are_good(seats, occasion)
+// The seats of a new season. Fails with a BadSeats, which is about the first seat that's wrong.
+pub fn Seats.new(seats: [Seat]) -> Seats {
+  claim succeeds == (are_good(seats) and are_easy_to_read(seats))
   claim if succeeds { result.all == seats }
 
-  if seats.size < fewest_seats or seats.size > most_seats { fail BadSeats.wrong_count }
-  people = seats.count(seat => seat is :person(_))
-  if people == 0 { fail BadSeats.nobody_human }
+  check_numbers(seats)
   for position, seat in seats {
     if seat is :person(name) {
-      check_name(name, position, occasion)
-      if people > 1 and clash(name, "You", occasion) { fail BadSeats.you_in_company }
+      // This comes first, since a refusal that quoted such a name couldn't be read either.
+      check_legible(name, position)
+      if not is_trimmed(name) { fail BadSeats.untrimmed_name(position) }
+      if not has_good_length(name) { fail BadSeats.long_name(name) }
     }
 
-    if seats[..position].first_where(other => clash(seat.called(), other.called(), occasion))
-        is some(first) {
-      fail BadSeats.shared_name(first.called())
-    }
+    check_name_is_free(seats, position, is_same_name)
+  }
+
+  Seats { all: seats }
+}
+
+// The seats of a saved season, or none if no season could have had them.
+pub fn Seats.restore(seats: [Seat]) -> Seats? {
+  claim (result is not none) == are_good(seats)
+  claim if result is some(restored) { restored.all == seats }
+
+  check_numbers(seats) catch _ { return none }
+  for position, seat in seats {
+    if seat is :person(name) and not (is_trimmed(name) and has_good_length(name)) { return none }
+    check_name_is_free(seats, position, is_spelled_alike) catch _ { return none }
   }
 
   Seats { all: seats }
@@ -123,7 +139,7 @@ pub fn Seats.name_of(self, writer: Writer) -> Str { @all[writer].called() }
 
 // This is none if there are two or more people.
 pub fn Seats.lone_person(self) -> Writer? {
-  if @all.count(seat => seat is :person(_)) > 1 { return none }
+  if people_in(@all) > 1 { return none }
   Writer(try @all.find_where(seat => seat is :person(_)))
 }
 
@@ -133,24 +149,36 @@ pub fn Seats.rival_at(self, writer: Writer) -> Rival? {
   rival
 }
 
-fn check_name(name: Str, seat: Int, occasion: Occasion) {
-  claim succeeds == is_good_name(name, occasion)
+fn people_in(seats: [Seat]) -> Int { seats.count(seat => seat is :person(_)) }
 
-  // These come first, since a refusal that quoted such a name couldn't be read either.
-  if occasion == :starting {
-    if looks_blank(name) { fail BadSeats.blank_name(seat) }
-    if has_direction_control(name) { fail BadSeats.direction_control(seat) }
-    if has_too_many_accents(name) { fail BadSeats.piled_accents(seat) }
+fn check_numbers(seats: [Seat]) {
+  if seats.size < fewest_seats or seats.size > most_seats { fail BadSeats.wrong_count }
+  if people_in(seats) == 0 { fail BadSeats.nobody_human }
+}
+
+fn check_legible(name: Str, seat: Int) {
+  if looks_blank(name) { fail BadSeats.blank_name(seat) }
+  if has_direction_control(name) { fail BadSeats.direction_control(seat) }
+  if has_too_many_accents(name) { fail BadSeats.piled_accents(seat) }
+}
+
+fn is_trimmed(name: Str) -> Bool { unicode.trim(name) == name }
+
+// A character is what a reader would count as one, however it's encoded.
+fn has_good_length(name: Str) -> Bool { 1 <= unicode.grapheme_count(name) <= longest_name }
+
+// Fails if this seat's name matches a cast member's, "You" in company, or an earlier seat's.
+fn check_name_is_free(seats: [Seat], position: Int, is_alike: pure fn(Str, Str) -> Bool) {
+  name = seats[position].called()
+  if seats[position] is :person(_) {
+    if Character.all.any(who => is_alike(name, who.called) or is_alike(name, who.full_name)) {
+      fail BadSeats.cast_name(name)
+    }
+
+    if people_in(seats) > 1 and is_alike(name, names.you) { fail BadSeats.you_in_company }
   }
 
-  // A character is what a reader would count as one, however it's encoded.
-  length = unicode.grapheme_count(name)
-  if length == 0 { fail BadSeats.blank_name(seat) }
-  if unicode.trim(name) != name { fail BadSeats.untrimmed_name(seat) }
-  if length > longest_name { fail BadSeats.long_name(name) }
-  if Character.all.any(
-    who => clash(name, who.called, occasion) or clash(name, who.full_name, occasion)
-  ) {
-    fail BadSeats.cast_name(name)
+  if seats[..position].first_where(other => is_alike(name, other.called())) is some(first) {
+    fail BadSeats.shared_name(first.called())
   }
 }

@@ -45,3 +45,15 @@ test "only a lone person may be You" {
   expect Seats(people(["Ann", name])) fails BadSeats.you_in_company
   expect Seats([:rival(:bev), :person(name)]) succeeds
 }
+
+test "a save is held to the rules for every season, and not to those for a new one" {
+  for name in ["\u{200b}", "Ann\u{200b}", "R\u{200b}ex", "You\u{200b}", "\u{202e}Bob"] {
+    seats = people(["Ann", name])
+    expect Seats(seats) fails
+    expect Seats.restore(seats)?.all == seats
+  }
+
+  for name in ["", " Bob", "Bartholomew X", "aNN", "rex", "yOU"] {
+    expect Seats.restore(people(["Ann", name])) is none
+  }
+}

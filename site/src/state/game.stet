@@ -59,9 +59,7 @@ pub live has_save = @saved.is_unreadable
   or @recorded.seats != usual_seats
 
 // The seats that a new season starts from.
-pub fn last_seats() -> List<Seat> {
-  (Seats(@recorded.seats, occasion: :loading) catch _ { Seats.usual() }).all
-}
+pub fn last_seats() -> List<Seat> { (Seats.restore(@recorded.seats) else Seats.usual()).all }
 
 // Does nothing if there's a save, even one that another tab has only just made.
 pub fn start_first_season(chosen: Seats) {

@@ -20,7 +20,7 @@ pub data Playback { season: Season, last_turns: Map<Writer, Text> = Map(), drawn
 // Returns none if the tape is blank, or has seats or a move that the rules refuse.
 pub fn Tape.play_back(self) -> Playback? {
   if @episodes.is_empty() { return none }
-  seats = Seats(@seats, occasion: :loading) catch _ { return none }
+  seats = try Seats.restore(@seats)
   var playback = Playback { season: Season(@seed, seats) }
   for number, moves in @episodes {
     if number > 0 {

@@ -6,7 +6,7 @@ import ../rules/episode { Episode }
 import ../rules/events { Event }
 import ../rules/facts { Fact, is_sidelined, sideline_of }
 import ../rules/season { episodes_for }
-import ../rules/names { is_same_name }
+import ../rules/names { reads_as_you }
 import ./phrases { listed }
 import ./recap { write_recap }
 
@@ -148,7 +148,7 @@ pub fn plain_text(episode: Episode, earlier: [Episode]) -> Text {
 
 pub fn verdict(winners: [Text]) -> Text {
   verb = match winners {
-    [name] if is_same_name(name, "You") => "win"
+    [name] if reads_as_you(name) => "win"
     [_] => "wins"
     else => "share"
   }

@@ -2,6 +2,7 @@
 import ../rules/board { Board }
 import ../rules/cast { Character }
 import ../rules/episode { Episode, Move, going_out_bonus }
+import ../rules/names { in_mid_sentence }
 import ../rules/seats { Seats, Writer }
 
 // `episode` is as it was before the move. A card from the deck is private, so it isn't named.
@@ -19,8 +20,7 @@ fn report_pitch(board: Board, seats: Seats, writer: Writer, lead: Character) -> 
   storyline = board.open_storyline(lead) else return "Opened {lead.called}’s storyline."
   owner = board.storylines[storyline].owner else return "Claimed {lead.called}’s storyline."
   if owner == writer { return "Extended {lead.called}’s storyline." }
-  victim = seats.name_of(owner)
-  "Stole {lead.called} from {if victim == "You" { "you" } else { victim }}!"
+  "Stole {lead.called} from {in_mid_sentence(seats.name_of(owner))}!"
 }
 
 pub fn ending(episode: Episode, seats: Seats) -> Text {
