@@ -1,6 +1,7 @@
 import widgets/dialog
 import widgets/toasts
 import ./state/game
+import ./state/save
 import ./state/speaker { Speaker, WebAudio }
 import ./views/masthead { Masthead }
 import ./views/new_season { NewSeason }
@@ -11,7 +12,7 @@ import ./views/wrap_party { WrapParty }
 with Speaker = WebAudio {}
 
 // This throws away whatever is saved, so no screen may call it until you've agreed.
-claim before game.replace_season(_) { dialog.confirm returned true }
+claim before save.replace_season(_) { dialog.confirm returned true }
 
 // Notes that the browser held back would all sound at once later.
 claim before WebAudio.play(_) { WebAudio.is_allowed returned true }
@@ -20,7 +21,7 @@ view Page() {
   <div class="page dark">
     if game.has_season {
       <Masthead/>
-      <EpisodeScreens key={(game.recorded.seed, game.current.number)}/>
+      <EpisodeScreens key={(save.recorded.seed, game.current.number)}/>
     } else {
       <TitleScreen/>
     }

@@ -1,5 +1,6 @@
 // The television shows the bible's entries one at a time, a little behind the game.
 import ./game
+import ./save
 import ./organ
 
 const time_on_screen = 3.5s
@@ -37,7 +38,7 @@ task rewind {
 
 // The scenes that come back after a crash are old ones too.
 task skip_recovered {
-  await game.recover()
+  await save.recover()
   catch_up()
 }
 

@@ -2,10 +2,11 @@
 import ../rules/rival
 import ./broadcast
 import ./game
+import ./save
 
 task take_turns {
   run while game.is_rivals_turn and not broadcast.is_busy
-  restart on game.recorded
+  restart on save.recorded
 
   await sleep(600ms)
   if game.rival is some(who) { game.play(rival.choose_move(game.current, who)) }

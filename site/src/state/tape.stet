@@ -13,11 +13,14 @@ pub data Tape { seed: Int = 0, seats: List<Seat> = usual_seats, episodes: List<L
 
 pub Tape is Json
 
+// The seed doesn't count, since it means nothing until an episode is dealt.
+pub fn Tape.is_blank(self) -> Bool { @episodes.is_empty() and @seats == usual_seats }
+
 // `last_turns` says what each writer did in their latest turn of this episode. `drawn` is where the
 // latest card to be drawn went in its writer's hand.
 pub data Playback { season: Season, last_turns: Map<Writer, Text> = Map(), drawn: Int? = none }
 
-// Returns none if the tape is blank, or has seats or a move that the rules refuse.
+// Returns none if the tape has no episode, or has seats or a move that the rules refuse.
 pub fn Tape.play_back(self) -> Playback? {
   if @episodes.is_empty() { return none }
   seats = try Seats.restore(@seats)

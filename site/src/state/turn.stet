@@ -8,6 +8,7 @@ import ../rules/ideas { ideas_for }
 import ../story/phrases { listed }
 import ./draft { Draft, Pick }
 import ./game
+import ./save
 import ./tape { Tape }
 
 pub type Notice = refused(event: Event, reason: Text) | hint(Text)
@@ -23,7 +24,7 @@ pub data Choices {
 // Choices lapse as soon as the game moves on, whether that's in this tab or in another.
 var latest = Choices {}
 var chosen_for = Tape {}
-pub live choices = if @chosen_for == game.recorded { @latest } else { Choices {} }
+pub live choices = if @chosen_for == save.recorded { @latest } else { Choices {} }
 
 pub live step = if @choices.skips_writing { some(Step.discarding) } else { game.your_step }
 
@@ -46,7 +47,7 @@ pub fn invites_event(event: Event) -> Bool {
 
 fn choose(take next: Choices) {
   @latest = next
-  @chosen_for = game.recorded
+  @chosen_for = save.recorded
 }
 
 pub fn start_over() { choose(Choices {}) }

@@ -1,7 +1,7 @@
 // Starts a season. It asks who's writing, and then whether to replace any that's saved.
 import widgets/dialog
 import ../rules/seats { Seats }
-import ../state/game
+import ../state/save
 import ./seating { SeatingDialog }
 
 data Warning { title: Str, detail: Str, decline: Str }
@@ -31,7 +31,7 @@ pub fn offer_seats() { @is_seating = true }
 pub view NewSeason() {
   if @is_seating {
     <SeatingDialog
-      offered={game.last_seats()}
+      offered={save.last_seats()}
       on.start={start_season(value)}
       on.close={@is_seating = false}
     />
@@ -42,13 +42,10 @@ action start_season(chosen: Seats) {
   skip if running
 
   @is_seating = false
-  if not game.has_save { return game.start_first_season(chosen) }
-  warning = if not game.has_season {
-    unloadable
-  } else if game.playback.season.is_over() {
-    finished
-  } else {
-    unfinished
+  warning = match save.contents {
+    :nothing => return save.start_first_season(chosen)
+    :unloadable => unloadable
+    :season(playback) => if playback.season.is_over() { finished } else { unfinished }
   }
 
   if await dialog.confirm(
@@ -58,6 +55,6 @@ action start_season(chosen: Seats) {
     decline: warning.decline,
     is_destructive: true,
   ) {
-    game.replace_season(chosen)
+    save.replace_season(chosen)
   }
 }

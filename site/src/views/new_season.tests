@@ -1,7 +1,9 @@
 // These start a season when there is one saved already.
 import json
 import test_tabs { css, open_tab }
-import ../helpers { click_each, open_save, open_tape, saved_text, store_save }
+import ../helpers {
+  click_each, older_area, open_save, open_tape, save_area, saved_text, store_save,
+}
 import ../rules/seats { people, sal, table_for, you }
 import ../sample_seasons { tape_through }
 import ../state/tape { Tape }
@@ -90,4 +92,10 @@ test "the question says whether the season to be replaced is finished" {
   tab = open_tape(tape_through(episodes))
   click_each(tab, ["New season", "Start writing"])
   expect tab.is_visible(question)
+}
+
+test "a blank tape isn't a save, so nothing is asked before it's replaced" {
+  tab = open_save(`{"seed":3}`, area: each(save_area, older_area))
+  click_each(tab, ["Start the season", "Start writing"])
+  expect tab.is_visible("Draw from the deck") and tab.count(css("dialog")) == 0
 }
