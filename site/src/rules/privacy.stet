@@ -24,24 +24,24 @@ spec fn is_persons_turn(season: Season) -> Bool {
   season.current.step != :over and season.seats.all[season.current.writer()] is :person(_)
 }
 
-// The step that the person at the device may take. `claimed` is the last turn for which someone
+// The step that the person at the device may take. `held_for` is the last turn for which someone
 // said that they had the device.
-pub fn open_step(season: Season, claimed: Turn?) -> Step? {
+pub fn open_step(season: Season, held_for: Turn?) -> Step? {
   claim (result is not none)
-    == (is_persons_turn(season) and (not has_company(season) or claimed == turn_of(season)))
+    == (is_persons_turn(season) and (not has_company(season) or held_for == turn_of(season)))
   claim if result is some(step) { step == season.current.step }
 
-  if person_to_move(season) is none or awaited(season, claimed) is not none { return none }
+  if person_to_move(season) is none or awaited(season, held_for) is not none { return none }
   season.current.step
 }
 
 // The person whom the device has to be passed to.
-pub fn awaited(season: Season, claimed: Turn?) -> Writer? {
+pub fn awaited(season: Season, held_for: Turn?) -> Writer? {
   claim (result is not none)
-    == (is_persons_turn(season) and has_company(season) and claimed != turn_of(season))
+    == (is_persons_turn(season) and has_company(season) and held_for != turn_of(season))
   claim if result is some(writer) { writer == season.current.writer() }
 
-  if season.seats.lone_person() is not none or claimed == turn_of(season) { return none }
+  if season.seats.lone_person() is not none or held_for == turn_of(season) { return none }
   person_to_move(season)
 }
 
@@ -52,9 +52,9 @@ fn person_to_move(season: Season) -> Writer? {
 }
 
 // The only cards in any hand that may show.
-pub fn shown_hand(season: Season, claimed: Turn?) -> [Card] {
+pub fn shown_hand(season: Season, held_for: Turn?) -> [Card] {
   claim if has_company(season) {
-    if is_persons_turn(season) and claimed == turn_of(season) {
+    if is_persons_turn(season) and held_for == turn_of(season) {
       result == season.current.hand(season.current.writer())
     } else {
       result.is_empty()
@@ -66,7 +66,7 @@ pub fn shown_hand(season: Season, claimed: Turn?) -> [Card] {
   }
 
   if season.seats.lone_person() is some(writer) { return season.current.hand(writer) }
-  if open_step(season, claimed) is none { return [] }
+  if open_step(season, held_for) is none { return [] }
   season.current.hand(season.current.writer())
 }
 

@@ -1,10 +1,7 @@
 // The season that's being played, which is saved after every move.
-import ../rules/cards { Card }
 import ../rules/episode { Move }
-import ../rules/privacy { Turn }
 import ../rules/season { Season }
 import ../rules/seats { Seats }
-import ../story/cast_list { Listing, cast_list }
 import ./save
 import ./tape { Playback }
 
@@ -24,23 +21,6 @@ pub live bible = @current.board.bible
 // The rival whose turn it is, if it's a rival's.
 pub live rival = if @current.step == :over { none } else { @seats.rival_at(@current.writer()) }
 pub live is_rivals_turn = @rival is not none
-
-// The last turn for which someone said that they had the device. It isn't saved or shared, so a
-// reload or another tab has to ask again.
-var claimed: Turn? = none
-
-pub live awaited = privacy.awaited(@playback.season, @claimed)
-
-// This is none during a rival's turn, while the device is being passed, and once the episode is
-// over.
-pub live your_step = privacy.open_step(@playback.season, @claimed)
-
-// The only cards that the page may show, or make a hint from.
-pub live your_hand: List<Card> = privacy.shown_hand(@playback.season, @claimed)
-
-pub fn whos_who() -> List<Listing> { cast_list(@playback.season, @claimed) }
-
-pub fn take_device() { @claimed = privacy.turn_of(@playback.season) }
 
 // If another tab has moved first, this move was chosen for a position that has gone. It's then
 // dropped, and the result is false.

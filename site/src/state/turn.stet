@@ -6,6 +6,7 @@ import ../rules/episode { Step }
 import ../rules/events { Event }
 import ../rules/ideas { ideas_for }
 import ../story/phrases { listed }
+import ./device
 import ./draft { Draft, Pick }
 import ./game
 import ./save
@@ -26,11 +27,11 @@ var latest = Choices {}
 var chosen_for = Tape {}
 pub live choices = if @chosen_for == save.recorded { @latest } else { Choices {} }
 
-pub live step = if @choices.skips_writing { some(Step.discarding) } else { game.your_step }
+pub live step = if @choices.skips_writing { some(Step.discarding) } else { device.your_step }
 
 // The characters that your hand can make a whole pitch for.
-pub live playable_leads = game.current.leads_for(game.your_hand).filter(
-  lead => not ideas_for(game.current.board, game.bible.facts, game.your_hand, lead).is_empty()
+pub live playable_leads = game.current.leads_for(device.your_hand).filter(
+  lead => not ideas_for(game.current.board, game.bible.facts, device.your_hand, lead).is_empty()
 )
 
 pub live can_air =
@@ -83,7 +84,7 @@ pub fn toggle_event(position: Int, event: Event) {
 }
 
 fn suggest_leads(event: Event) -> Text {
-  leads = game.current.leads_for(game.your_hand)
+  leads = game.current.leads_for(device.your_hand)
     .filter(lead => Draft { lead }.refusal(game.current.board, event) is none)
   if leads.is_empty() {
     return "Pick a lead first. Nobody is ready for {event.title} yet."

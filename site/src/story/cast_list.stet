@@ -48,17 +48,17 @@ spec fn Listing.comes_before(self, other: Listing) -> Bool {
   }
 }
 
-// `claimed` is the last turn for which someone said that they had the device.
-pub fn cast_list(season: Season, claimed: Turn?) -> List<Listing> {
+// `held_for` is the last turn for which someone said that they had the device.
+pub fn cast_list(season: Season, held_for: Turn?) -> List<Listing> {
   claim is_permutation(result.map(listing => listing.likeness.who), Character.all)
   claim every listing in result { listing.agrees_with(season.current.board.bible) }
   claim every listing in result {
-    listing.is_well_placed(season.current, shown_hand(season, claimed))
+    listing.is_well_placed(season.current, shown_hand(season, held_for))
   }
 
   claim every later in 1..result.size { result[later - 1].comes_before(result[later]) }
 
-  shown = shown_hand(season, claimed)
+  shown = shown_hand(season, held_for)
 
   // There's only one card for each character.
   prove every who: Character { is_in_one_place(who, season.current, shown) } by {
@@ -71,11 +71,16 @@ pub fn cast_list(season: Season, claimed: Turn?) -> List<Listing> {
 }
 
 // However the other cards lie among the deck and the hidden hands, the list is the same.
-pub proof fn gives_no_card_away(one: Season, other: Season, claimed: Turn?, other_claimed: Turn?) {
+pub proof fn gives_no_card_away(
+  one: Season,
+  other: Season,
+  held_for: Turn?,
+  other_held_for: Turn?,
+) {
   require identical(one.current.board, other.current.board)
   require one.current.discarded_characters == other.current.discarded_characters
-  require shown_hand(one, claimed) == shown_hand(other, other_claimed)
-  claim cast_list(one, claimed) == cast_list(other, other_claimed)
+  require shown_hand(one, held_for) == shown_hand(other, other_held_for)
+  claim cast_list(one, held_for) == cast_list(other, other_held_for)
 }
 
 fn listing_for(who: Character, episode: Episode, shown: [Card]) -> Listing {

@@ -1,6 +1,7 @@
 // Your side of the table, which has your hand and says what to do next.
 import icons { Icon }
 import ../rules/episode { Step }
+import ../state/device
 import ../state/game
 import ../state/rivals
 import ../state/turn
@@ -14,7 +15,7 @@ const steps: List<(Step, Text)> = [
 
 pub view Desk(on.leave) {
   live is_needed =
-    turn.step == :discarding or game.awaited is not none or game.current.step == :over
+    turn.step == :discarding or device.awaited is not none or game.current.step == :over
 
   <section class="desk" class.needed={@is_needed} aria-label="Your desk" tabindex="-1">
     <div class="bar">
@@ -35,7 +36,7 @@ pub view Desk(on.leave) {
         }
       </div>
     </div>
-    if game.your_step is not none or game.seats.lone_person() is not none {
+    if device.your_step is not none or game.seats.lone_person() is not none {
       <Hand/>
     } else {
       <FaceDown/>
@@ -48,7 +49,7 @@ pub view Desk(on.leave) {
 view FaceDown() {
   <p class="face-down">
     <Icon name={icons.eye_off}/>
-    if game.awaited is some(writer) {
+    if device.awaited is some(writer) {
       "{game.seats.name_of(writer)} holds {game.current.hand(writer).size.with_noun("card", "cards")}."
     } else {
       "Every hand is face down."
@@ -57,12 +58,12 @@ view FaceDown() {
 }
 
 view Buttons() {
-  if game.awaited is some(writer) {
+  if device.awaited is some(writer) {
     // The second half of a double click was meant for the last turn, however slowly it comes.
     <button
       class="primary pass"
       key={writer}
-      on.click={if event.click_count < 2 { game.take_device() }}
+      on.click={if event.click_count < 2 { device.pick_up() }}
     >
       "I'm {game.seats.name_of(writer)}"
     </button>

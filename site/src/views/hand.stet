@@ -1,5 +1,6 @@
 // Your cards. A click puts one in your draft or discards it, depending on the step.
 import ../rules/cards { Card }
+import ../state/device
 import ../state/game
 import ../state/turn
 import ./card_faces { CardFace }
@@ -11,7 +12,7 @@ pub view Hand() {
     class.discarding={turn.step == :discarding}
     aria-label="Your hand"
   >
-    for position, card in game.your_hand key position {
+    for position, card in device.your_hand key position {
       <li><HeldCard position={position} card={card}/></li>
     }
   </ul>

@@ -2,13 +2,14 @@
 import ../art/emblems { FactTags }
 import ../art/portrait { Portrait }
 import ../rules/cast { Character }
+import ../state/device
 import ../state/game
 import ../state/turn
 import ./card_faces { EventFace }
 import ./recasting { RecastDialog }
 
 pub view Piles() {
-  live can_draw = game.your_step == :drawing
+  live can_draw = device.your_step == :drawing
   live outcasts = game.current.discarded_characters
 
   <section class="piles" id="piles">
@@ -58,7 +59,7 @@ view Outcast(who: Character) {
   <button
     class="plain outcast"
     aria-label="Recast {who.called}"
-    disabled={game.your_step != :drawing}
+    disabled={device.your_step != :drawing}
     on.click={turn.consider_recasting(who)}
   >
     <Portrait likeness={@likeness}/>

@@ -3,6 +3,7 @@ import ../art/emblems { FactTags }
 import ../rules/bible { Likeness }
 import ../rules/continuity { Scene }
 import ../rules/facts { facts_about }
+import ../state/device
 import ../state/draft { Draft }
 import ../state/game
 import ../state/turn
@@ -31,7 +32,7 @@ fn instruction() -> Text {
       "Writer’s block! Nothing in your hand fits this turn."
     some(:writing) => "Pick a lead: a character in your hand, or a storyline on the table."
     some(:discarding) => "Pick a card to discard."
-    none if game.awaited is some(writer) => "Pass to {game.seats.name_of(writer)}"
+    none if device.awaited is some(writer) => "Pass to {game.seats.name_of(writer)}"
     none if game.is_rivals_turn => "{game.seats.name_of(game.current.writer())} is writing…"
     some(:over) | none => "That’s a wrap! {news.ending(game.current, game.seats)}"
   }

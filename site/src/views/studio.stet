@@ -1,5 +1,5 @@
 // The screen on which an episode is played.
-import ../state/game
+import ../state/device
 import ./desk { Desk }
 import ./piles { Piles }
 import ./scoreboard { Scoreboard }
@@ -9,11 +9,11 @@ import ./television { Television }
 pub view Studio(on.leave) {
   // A narrow window can't show everything at once, so it moves to the part that matters now.
   task follow_the_turn {
-    restart on game.your_step
+    restart on device.your_step
 
     if not Window.matches_media("(max-width: 1050px)") { return }
     await next_draw()
-    Window.scroll_to(match game.your_step {
+    Window.scroll_to(match device.your_step {
       some(:drawing) => "piles"
       some(:writing) => "storylines"
       else => "booth"

@@ -2,7 +2,7 @@
 import widgets/dialog
 import ../art/emblems { FactTags }
 import ../art/portrait { Portrait }
-import ../state/game
+import ../state/device
 import ../story/cast_list { Listing }
 
 pub view WhosWhoButton(...button) {
@@ -20,7 +20,7 @@ view WhosWho(on.close) {
     </header>
     // The list starts with the focus, so that the arrow keys scroll it.
     <ul class="cast" aria-label="The cast" tabindex="0" autofocus>
-      for listing in game.whos_who() key listing.likeness.who { <CastMember listing={listing}/> }
+      for listing in device.whos_who() key listing.likeness.who { <CastMember listing={listing}/> }
     </ul>
   </dialog.Dialog>
 }
