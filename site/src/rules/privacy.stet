@@ -51,6 +51,16 @@ fn person_to_move(season: Season) -> Writer? {
   writer
 }
 
+// This is none while every hand is face down.
+pub fn whose_hand_shows(season: Season, held_for: Turn?) -> Writer? {
+  claim (result is not none)
+    == (not has_company(season) or (is_persons_turn(season) and held_for == turn_of(season)))
+
+  if season.seats.lone_person() is some(writer) { return writer }
+  if open_step(season, held_for) is none { return none }
+  season.current.writer()
+}
+
 // The only cards in any hand that may show.
 pub fn shown_hand(season: Season, held_for: Turn?) -> [Card] {
   claim if has_company(season) {
@@ -65,9 +75,8 @@ pub fn shown_hand(season: Season, held_for: Turn?) -> [Card] {
     if seat is :person(_) and not has_company(season) { result == season.current.hand(writer) }
   }
 
-  if season.seats.lone_person() is some(writer) { return season.current.hand(writer) }
-  if open_step(season, held_for) is none { return [] }
-  season.current.hand(season.current.writer())
+  writer = whose_hand_shows(season, held_for) else return []
+  season.current.hand(writer)
 }
 
 // Taking the device is good for no other turn, even the same person's in the next episode.

@@ -16,6 +16,8 @@ pub live awaited = privacy.awaited(game.playback.season, @held_for)
 // over.
 pub live your_step = privacy.open_step(game.playback.season, @held_for)
 
+pub live shows_a_hand = privacy.whose_hand_shows(game.playback.season, @held_for) is not none
+
 // The only cards that the page may show, or make a hint from.
 pub live your_hand: List<Card> = privacy.shown_hand(game.playback.season, @held_for)
 

@@ -36,11 +36,7 @@ pub view Desk(on.leave) {
         }
       </div>
     </div>
-    if device.your_step is not none or game.seats.lone_person() is not none {
-      <Hand/>
-    } else {
-      <FaceDown/>
-    }
+    if device.shows_a_hand { <Hand/> } else { <FaceDown/> }
     <CostarDialog/>
   </section>
 }
