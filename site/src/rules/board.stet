@@ -21,6 +21,9 @@ pub type BadPitch = too_short | too_long | costar_off_set
 // A storyline is wrapped when its lead dies, and can't be extended after that.
 pub data Storyline { lead: Character, owner: Writer? = none, is_wrapped: Bool = false }
 
+// What a pitch does to its lead's storyline. One that's claimed was on the table with no owner.
+pub type Taking = opening | claiming | extending | stealing(storyline: Int, victim: Writer)
+
 // An event card on the table. `entry` is its place in the bible's history.
 pub data Played { scene: Scene, storyline: Int, entry: Int }
 
@@ -69,6 +72,13 @@ pub fn Board.open_storyline(self, lead: Character) -> Int? {
   }
 
   @storylines.find_where(storyline => storyline.lead == lead and not storyline.is_wrapped)
+}
+
+// What a pitch for this lead would do, if this writer aired it.
+pub fn Board.taking(self, writer: Writer, lead: Character) -> Taking {
+  storyline = @open_storyline(lead) else return :opening
+  owner = @storylines[storyline].owner else return :claiming
+  if owner == writer { :extending } else { :stealing(storyline, owner) }
 }
 
 // The characters whose cards are on the table.

@@ -34,6 +34,14 @@ test "extending a rival's storyline steals all of its ratings, and no others" {
   expect (board.worth(0), board.worth(1)) == (1, 8)
 }
 
+test "a pitch opens, claims, extends or steals, by who has its lead's storyline" {
+  board = Board(Bible(), :rex).with_pitch(marge, solo(:raven, [:awakening, :amnesia]))
+  expect board.taking(you, :faith) == :opening and board.taking(you, :rex) == :claiming
+  expect board.taking(marge, :raven) == :extending
+  expect board.taking(you, :raven) == :stealing(1, marge)
+  expect board.with_pitch(sal, solo(:rex, [:poison])).taking(you, :rex) == :opening
+}
+
 test "a death wraps a storyline, and its lead's return starts another" {
   wrapped = Board(Bible(), :rex).with_pitch(sal, solo(:rex, [:poison]))
   expect wrapped.on_set().is_empty()

@@ -80,10 +80,9 @@ fn leads(board: Board, prospect: Prospect) -> List<Character> {
 fn appeal_of(episode: Episode, prospect: Prospect, idea: Idea) -> Int {
   (board, lead) = (episode.board, idea.pitch.lead)
   var gain = idea.pitch.scenes.sum(scene => scene.event.ratings), spite = 0
-  if board.open_storyline(lead) is some(storyline)
-      and board.storylines[storyline].owner != episode.writer() {
+  if board.taking(episode.writer(), lead) is :stealing(storyline, _) {
     gain += board.worth(storyline)
-    if prospect.rival == :bev and board.worth(storyline) > 0 { spite = appeal_of_spite }
+    if prospect.rival == :bev { spite = appeal_of_spite }
   }
 
   spent = episode.cards_for(idea.pitch).size

@@ -17,10 +17,12 @@ pub fn report(episode: Episode, seats: Seats, move: Move) -> Text {
 }
 
 fn report_pitch(board: Board, seats: Seats, writer: Writer, lead: Character) -> Text {
-  storyline = board.open_storyline(lead) else return "Opened {lead.called}’s storyline."
-  owner = board.storylines[storyline].owner else return "Claimed {lead.called}’s storyline."
-  if owner == writer { return "Extended {lead.called}’s storyline." }
-  "Stole {lead.called} from {in_mid_sentence(seats.name_of(owner))}!"
+  match board.taking(writer, lead) {
+    :opening => "Opened {lead.called}’s storyline."
+    :claiming => "Claimed {lead.called}’s storyline."
+    :extending => "Extended {lead.called}’s storyline."
+    :stealing(_, victim) => "Stole {lead.called} from {in_mid_sentence(seats.name_of(victim))}!"
+  }
 }
 
 pub fn ending(episode: Episode, seats: Seats) -> Text {

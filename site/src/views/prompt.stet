@@ -71,10 +71,8 @@ fn billing_of(scene: Scene) -> Text {
 fn stakes_of(draft: Draft) -> Text {
   board = game.current.board
   earned = draft.picks.sum(pick => pick.scene.event.ratings)
-  if board.open_storyline(draft.lead) is some(storyline)
-      and board.storylines[storyline].owner is some(owner)
-      and owner != game.current.writer() {
-    return "Earns {earned} ★ and steals {board.worth(storyline)} ★ from {game.seats.name_of(owner)}."
+  if board.taking(game.current.writer(), draft.lead) is :stealing(storyline, victim) {
+    return "Earns {earned} ★ and steals {board.worth(storyline)} ★ from {game.seats.name_of(victim)}."
   }
 
   "Earns {earned} ★."
