@@ -51,14 +51,12 @@ pub fn holds(facts: [Fact], who: Character, state: State) -> Bool {
   facts.any(fact => fact.state == state and fact.is_about(who))
 }
 
-pub fn is_sidelined(facts: [Fact], who: Character) -> Bool {
-  facts.any(fact => fact.state.sidelines and fact.is_about(who))
-}
-
 // The fact that this character is dead, missing, in a coma or in prison, if they are.
 pub fn sideline_of(facts: [Fact], who: Character) -> Fact? {
   facts.first_where(fact => fact.state.sidelines and fact.is_about(who))
 }
+
+pub fn is_sidelined(facts: [Fact], who: Character) -> Bool { sideline_of(facts, who) is not none }
 
 // What's true before the first episode.
 pub const backstory: List<Fact> = [

@@ -1,8 +1,7 @@
 // How the rivals play. They see only their own hand and the cards that are face up, and their
 // moves are checked by the same rules as yours.
-import ./board { Board, Pitch }
+import ./board { Pitch }
 import ./cards { Card }
-import ./cast { Character }
 import ./episode { Episode, Move, going_out_bonus }
 import ./facts { Fact, facts_about, holds, is_sidelined }
 import ./ideas { Idea, ideas_for }
@@ -26,7 +25,7 @@ pub fn choose_move(episode: Episode, rival: Rival) -> Move {
     return :air(pitch)
   }
 
-  :discard(now.hand.min_by(card => usefulness(episode.board, now, card)) else panic("empty hand"))
+  :discard(now.hand.min_by(card => Int(usefulness(episode, now, card))) else panic("empty hand"))
 }
 
 fn choose_draw(episode: Episode, now: Prospect) -> Move {
@@ -66,14 +65,10 @@ fn best_appeal(episode: Episode, prospect: Prospect) -> Int {
 }
 
 fn best_pitch(episode: Episode, prospect: Prospect) -> (Pitch, Int)? {
-  ideas = leads(episode.board, prospect)
+  ideas = episode.leads_for(prospect.hand)
     .flat_map(lead => ideas_for(episode.board, prospect.facts, prospect.hand, lead))
   best = try ideas.max_by(idea => appeal_of(episode, prospect, idea))
   (best.pitch, appeal_of(episode, prospect, best))
-}
-
-fn leads(board: Board, prospect: Prospect) -> List<Character> {
-  board.on_set() + prospect.hand.filter_map(card => card.as_character())
 }
 
 // Roughly what a pitch will have gained by the end of the episode, in tenths of a rating.
@@ -97,13 +92,30 @@ fn safety_of(episode: Episode, rival: Rival, idea: Idea) -> Int {
   if is_sidelined(idea.facts, idea.pitch.lead) { 7 } else { 3 }
 }
 
-fn usefulness(board: Board, now: Prospect, card: Card) -> Int {
+// A rival discards the first of their least useful cards. These run from the least to the most.
+type Usefulness =
+  | dead_weight  // A character who's hard to open a storyline for.
+  | long_shot    // An event that needs a fact which none of their leads has.
+  | guard_key    // The same, but it could steal a storyline that's guarded later on.
+  | fresh_lead   // A character to open a storyline for.
+  | all_purpose  // An event that needs no fact.
+  | payoff       // An event that needs a fact which one of their leads has.
+
+// A smaller hand is unlikely to have two events that fit one character.
+const smallest_hand_to_open_from = 5
+
+fn usefulness(episode: Episode, now: Prospect, card: Card) -> Usefulness {
   match card {
-    :character(who) => if now.hand.size < 5 or is_sidelined(now.facts, who) { 0 } else { 5 }
+    :character(who) => {
+      is_hard = now.hand.size < smallest_hand_to_open_from or is_sidelined(now.facts, who)
+      if is_hard { :dead_weight } else { :fresh_lead }
+    }
     :event(event) => {
-      state = event.needs else return 6
-      is_wanted = leads(board, now).any(lead => holds(now.facts, lead, state))
-      if is_wanted { 7 } else if state.sidelines and state != :dead { 4 } else { 2 }
+      state = event.needs else return :all_purpose
+      if episode.leads_for(now.hand).any(lead => holds(now.facts, lead, state)) { return :payoff }
+
+      // A death wraps its storyline, so no card can steal that one.
+      if state.sidelines and state != :dead { :guard_key } else { :long_shot }
     }
   }
 }
