@@ -52,13 +52,13 @@ pub type Board {
   }
 
 // One character starts on the table, so that the first wedding has someone to marry.
-pub fn Board.new(take bible: Bible, opener: Character) -> Board {
-  require not holds(bible.facts, opener, :dead)
+pub fn Board.new(take bible: Bible, first_lead: Character) -> Board {
+  require not holds(bible.facts, first_lead, :dead)
 
   Board {
     first_entry: bible.history.size,
     bible,
-    storylines: [Storyline { lead: opener }],
+    storylines: [Storyline { lead: first_lead }],
     played: [],
   }
 }

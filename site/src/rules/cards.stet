@@ -51,11 +51,16 @@ pub spec fn copies_in_the_box(card: Card) -> Int {
   }
 }
 
-// The opener starts on the table, and the outcast in the discards.
-pub data Deal { opener: Character, outcast: Character, hands: List<List<Card>>, deck: List<Card> }
+// The first lead starts on the table, and the outcast in the discards.
+pub data Deal {
+  first_lead: Character,
+  outcast: Character,
+  hands: List<List<Card>>,
+  deck: List<Card>,
+}
 
 pub spec fn Deal.copies_of(self, card: Card) -> Int {
-  copies_in([:character(@opener), :character(@outcast)], card)
+  copies_in([:character(@first_lead), :character(@outcast)], card)
     + copies_in_hands(@hands, card)
     + copies_in(@deck, card)
 }
@@ -68,7 +73,7 @@ proof fn box_is_complete(card: Card) {
 }
 
 pub fn deal(known: [Fact], writers: WriterCount, edit rng: Rng) -> Deal {
-  claim not is_on_record(known, result.opener, :dead)
+  claim not is_on_record(known, result.first_lead, :dead)
   claim every card: Card { result.copies_of(card) == copies_in_the_box(card) }
   claim result.hands.size == writers and every hand in result.hands { hand.size == 9 }
   claim result.deck.size == 75 - 9 * writers
@@ -79,13 +84,13 @@ pub fn deal(known: [Fact], writers: WriterCount, edit rng: Rng) -> Deal {
   rng.shuffle(edit events)
 
   // The outcast should be worth recasting.
-  opener = characters.remove(find_opener(known, characters))
+  first_lead = characters.remove(find_first_lead(known, characters))
   outcast = characters.remove(characters.find_where(who => is_sidelined(known, who)) else 0)
 
   var leads = characters.map(who => Card.character(who))
 
   // With the two that are face up, these are all of the cards in the box.
-  spec face_up = [Card.character(opener), Card.character(outcast)]
+  spec face_up = [Card.character(first_lead), Card.character(outcast)]
   prove every card: Card {
     copies_in(face_up, card) + copies_in(leads, card)
       == copies_in(Character.all.map(who => Card.character(who)), card)
@@ -100,7 +105,7 @@ pub fn deal(known: [Fact], writers: WriterCount, edit rng: Rng) -> Deal {
 
   hands = deal_hands(writers, edit leads, edit events)
   deck = shuffled_together(leads, events, edit rng)
-  Deal { opener, outcast, hands, deck }
+  Deal { first_lead, outcast, hands, deck }
 }
 
 fn deal_hands(
@@ -137,8 +142,8 @@ fn shuffled_together(leads: [Card], events: [Card], edit rng: Rng) -> List<Card>
   deck
 }
 
-// The opener should be fit to co-star, and has to be alive, since their storyline starts open.
-fn find_opener(known: [Fact], characters: [Character]) -> Int {
+// The first lead should be fit to co-star, and has to be alive, since their storyline starts open.
+fn find_first_lead(known: [Fact], characters: [Character]) -> Int {
   if characters.find_where(who => not is_sidelined(known, who)) is some(fit) { return fit }
   characters.find_where(who => not holds(known, who, :dead))
     else panic("a season has too few fatal cards to kill the whole cast")

@@ -3,18 +3,21 @@ import ./episode { acts }
 import ./facts { backstory }
 import ./season { episodes_for }
 
-test "when everyone is sidelined, the opener is at least alive" (seed: u32, survivor: Character) {
+test "when everyone is sidelined, the first lead is at least alive" (
+  seed: u32,
+  survivor: Character,
+) {
   known =
     Character.all.map(who => Fact { who, state: if who == survivor { :jailed } else { :dead } })
   var rng = random.new(seed)
-  expect deal(known, each(2, 3, 4), edit rng).opener == survivor
+  expect deal(known, each(2, 3, 4), edit rng).first_lead == survivor
 }
 
-test "the opener is fit to co-star and the outcast is sidelined, if anyone is" (seed: u32) {
+test "the first lead is fit to co-star and the outcast is sidelined, if anyone is" (seed: u32) {
   var rng = random.new(seed)
   dealt = deal(backstory, each(2, 3, 4), edit rng)
   sidelined: List<Character> = [:gale, :odile, :raven]
-  expect not sidelined.has(dealt.opener) and sidelined.has(dealt.outcast)
+  expect not sidelined.has(dealt.first_lead) and sidelined.has(dealt.outcast)
 }
 
 test "there are too few fatal cards to kill the whole cast before the last deal" {

@@ -48,7 +48,7 @@ pub fn Episode.new(number: Size, take bible: Bible, take deal: Deal) -> Episode 
   bible.cut(deal.outcast)
   Episode {
     number,
-    board: Board(bible, deal.opener),
+    board: Board(bible, deal.first_lead),
     deck: deal.deck,
     discarded_characters: [deal.outcast],
     hands: deal.hands,

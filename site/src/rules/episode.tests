@@ -8,7 +8,12 @@ const death = Fact { who: :odile, state: :dead }
 fn dealt(yours: List<Card>) -> Episode {
   theirs: List<Card> = [:event(:slap), :event(:slap)]
   deck = List.filled(30, Card.event(:amnesia))
-  Episode(1, Bible(), Deal { opener: :rex, outcast: :odile, hands: [yours, theirs, theirs], deck })
+  Episode(1, Bible(), Deal {
+    first_lead: :rex,
+    outcast: :odile,
+    hands: [yours, theirs, theirs],
+    deck,
+  })
 }
 
 test "a turn is one draw, at most one pitch, and one discard" {

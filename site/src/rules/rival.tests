@@ -5,7 +5,7 @@ import ./cards { Card, Deal }
 
 fn dealt(hand: List<Card>) -> Episode {
   deck: List<Card> = [:event(:witness)]
-  Episode(1, Bible(), Deal { opener: :rex, outcast: :odile, hands: [hand, hand, hand], deck })
+  Episode(1, Bible(), Deal { first_lead: :rex, outcast: :odile, hands: [hand, hand, hand], deck })
 }
 
 test "a rival recasts a character when canceling the right fact opens a storyline" {

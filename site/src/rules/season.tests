@@ -77,7 +77,7 @@ test "the ratings agree with a scorekeeper's notes" (seed: u32) {
   for number in 1..=(if writers == 3 { 3 } else { 4 }) {
     if number > 1 { season.start_next_episode() }
     var tallies = List<Tally>(), held = List.filled(writers, 9), seat = (number - 1) % writers
-    var opener: Character? = season.current.board.storylines[0].lead
+    var unclaimed: Character? = season.current.board.storylines[0].lead
     while season.current.step != :over {
       move = whim(season.current, edit rng)
       season.play(move)
@@ -88,8 +88,8 @@ test "the ratings agree with a scorekeeper's notes" (seed: u32) {
           held[seat] -= pitch.scenes.size
           if tallies.find_where(tally => tally.is_open and tally.lead == pitch.lead) is some(at) {
             stars += tallies.remove(at).stars
-          } else if opener == pitch.lead {
-            opener = none
+          } else if unclaimed == pitch.lead {
+            unclaimed = none
           } else {
             held[seat] -= 1
           }
