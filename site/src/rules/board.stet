@@ -98,10 +98,7 @@ pub fn Board.likeness_in(self, storyline: Int) -> Likeness {
   spec shown = @storylines[storyline]
   claim result.who == shown.lead
 
-  // No storyline says anything that isn't so now.
-  claim every fact in result.facts { @bible.facts.has(fact) and fact.is_about(shown.lead) }
-
-  // An open one has all of its lead's facts, and a wrapped one has none.
+  // An open one has just its lead's facts as they are now, and a wrapped one has none.
   claim result.facts
     == @bible.facts.filter(fact => fact.is_about(shown.lead) and not shown.is_wrapped)
 
