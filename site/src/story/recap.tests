@@ -2,7 +2,8 @@ import ../rules/bible { Bible }
 import ../rules/board { solo }
 import ../rules/seats { marge, sal, you }
 import ../sample_seasons { played_out, positions_of }
-import ./billing { cliffhangers, plain_text, title_of }
+import ./cliffhangers { cliffhangers }
+import ./episode_titles { title_of }
 import ./narration { events_told_by }
 import ./phrases { statement }
 
@@ -63,20 +64,6 @@ test "a reader of any recap can tell who did what, in order" (seed: u32) {
         :recast(who, canceled) => expect text.starts_with(who.called)
           and text.ends_with("never again mentioned that {statement(canceled, who)}.")
       }
-    }
-  }
-}
-
-test "the text to copy has each of the episode's events once, in order" (seed: u32) {
-  season = positions_of(seed).last() else panic("no positions")
-  for episode in season.episodes() {
-    text = plain_text(episode, season.before(episode))
-    var read_to = 0
-    for card in episode.board.played {
-      (before, some(after)) =
-        text.cut_text(narrate(episode.board.bible, card.entry)) else panic("an event is missing")
-      expect before.size >= read_to and not after.contains(narrate(episode.board.bible, card.entry))
-      read_to = text.size - after.size
     }
   }
 }

@@ -3,8 +3,10 @@ import widgets/toasts
 import ../art/portrait { Portrait }
 import ../rules/board { Board }
 import ../rules/episode { Episode }
-import ../story/billing { cliffhangers, plain_text, sign_off, title_of }
+import ../story/cliffhangers { cliffhangers, sign_off }
+import ../story/episode_titles { title_of }
 import ../story/recap { Paragraph, write_recap }
+import ../story/transcript { plain_text }
 
 pub view Digest(aired: Episode, earlier: List<Episode>) {
   <article class="digest">

@@ -2,7 +2,7 @@
 import widgets/tabs
 import ../rules/seats { Writer }
 import ../state/game
-import ../story/billing { verdict }
+import ../story/award { verdict }
 import ./digest { Digest }
 import ./new_season { offer_seats }
 import ./standings { Standings }
