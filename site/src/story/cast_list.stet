@@ -5,7 +5,7 @@ import ../rules/cast { Character }
 import ../rules/episode { Episode }
 import ../rules/privacy { Turn, shown_hand }
 import ../rules/season { Season }
-import ./narration { biography }
+import ./biography { biography }
 
 // These are in the order of the list. The deck and the hidden hands are one place, since telling
 // them apart would give cards away.
@@ -16,7 +16,7 @@ pub table Place | label: Str {
   unseen        | "In the deck or a hidden hand"
 }
 
-pub data Listing { likeness: Likeness, place: Place, history: List<Text> }
+pub data Listing { likeness: Likeness, place: Place, biography: List<Text> }
 
 // Where a card really is, if the person at the device can see it there.
 spec fn Listing.is_well_placed(self, episode: Episode, shown: [Card]) -> Bool {
@@ -36,7 +36,7 @@ spec fn Listing.agrees_with(self, bible: Bible) -> Bool {
   who = @likeness.who
   @likeness == bible.likeness(who)
     and @likeness.facts == bible.facts.filter(fact => fact.who == who or fact.partner == who)
-    and @history == biography(bible, who)
+    and @biography == biography(bible, who)
 }
 
 spec fn Listing.comes_before(self, other: Listing) -> Bool {
@@ -98,5 +98,5 @@ fn listing_for(who: Character, episode: Episode, shown: [Card]) -> Listing {
   }
 
   bible = episode.board.bible
-  Listing { likeness: bible.likeness(who), place, history: biography(bible, who) }
+  Listing { likeness: bible.likeness(who), place, biography: biography(bible, who) }
 }

@@ -1,6 +1,7 @@
 import ../rules/events { Event }
 import ../rules/facts { State }
 import ../sample_seasons { positions_of }
+import ./biography { biography }
 
 // The words by which a reader knows each event. A new script needs one of its event's.
 table giveaways(event: Event) -> List<Text> {
@@ -101,14 +102,6 @@ test "each kind of entry is told, and a repeated event is told differently" {
     "Rex vanishes into the fog, leaving one glove and a running tab.",
     "Odile returns with an entirely different face. It is never again mentioned that Odile is dead.",
   ]
-}
-
-test "a biography outlasts a recasting, and has a co-star's scenes too" {
-  var bible = Bible()
-  bible.record(Scene { event: :wedding, lead: :rex, costar: :faith })
-  bible.record(Scene { event: :amnesia, lead: :rex })
-  _ = bible.recast(:faith, Fact { who: :faith, state: :secret })
-  expect biography(bible, :faith) == [narrate(bible, 0), narrate(bible, 2)]
 }
 
 test "a death names each person who's left behind once, and goes in their history" {

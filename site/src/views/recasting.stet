@@ -6,7 +6,7 @@ import ../rules/cast { Character }
 import ../rules/facts { Fact }
 import ../state/game
 import ../state/turn
-import ../story/narration { biography }
+import ../story/biography { biography }
 import ../story/phrases { statement }
 import ./card_faces { CharacterFace }
 

@@ -36,13 +36,13 @@ view CastMember(listing: Listing) {
       <p class="place">{listing.place.label}</p>
     </div>
     <FactTags likeness={listing.likeness}/>
-    if listing.history.is_empty() {
+    if listing.biography.is_empty() {
       <p class="uneventful">"Nothing has happened to {who.called} yet."</p>
     } else {
       <details>
         <summary>"{who.called}’s history"</summary>
         <ol>
-          for position, line in listing.history key position { <li>{line}</li> }
+          for position, line in listing.biography key position { <li>{line}</li> }
         </ol>
       </details>
     }

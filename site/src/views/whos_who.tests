@@ -6,7 +6,8 @@ import ../rules/facts { Fact, facts_about }
 import ../rules/seats { people, sal, usual_seats }
 import ../sample_seasons { rewound, season_on, tape_of_whims, tape_through }
 import ../state/tape { Tape }
-import ../story/narration { biography, events_told_by }
+import ../story/biography { biography }
+import ../story/narration { events_told_by }
 
 with test_tabs
 
