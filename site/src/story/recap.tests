@@ -4,8 +4,8 @@ import ../rules/seats { marge, sal, you }
 import ../sample_seasons { played_out, positions_of }
 import ./cliffhangers { cliffhangers }
 import ./episode_titles { title_of }
-import ./narration { events_told_by }
 import ./phrases { statement }
+import ./scripts { events_told_by }
 
 test "the recap follows the order of play, and not the order of the storylines" {
   board = Board(Bible(), :rex)

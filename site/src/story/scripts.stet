@@ -1,6 +1,7 @@
 // The ways to tell each event. In these, $lead and $costar stand for names, and $they and
 // $their for the lead's pronouns. An event has at least as many as it has cards, so that no episode
 // repeats itself.
+import ../rules/continuity { Scene }
 import ../rules/events { Event }
 
 pub fn scripts_for(event: Event) -> List<Text> {
@@ -137,4 +138,13 @@ pub fn scripts_for(event: Event) -> List<Text> {
       "$lead, who was dead, is found alive in the shower. Nobody has any questions.",
     ]
   }
+}
+
+pub fn fill_in(script: Str, scene: Scene) -> Text {
+  pronouns = scene.lead.pronouns
+  script
+    .replace("$lead", scene.lead.called)
+    .replace("$costar", scene.costar?.called else "")
+    .replace("$they", pronouns.they)
+    .replace("$their", pronouns.their)
 }

@@ -2,7 +2,7 @@
 import test_tabs { css, wait }
 import ../helpers { click_each, open_tape }
 import ../sample_seasons { tape_of_dead_air, tape_of_whims, tape_through }
-import ../story/narration { events_told_by }
+import ../story/scripts { events_told_by }
 
 with test_tabs
 

@@ -6,7 +6,7 @@ import ../rules/episode { Step }
 import ../rules/seats { you }
 import ../sample_seasons { rewound, tape_of_whims, tape_through }
 import ../state/tape { Tape }
-import ../story/narration { events_told_by }
+import ../story/scripts { events_told_by }
 
 with test_tabs
 

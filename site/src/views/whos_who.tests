@@ -7,7 +7,7 @@ import ../rules/seats { people, sal, usual_seats }
 import ../sample_seasons { rewound, season_on, tape_of_whims, tape_through }
 import ../state/tape { Tape }
 import ../story/biography { biography }
-import ../story/narration { events_told_by }
+import ../story/scripts { events_told_by }
 
 with test_tabs
 
