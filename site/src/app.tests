@@ -1,9 +1,20 @@
 import test_tabs { BrowserTab, css }
-import ./helpers { open_season, open_tape }
+import ./helpers { click_each, older_area, open_save, open_season, open_tape }
 import ./rules/seats { marge, sal, you }
 import ./sample_seasons { rewound, tape_through }
 
 with test_tabs
+
+test "the first turn in README.md goes as it's told there" {
+  tab = open_save(`{"seed":3,"episodes":[[]]}`, area: older_area)
+  click_each(tab, ["Draw from the deck", "Play Thorne Sterling", "Play Dramatic Return"])
+  expect tab.texts(css(".hand li:has(.new) strong")) == ["Stolen Kiss"]
+  expect tab.is_visible("Continuity error! “Dramatic Return” can’t air: Thorne isn’t missing.")
+  click_each(tab, ["Play Alien Abduction", "Play Dramatic Return"])
+  expect tab.is_visible("Thorne: Alien Abduction, then Dramatic Return. Earns 6 ★.")
+  click_each(tab, ["Air it", "Discard Flashback"])
+  expect tab.texts(css(".score")) == ["6 ★", "0 ★", "0 ★"] and tab.is_visible("Fast-forward")
+}
 
 test "random clicks, keys and reloads never break the page or lose the season" {
   set_time_limit(5m)

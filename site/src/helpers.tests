@@ -1,3 +1,4 @@
+// Helpers that open the page, and read or write its save.
 import json
 import test_tabs { BrowserTab, TabStorageArea, becomes_true, open_tab }
 import ./rules/seats { Seat, usual_seats }
